@@ -1,0 +1,108 @@
+// When the stand is thinned, how heavily, and when the rest is harvested.
+import json { Json }
+import ./heights { oldest_age }
+
+pub const youngest_cut = 5
+pub const youngest_harvest = 20
+pub const lightest_cut = 1
+pub const heaviest_cut = 80
+
+pub type Percent = Int where lightest_cut <= it <= heaviest_cut
+
+// A thinning fells a share of the trees that are standing at that age.
+pub data Cut { age: Int, percent: Percent }
+pub Cut is Json
+
+pub type Schedule { pub readonly cuts: List<Cut>, pub readonly harvest_age: Int }
+  claim youngest_harvest <= @harvest_age <= oldest_age
+  claim every cut in @cuts { youngest_cut <= cut.age < @harvest_age }
+  // The cuts are in order, and no year has two.
+  // allow(slow-guard): Fewer than 100 cuts can be in order, so a longer list fails early.
+  claim every later in 0..@cuts.size {
+    every earlier in 0..later { @cuts[earlier].age < @cuts[later].age }
+  }
+
+pub Schedule is Json
+
+pub fn Schedule.new(harvest_age: Int) -> Schedule {
+  require youngest_harvest <= harvest_age <= oldest_age
+
+  Schedule { cuts: [], harvest_age }
+}
+
+// Returns 0 for a year with no thinning.
+pub fn Schedule.percent_at(self, age: Int) -> Int {
+  claim every cut in @cuts {
+    if cut.age == age { result == cut.percent }
+  }
+
+  claim (result == 0) == every cut in @cuts { cut.age != age }
+  claim 0 <= result <= heaviest_cut
+
+  for cut in @cuts {
+    if cut.age == age { return cut.percent }
+  }
+
+  0
+}
+
+pub fn Schedule.is_free(self, age: Int) -> Bool {
+  youngest_cut <= age < @harvest_age and @percent_at(age) == 0
+}
+
+// Changes nothing if that year can't take a cut.
+pub fn Schedule.with_cut(self, cut: Cut) -> Schedule {
+  claim result.harvest_age == @harvest_age
+  claim if @is_free(cut.age) { is_permutation(result.cuts, @cuts + [cut]) } else { result == self }
+
+  if not @is_free(cut.age) { return self }
+  var cuts = @cuts
+  cuts.insert(@cuts.find_where(other => other.age > cut.age) else @cuts.size, cut)
+  Schedule { ..self, cuts }
+}
+
+pub fn Schedule.without_cut(self, index: Size) -> Schedule {
+  require index < @cuts.size
+
+  claim result.harvest_age == @harvest_age
+  claim result.cuts == @cuts[..index] + @cuts[index + 1..]
+
+  var cuts = @cuts
+  _ = cuts.remove(index)
+  Schedule { ..self, cuts }
+}
+
+// Returns the first and last ages that a cut can move to without reaching its neighbors.
+pub fn Schedule.room_for(self, index: Size) -> (Int, Int) {
+  require index < @cuts.size
+
+  first = if index == 0 { youngest_cut } else { @cuts[index - 1].age + 1 }
+  next = if index + 1 < @cuts.size { @cuts[index + 1].age } else { @harvest_age }
+  (first, next - 1)
+}
+
+// Moves a cut as near to the wanted age as its neighbors allow.
+pub fn Schedule.with_cut_moved(self, index: Size, wanted: Cut) -> Schedule {
+  require index < @cuts.size
+
+  claim result.harvest_age == @harvest_age and result.cuts.size == @cuts.size
+  claim result.cuts[index].percent == wanted.percent
+  claim every other in 0..@cuts.size { other == index or result.cuts[other] == @cuts[other] }
+
+  (first, last) = @room_for(index)
+  var cuts = @cuts
+  cuts[index] = Cut { ..wanted, age: wanted.age.clamp(first, last) }
+  Schedule { ..self, cuts }
+}
+
+pub fn Schedule.earliest_harvest(self) -> Int {
+  last = @cuts.last() else return youngest_harvest
+  max(youngest_harvest, last.age + 1)
+}
+
+// Moves the final harvest as near to the wanted age as the last cut allows.
+pub fn Schedule.with_harvest_at(self, wanted: Int) -> Schedule {
+  claim result.cuts == @cuts
+
+  Schedule { ..self, harvest_age: wanted.clamp(@earliest_harvest(), oldest_age) }
+}
