@@ -2,6 +2,7 @@
 // meters and timber in cubic meters.
 import json { Json }
 import math
+import ./heights { oldest_age }
 
 // The crowding line is Reineke's: the trees that fit on a hectare fall as this power of their
 // diameter. It's set by saying how many fit at the reference diameter.
@@ -32,6 +33,7 @@ pub Assumptions is Json
 
 // Everything that growth depends on, apart from the thinnings.
 pub data Site { planted: Size, hectares: F64, heights: List<F64>, assumptions: Assumptions }
+  where heights.size == oldest_age + 1
 
 // Some trees, with the diameter of the one whose cross section is average.
 pub data Trees { count: Size, diameter: F64 }

@@ -1,4 +1,9 @@
-const site = Site { planted: 6000, hectares: 2.0, heights: [], assumptions: Assumptions {} }
+const site = Site {
+  planted: 6000,
+  hectares: 2.0,
+  heights: List.filled(101, 1.0),
+  assumptions: Assumptions {},
+}
 
 test "trunks twice as thick leave room for about a third as many trees" {
   expect site.room_at(25.0) == 2400

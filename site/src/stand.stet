@@ -1,0 +1,172 @@
+// Grows a stand a year at a time. Each year its trees grow, crowding may kill some, and then any
+// thinning is made. Trees are counted in whole numbers, so that none is lost to rounding.
+import ./growth { Site, Trees }
+import ./heights { oldest_age }
+import ./schedule { Cut, Schedule, heaviest_cut }
+
+const seedling_diameter = 0.5
+
+pub data Year {
+  age: Int,
+  height: F64,
+  died: Size,
+  before_cut: Trees,
+  cut: Trees,
+  standing: Trees,
+  total_felled: Size,
+  total_dead: Size,
+}
+
+pub fn Year.is_thinned(self) -> Bool { @cut.count > 0 }
+
+pub fn Year.counted(self) -> Int { @standing.count + @total_felled + @total_dead }
+
+// Returns every year from planting to the eve of the final harvest, so a year's index is its age.
+pub fn grow(site: Site, schedule: Schedule) -> List<Year> {
+  claim result.size == schedule.harvest_age + 1
+  claim every age, year in result { year.age == age }
+
+  // Standing, felled and dead trees add up to the number planted.
+  claim every year in result {
+    year.standing.count + year.total_felled + year.total_dead == site.planted
+  }
+
+  claim every age, year in result { identical(year, year_at(site, schedule, age)) }
+
+  var years: List<Year> = [planting(site)]
+  for age in 1..=schedule.harvest_age {
+    years.push(next_year(site, years[age - 1], schedule.percent_at(age)))
+  }
+
+  years
+}
+
+fn planting(site: Site) -> Year {
+  seedlings = Trees { count: site.planted, diameter: seedling_diameter }
+  Year {
+    age: 0,
+    height: site.heights[0],
+    died: 0,
+    before_cut: seedlings,
+    cut: Trees { ..seedlings, count: 0 },
+    standing: seedlings,
+    total_felled: 0,
+    total_dead: 0,
+  }
+}
+
+fn next_year(site: Site, last: Year, percent: Int) -> Year {
+  require 0 <= percent <= heaviest_cut
+  require 0 <= last.age < oldest_age and last.counted() == site.planted
+
+  claim never panics
+  claim result.age == last.age + 1 and result.counted() == last.counted()
+
+  // Each tree that's lost goes to the right total, and none comes back.
+  claim result.total_dead == last.total_dead + result.died
+  claim result.total_felled == last.total_felled + result.cut.count
+  claim result.before_cut.count == result.cut.count + result.standing.count
+
+  // Trees die in just those years when the stand has grown over the crowding line.
+  claim (result.died > 0) == (last.standing.count > site.room_at(result.before_cut.diameter))
+
+  // A thinning fells as many whole trees as it can without going over its share.
+  claim 0 <= result.before_cut.count * percent - result.cut.count * 100 < 100
+
+  // Neither crowding nor thinning ever empties the stand.
+  claim if last.standing.count > 0 { result.standing.count > 0 }
+
+  age = last.age + 1
+  height = site.heights[age]
+  diameter = site.thickened(last.standing, height - last.height)
+  surplus = max(0, last.standing.count - site.room_at(diameter))
+  died = (surplus * site.assumptions.die_off).ceil_div(100)
+  before_cut = Trees { count: last.standing.count - died, diameter }
+  felled = before_cut.count * percent / 100
+  (felled_diameter, left_diameter) = site.split_diameters(before_cut, felled)
+
+  Year {
+    age,
+    height,
+    died,
+    before_cut,
+    cut: Trees { count: felled, diameter: felled_diameter },
+    standing: Trees { count: before_cut.count - felled, diameter: left_diameter },
+    total_felled: last.total_felled + felled,
+    total_dead: last.total_dead + died,
+  }
+}
+
+spec fn year_at(site: Site, schedule: Schedule, age: Int) -> Year {
+  require 0 <= age <= oldest_age
+
+  claim result.age == age and result.counted() == site.planted
+
+  if age == 0 { return planting(site) }
+  next_year(site, year_at(site, schedule, age - 1), schedule.percent_at(age))
+}
+
+// Two schedules give exactly the same stand in every year before `end`.
+spec fn is_same_before(site: Site, a: Schedule, b: Schedule, end: Int) -> Bool {
+  every age in 0..end { identical(grow(site, a).get(age), grow(site, b).get(age)) }
+}
+
+proof fn same_cuts_give_same_year(site: Site, a: Schedule, b: Schedule, age: Int) {
+  require 0 <= age <= oldest_age
+  require every earlier in 0..=age { a.percent_at(earlier) == b.percent_at(earlier) }
+
+  claim identical(year_at(site, a, age), year_at(site, b, age))
+
+  if age > 0 { same_cuts_give_same_year(site, a, b, age - 1) }
+}
+
+proof fn same_cuts_give_same_past(site: Site, a: Schedule, b: Schedule, end: Int) {
+  require end <= min(a.harvest_age, b.harvest_age)
+  require every age in 0..end { a.percent_at(age) == b.percent_at(age) }
+
+  claim is_same_before(site, a, b, end)
+
+  prove every age in 0..end { identical(year_at(site, a, age), year_at(site, b, age)) } by {
+    same_cuts_give_same_year(site, a, b, age)
+  }
+}
+
+// Nothing changes before the earlier of where the cut was and where it ends up.
+pub proof fn moving_a_cut_keeps_earlier_years(
+  site: Site,
+  schedule: Schedule,
+  index: Size,
+  wanted: Cut,
+) {
+  require index < schedule.cuts.size
+
+  spec moved = schedule.with_cut_moved(index, wanted)
+  spec end = min(schedule.cuts[index].age, moved.cuts[index].age)
+  claim is_same_before(site, schedule, moved, end)
+
+  same_cuts_give_same_past(site, schedule, moved, end)
+}
+
+pub proof fn adding_a_cut_keeps_earlier_years(site: Site, schedule: Schedule, cut: Cut) {
+  require schedule.is_free(cut.age)
+
+  claim is_same_before(site, schedule, schedule.with_cut(cut), cut.age)
+
+  same_cuts_give_same_past(site, schedule, schedule.with_cut(cut), cut.age)
+}
+
+pub proof fn removing_a_cut_keeps_earlier_years(site: Site, schedule: Schedule, index: Size) {
+  require index < schedule.cuts.size
+
+  claim is_same_before(site, schedule, schedule.without_cut(index), schedule.cuts[index].age)
+
+  same_cuts_give_same_past(site, schedule, schedule.without_cut(index), schedule.cuts[index].age)
+}
+
+pub proof fn moving_the_harvest_keeps_earlier_years(site: Site, schedule: Schedule, wanted: Int) {
+  spec moved = schedule.with_harvest_at(wanted)
+  spec end = min(schedule.harvest_age, moved.harvest_age)
+  claim is_same_before(site, schedule, moved, end)
+
+  same_cuts_give_same_past(site, schedule, moved, end)
+}
