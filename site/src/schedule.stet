@@ -51,14 +51,13 @@ pub fn Schedule.is_free(self, age: Int) -> Bool {
 }
 
 // Changes nothing if that year can't take a cut.
-pub fn Schedule.with_cut(self, cut: Cut) -> Schedule {
+pub fn Schedule.with_cut(take self, cut: Cut) -> Schedule {
   claim result.harvest_age == @harvest_age
   claim if @is_free(cut.age) { is_permutation(result.cuts, @cuts + [cut]) } else { result == self }
 
   if not @is_free(cut.age) { return self }
-  var cuts = @cuts
-  cuts.insert(@cuts.find_where(other => other.age > cut.age) else @cuts.size, cut)
-  Schedule { ..self, cuts }
+  @cuts.insert(@cuts.find_where(other => other.age > cut.age) else @cuts.size, cut)
+  self
 }
 
 pub fn Schedule.without_cut(self, index: Size) -> Schedule {

@@ -1,0 +1,80 @@
+// What a plan is warned about: heavy thinnings, and periods of slender trunks or of dying trees.
+import json { Json }
+import ./stand { Year }
+
+pub type ShareLimit = Int where 5 <= it <= 75
+pub type SlendernessLimit = Int where 60 <= it <= 110
+
+pub data Limits { share: ShareLimit = 35, slenderness: SlendernessLimit = 80 }
+pub Limits is Json
+
+// Returns the percentage of its trees that a year's thinning fells. It's rounded up, so that a cut
+// that's over the limit never seems to be on it.
+pub fn felled_percent(year: Year) -> Int {
+  if year.cut.count == 0 { return 0 }
+  (year.cut.count * 100).ceil_div(year.cut.count + year.standing.count)
+}
+
+pub fn Limits.is_too_heavy(self, year: Year) -> Bool {
+  claim result == (year.cut.count * 100 > @share * (year.cut.count + year.standing.count))
+
+  felled_percent(year) > @share
+}
+
+// A thinning takes the thinnest trunks, so a year is judged by how they stood before it.
+pub fn Limits.is_too_slender(self, year: Year) -> Bool {
+  year.before_cut.slenderness(year.height) > @slenderness
+}
+
+// A run of ages, with both of its ends.
+pub data Period { key first: Int, last: Int }
+
+pub fn Period.has(self, age: Int) -> Bool { @first <= age <= @last }
+
+pub data Flags { heavy_ages: List<Int>, slender: List<Period>, dying: List<Period> }
+
+pub fn Flags.new(years: [Year], limits: Limits) -> Flags {
+  claim every age, year in years { result.heavy_ages.has(age) == limits.is_too_heavy(year) }
+  claim every age, year in years { covers(result.slender, age) == limits.is_too_slender(year) }
+  claim every age, year in years { covers(result.dying, age) == (year.died > 0) }
+
+  var heavy_ages = List<Int>()
+  for age, year in years {
+    if limits.is_too_heavy(year) { heavy_ages.push(age) }
+  }
+
+  Flags {
+    heavy_ages,
+    slender: periods(years.map(year => limits.is_too_slender(year))),
+    dying: periods(years.map(year => year.died > 0)),
+  }
+}
+
+pub fn Flags.count(self) -> Int { @heavy_ages.size + @slender.size + @dying.size }
+
+spec fn covers(periods: [Period], age: Int) -> Bool {
+  any period in periods { period.has(age) }
+}
+
+// Joins the marked ages into periods.
+fn periods(marks: [Bool]) -> List<Period> {
+  claim every age, is_marked in marks { covers(result, age) == is_marked }
+
+  // The periods are in order, with a gap between each two.
+  claim every i in 1..result.size { result[i - 1].last + 1 < result[i].first }
+
+  var found = List<Period>(), first = 0
+  for age, is_marked in marks {
+    // The run from `first` is still open, and the marks before it have all been dealt with.
+    invariant 0 <= first <= age and every open in first..age { marks[open] }
+    invariant first == age or marks.get(age) == true
+    invariant every period in found { period.last < first }
+    invariant every done in 0..first { covers(found, done) == marks[done] }
+
+    if is_marked and marks.get(age + 1) == true { continue }
+    if is_marked { found.push(Period { first, last: age }) }
+    first = age + 1
+  }
+
+  found
+}

@@ -1,0 +1,75 @@
+// A plan is all that someone has entered, and its forecast is all that follows from that.
+import json { Json }
+import ./flags { Flags, Limits }
+import ./growth { Assumptions, Site }
+import ./heights { HeightCurve }
+import ./plot { Plot, Survey, planted }
+import ./schedule { Cut, Schedule }
+import ./stand { Year, grow }
+
+pub data Plan {
+  plot: Plot,
+  curve: HeightCurve,
+  schedule: Schedule,
+  assumptions: Assumptions = Assumptions {},
+  limits: Limits = Limits {},
+}
+
+pub Plan is Json
+
+// The third thinning is late on purpose, so that a first visit has something to put right.
+pub fn Plan.example() -> Plan {
+  var schedule = Schedule(60)
+  for age in [16, 22, 48] { schedule = schedule.with_cut(Cut { age, percent: 30 }) }
+
+  Plan {
+    plot: Survey { count: 30, square_meters: 100, hectares: 1 },
+    curve: HeightCurve(:average),
+    schedule,
+  }
+}
+
+pub fn Plan.site(self) -> Site {
+  Site {
+    planted: planted(@plot),
+    hectares: @plot.stand_area(),
+    heights: @curve.by_age(),
+    assumptions: @assumptions,
+  }
+}
+
+pub data Forecast { site: Site, years: List<Year>, flags: Flags }
+
+pub fn Plan.forecast(self) -> Forecast {
+  claim result.years.size == @schedule.harvest_age + 1
+  claim every year in result.years {
+    year.standing.count + year.total_felled + year.total_dead == planted(@plot)
+  }
+
+  // Nobody loses more than their chosen share of a year's living trees to the saw without a flag.
+  claim every age in 1..result.years.size {
+    spec living = result.years[age - 1].standing.count - result.years[age].died
+    result.flags.heavy_ages.has(age)
+      == (result.years[age].standing.count * 100 < living * (100 - @limits.share))
+  }
+
+  site = @site()
+  years = grow(site, @schedule)
+  flags = Flags(years, @limits)
+  Forecast { site, years, flags }
+}
+
+// The same plan with no thinnings, to compare it with.
+pub fn Plan.unthinned(self) -> Plan { Plan { ..self, schedule: Schedule(@schedule.harvest_age) } }
+
+pub fn Forecast.final_year(self) -> Year { @years[@years.size - 1] }
+
+pub fn Forecast.cut_timber(self, year: Year) -> F64 { @site.timber(year.cut, year.height) }
+
+pub fn Forecast.standing_timber(self, year: Year) -> F64 {
+  @site.timber(year.standing, year.height)
+}
+
+pub fn Forecast.total_timber(self) -> F64 {
+  @years.sum(year => @cut_timber(year)) + @standing_timber(@final_year())
+}
