@@ -19,7 +19,12 @@ pub data Year {
 
 pub fn Year.is_thinned(self) -> Bool { @cut.count > 0 }
 
-pub fn Year.counted(self) -> Int { @standing.count + @total_felled + @total_dead }
+// The living trees before and after a thinning, or just once in a year that has none.
+pub fn Year.stages(self) -> List<Trees> {
+  if @is_thinned() { [@before_cut, @standing] } else { [@standing] }
+}
+
+fn Year.counted(self) -> Int { @standing.count + @total_felled + @total_dead }
 
 // Returns every year from planting to the eve of the final harvest, so a year's index is its age.
 pub fn grow(site: Site, schedule: Schedule) -> List<Year> {

@@ -1,0 +1,25 @@
+// What the page tests share. Their expected figures were worked out apart from this program, from
+// the formulas in README.md.
+import test_tabs { BrowserTab, css }
+
+// Reads the points of a line that's drawn, as percentages across and down.
+pub fn drawn(tab: BrowserTab, selector: Str) -> List<(F64, F64)> {
+  points = tab.attribute(css(selector), "points") else panic("that has no points")
+  points.words().list().map(point => {
+    (x, y) = point.cut(',')
+    (number(x), number(y else ""))
+  })
+}
+
+pub fn number(text: Str) -> F64 { text.to_float() else panic("that isn't a number") }
+
+// Where the example's chart has a diameter and a density. It runs from 5 to 40 cm, and from 3,750
+// down to 400 trees per hectare.
+pub fn on_sawtooth(diameter: F64, density: F64) -> (F64, F64) {
+  (100.0 * (diameter - 5.0) / 35.0, 100.0 * (3750.0 / density).ln() / (3750.0 / 400.0).ln())
+}
+
+pub fn is_at(point: (F64, F64)?, expected: (F64, F64)) -> Bool {
+  (x, y) = point else return false
+  x.is_near(expected.0, 0.05) and y.is_near(expected.1, 0.05)
+}

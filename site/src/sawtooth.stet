@@ -1,0 +1,65 @@
+// The shapes on the chart of tree count against trunk thickness.
+import ./axes { Axis, Frame, Spot }
+import ./flags { Period }
+import ./growth { Site, Trees }
+import ./heights { oldest_age }
+import ./plan { Forecast }
+import ./schedule { youngest_cut }
+import ./stand { Year }
+
+// A well thinned trunk has about this many centimeters of diameter for each meter of height.
+const usual_stoutness = 1.25
+
+// The axes leave room for any usual plan on this site, so that they seldom change after a drag.
+pub fn frame_for(forecast: Forecast) -> Frame {
+  site = forecast.site
+  last = forecast.final_year().standing
+  thickest = max(site.heights[oldest_age] * usual_stoutness, last.diameter * 1.04)
+  x = Axis.linear(forecast.years[youngest_cut].before_cut.diameter, thickest, 9)
+  planted = site.per_hectare(site.planted)
+  usual_fewest = min(site.line_at(x.high) * 0.75, planted * 0.4)
+  Frame { x, y: Axis.log(min(usual_fewest, site.per_hectare(last.count) * 0.85), planted * 1.25) }
+}
+
+pub data Sawtooth { frame: Frame, site: Site }
+
+pub fn Sawtooth.spot(self, trees: Trees) -> Spot {
+  @frame.spot(trees.diameter, @site.per_hectare(trees.count))
+}
+
+pub fn Sawtooth.path(self, years: [Year]) -> List<Spot> {
+  years.flat_map(year => year.stages().map(trees => @spot(trees)))
+}
+
+// The part of the path that a period's years grow along, up to any cut in the last of them.
+pub fn Sawtooth.stretch(self, years: [Year], period: Period) -> List<Spot> {
+  var spots: List<Spot> = [@spot(years[max(0, period.first - 1)].standing)]
+  spots += @path(years[period.first..period.last])
+  spots.push(@spot(years[period.last].before_cut))
+  spots
+}
+
+pub fn Sawtooth.drop(self, year: Year) -> List<Spot> {
+  [@spot(year.before_cut), @spot(year.standing)]
+}
+
+// The area under the path.
+pub fn Sawtooth.blade(self, years: [Year]) -> List<Spot> {
+  path = @path(years)
+  path + [Spot { ..path[path.size - 1], y: 100.0 }, Spot { ..path[0], y: 100.0 }]
+}
+
+// This starts just inside the left edge, since the line has no end at a diameter of zero.
+pub fn Sawtooth.crowding_line(self) -> List<Spot> {
+  List.filled_by(100, i => {
+    diameter = @frame.x.value(F64(i + 1))
+    @frame.spot(diameter, @site.line_at(diameter))
+  })
+}
+
+// The area over the crowding line.
+pub fn Sawtooth.crowded_zone(self) -> List<Spot> {
+  line = @crowding_line()
+  top = min(line[0].y, 0.0)
+  line + [Spot { x: 100.0, y: top }, Spot { ..line[0], y: top }]
+}

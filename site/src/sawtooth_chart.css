@@ -1,0 +1,23 @@
+.y-title { margin: 0; color: var(--muted-foreground); font-size: 0.75rem }
+
+.blade { fill: var(--standing); opacity: 0.11 }
+.crowded-zone { fill: var(--dying); opacity: 0.09 }
+.crowding-line { stroke: var(--dying); stroke-width: 1.25; opacity: 0.8 }
+.plan-line { stroke-width: 3 }
+.slender-line { stroke: var(--slender); stroke-width: 14; opacity: 0.6 }
+.dying-line { stroke: var(--dying); stroke-width: 3.5 }
+.heavy-line { stroke: var(--heavy); stroke-width: 5 }
+
+.zone-name { display: grid; translate: -100%; color: var(--dying); text-align: right }
+.zone-name strong { font: italic 600 1.1rem var(--font-heading) }
+
+.decade {
+  width: 7px;
+  height: 7px;
+  translate: -50% -50%;
+  border: 1.5px solid var(--foreground);
+  border-radius: 50%;
+  background: var(--card);
+}
+
+.decade span { position: absolute; top: 0.55rem; right: -0.5rem; font-size: 0.68rem }

@@ -1,0 +1,28 @@
+import test_tabs { css, open_tab }
+import ./helpers { drawn, is_at, on_sawtooth }
+
+with test_tabs
+
+test "the path drops at each thinning, and ends at the final harvest" {
+  tab = open_tab("/")
+  expect tab.texts(css("#sawtooth .x-tick")) == ["5", "10", "15", "20", "25", "30", "35", "40"]
+  expect tab.texts(css("#sawtooth .y-tick"))
+    == ["400", "500", "700", "1,000", "1,500", "2,000", "3,000"]
+
+  path = drawn(tab, "#sawtooth .plan-line")
+  expect path.size == 61 + 3
+  expect is_at(path[16], on_sawtooth(13.96, 3000.0))
+  expect is_at(path[17], on_sawtooth(14.72, 2100.0))
+  expect is_at(path.last(), on_sawtooth(30.37, 877.0))
+  expect is_at(drawn(tab, "#sawtooth .unthinned-line").last(), on_sawtooth(23.95, 1460.0))
+  expect is_at(drawn(tab, ".crowding-line").last(), on_sawtooth(40.0, 564.4))
+}
+
+test "the path is marked where trees die, and where trunks are slender" {
+  tab = open_tab("/")
+  dying = drawn(tab, ".dying-line")
+  expect is_at(dying.first(), on_sawtooth(21.74, 1470.0))
+  expect is_at(dying.last(), on_sawtooth(26.11, 1252.0))
+  expect tab.count(css(".slender-line")) == 2
+  expect is_at(drawn(tab, ".slender-line + .slender-line").last(), on_sawtooth(30.37, 877.0))
+}
