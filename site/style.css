@@ -37,6 +37,7 @@ html, body { background: var(--paper) }
 }
 
 .panel h2 { margin: 0; font-size: 1.05rem }
+.hint { margin: 0.2rem 0 0.5rem; color: var(--muted-foreground); font-size: 0.8rem }
 .sawtooth { --chart-height: clamp(19rem, 100vh - 27rem, 34rem) }
 
 /* Lines that several charts draw, and their legends */

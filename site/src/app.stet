@@ -1,7 +1,8 @@
+import ./planner
 import ./sawtooth_chart { SawtoothChart }
 
 view Page() {
-  <div class="page">
+  <div class="page" on.keydown.escape={planner.drop_draft()}>
     <header class="masthead">
       <img src="/icon.svg" alt="" width="44" height="44"/>
       <hgroup>
@@ -12,6 +13,9 @@ view Page() {
     <main>
       <section class="panel sawtooth">
         <h2>"The sawtooth"</h2>
+        <p class="hint">
+          "Drag the knobs to keep the path under the red line. Click the path to add a thinning."
+        </p>
         <SawtoothChart/>
       </section>
     </main>

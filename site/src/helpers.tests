@@ -23,3 +23,18 @@ pub fn is_at(point: (F64, F64)?, expected: (F64, F64)) -> Bool {
   (x, y) = point else return false
   x.is_near(expected.0, 0.05) and y.is_near(expected.1, 0.05)
 }
+
+// Moves the pointer to a place on a chart, which is given in percentages.
+pub fn point_to(tab: BrowserTab, chart: Str, place: (F64, F64)) {
+  box = tab.bounding_box(css(chart))
+  tab.point_at(css(chart), box.width * place.0 / 100.0, box.height * place.1 / 100.0)
+}
+
+pub fn take_hold(tab: BrowserTab, knob: Str) {
+  tab.hover(knob)
+  tab.pointer_down()
+}
+
+pub fn cuts_shown(tab: BrowserTab) -> List<Text> { tab.texts(css(".cut .tag")) }
+
+pub const example_cuts: List<Text> = ["16 yr −30%", "22 yr −30%", "48 yr −30%"]

@@ -7,6 +7,8 @@ import ./plot { Plot, Survey, planted }
 import ./schedule { Cut, Schedule }
 import ./stand { Year, grow }
 
+const usual_percent = 25
+
 pub data Plan {
   plot: Plot,
   curve: HeightCurve,
@@ -27,6 +29,12 @@ pub fn Plan.example() -> Plan {
     curve: HeightCurve(:average),
     schedule,
   }
+}
+
+// Adds a thinning of an ordinary weight, or a lighter one if that would be flagged.
+pub fn Plan.with_usual_cut(self, age: Int) -> Plan {
+  cut = Cut { age, percent: min(usual_percent, @limits.share) }
+  Plan { ..self, schedule: @schedule.with_cut(cut) }
 }
 
 pub fn Plan.site(self) -> Site {

@@ -1,6 +1,55 @@
-// The plan that's on the page, and what follows from it.
+// The plan that's on the page, and what follows from it. While something is being dragged, the
+// page shows a draft, which either becomes the plan or is dropped.
+import page { Rect }
+import ./axes { Spot }
+import ./grab { Grab }
 import ./plan { Plan }
+import ./schedule { Schedule }
 
-pub var current = Plan.example()
+pub var settled = Plan.example()
+var draft: Plan? = none
+var held: Grab? = none
+
+pub live current = @draft else @settled
 pub live forecast = @current.forecast()
 pub live unthinned = @current.unthinned().forecast()
+pub live is_dragging = @held is not none
+
+pub fn preview(changed: Plan) { @draft = changed }
+
+// This also ends any drag, since what was held may no longer be there.
+pub fn drop_draft() {
+  @draft = none
+  @held = none
+}
+
+pub fn settle(take changed: Plan) {
+  drop_draft()
+  @settled = changed
+}
+
+pub fn preview_schedule(schedule: Schedule) { preview(Plan { ..@current, schedule }) }
+
+pub fn reschedule(schedule: Schedule) { settle(Plan { ..@current, schedule }) }
+
+// Begins a drag. Returns false if it's not the main button, or if another pointer is dragging.
+pub fn hold(press: PointerEvent, origin: Spot, area: Rect) -> ignorable Bool {
+  if press.button != 0 or @is_dragging { return false }
+  @held = Grab { press, origin, area }
+  true
+}
+
+pub fn follow(event: PointerEvent) -> Spot? {
+  if edit @held is some(grip) { grip.follow(event) } else { none }
+}
+
+// Keeps what a drag has done. Returns false if this pointer wasn't dragging.
+pub fn release(event: PointerEvent) -> ignorable Bool {
+  if @held?.is_by(event) != true { return false }
+  settle(@current)
+  true
+}
+
+pub fn abandon(event: PointerEvent) {
+  if @held?.is_by(event) == true { drop_draft() }
+}

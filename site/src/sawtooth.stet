@@ -18,7 +18,7 @@ pub fn frame_for(forecast: Forecast) -> Frame {
   x = Axis.linear(forecast.years[youngest_cut].before_cut.diameter, thickest, 9)
   planted = site.per_hectare(site.planted)
   usual_fewest = min(site.line_at(x.high) * 0.75, planted * 0.4)
-  Frame { x, y: Axis.log(min(usual_fewest, site.per_hectare(last.count) * 0.85), planted * 1.25) }
+  Frame { x, y: Axis.log(min(usual_fewest, site.per_hectare(last.count) * 0.7), planted * 1.25) }
 }
 
 pub data Sawtooth { frame: Frame, site: Site }

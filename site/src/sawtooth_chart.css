@@ -21,3 +21,27 @@
 }
 
 .decade span { position: absolute; top: 0.55rem; right: -0.5rem; font-size: 0.68rem }
+
+#sawtooth { outline: none }
+#sawtooth-keys { margin: 0.4rem 0 0; font-size: 0.75rem }
+.grip { stroke: transparent; stroke-width: 26; cursor: copy }
+
+.offer {
+  width: 1rem;
+  height: 1rem;
+  translate: -50% -50%;
+  border: 2px dashed var(--standing);
+  border-radius: 50%;
+  background: var(--card);
+}
+
+.offer span {
+  position: absolute;
+  bottom: 1.2rem;
+  left: 50%;
+  padding: 0.1rem 0.45rem;
+  translate: -50%;
+  border-radius: 1rem;
+  background: var(--foreground);
+  color: var(--card);
+}

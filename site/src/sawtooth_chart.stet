@@ -1,27 +1,44 @@
 // The main chart, where thinnings are dragged.
+import page
+import ./aiming { drag_cut, free_age_near }
 import ./axes { Spot, points }
 import ./chart { Chart, Pin }
+import ./cut_handles { CutHandles }
+import ./grab { spot_under }
 import ./planner
 import ./sawtooth { Sawtooth, frame_for }
 
-live saw = Sawtooth { frame: frame_for(planner.forecast), site: planner.forecast.site }
+// The axes go by the settled plan, so that they hold still during a drag.
+live frame = frame_for(planner.settled.forecast())
+live saw = Sawtooth { frame: @frame, site: planner.forecast.site }
 live years = planner.forecast.years
 live flags = planner.forecast.flags
+
+// The year at which a press on the path would add a thinning.
+var offered_age: Int? = none
 
 pub view SawtoothChart() {
   <p class="y-title">"Trees per hectare"</p>
   <Chart
     id="sawtooth"
+    tabindex="-1"
     frame={@saw.frame}
     label="Trees per hectare against trunk thickness"
     x_title="Average trunk thickness (cm)"
   >
-    view lines() { <Lines/> }
+    view lines() {
+      <Lines/>
+      <PathGrip/>
+    }
     <Pin class="zone-name" spot={Spot { x: 98.0, y: 3.0 }}>
       <strong>"Too crowded"</strong>
       "Trees die above the line"
     </Pin>
     <Decades/>
+    if @offered_age is some(age) and @years.get(age) is some(year) {
+      <Pin class="offer" spot={@saw.spot(year.standing)}><span>"Thin at {age}"</span></Pin>
+    }
+    <CutHandles saw={@saw}/>
   </Chart>
   <ul class="legend">
     <li class="key-plan">"Your plan"</li>
@@ -30,6 +47,9 @@ pub view SawtoothChart() {
     <li class="key-slender">"Slender trunks"</li>
     <li class="key-heavy">"Heavy cut"</li>
   </ul>
+  <p id="sawtooth-keys" class="hint wide-only">
+    "On a knob, ← and → change the year, ↑ and ↓ change the share, and Delete removes it."
+  </p>
 }
 
 view Lines() {
@@ -47,6 +67,39 @@ view Lines() {
   for age in @flags.heavy_ages {
     <polyline class="heavy-line" points={points(@saw.drop(@years[age]))}/>
   }
+}
+
+// An unseen, wider copy of the path. A press on it adds a thinning, and goes on to drag that.
+view PathGrip() {
+  var added: Size = 0
+
+  fn add(press: PointerEvent) {
+    area = page.rect("#sawtooth") else return
+    spot = spot_under(press, area)
+    age = free_age_near(@saw, planner.current.schedule, spot) else return
+    if not planner.hold(press, spot, area) { return }
+    @offered_age = none
+    @added = planner.current.schedule.cuts.count(cut => cut.age < age)
+    planner.preview(planner.current.with_usual_cut(age))
+  }
+
+  fn move(event: PointerEvent) {
+    if planner.follow(event) is some(spot) {
+      planner.preview_schedule(drag_cut(@saw, planner.current.schedule, @added, spot))
+    } else if not planner.is_dragging and page.rect("#sawtooth") is some(area) {
+      @offered_age = free_age_near(@saw, planner.current.schedule, spot_under(event, area))
+    }
+  }
+
+  <polyline
+    class="grip"
+    points={points(@saw.path(@years))}
+    on.pointerdown={add(event)}
+    on.pointermove={move(event)}
+    on.pointerup={if planner.release(event) { Window.focus("cut-{@added}") }}
+    on.pointercancel={planner.abandon(event)}
+    on.pointerleave={@offered_age = none}
+  />
 }
 
 // Time runs along the path, so every tenth year is marked on it.

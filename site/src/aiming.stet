@@ -1,0 +1,50 @@
+// Turns a spot on the sawtooth chart back into a schedule. The chart has no axis for time, so each
+// year that's allowed is tried, and the one that lands nearest to the pointer is taken.
+import ./axes { Spot }
+import ./growth { Trees }
+import ./heights { oldest_age }
+import ./sawtooth { Sawtooth }
+import ./schedule { Cut, Schedule, heaviest_cut, lightest_cut }
+import ./stand { Year, grow }
+
+pub fn drag_cut(saw: Sawtooth, schedule: Schedule, index: Size, to: Spot) -> Schedule {
+  require index < schedule.cuts.size
+
+  // Wherever the pointer goes, the other cuts stay as they were.
+  claim result.cuts.size == schedule.cuts.size
+  claim every other, cut in schedule.cuts { other == index or result.cuts[other] == cut }
+
+  (diameter, density) = saw.frame.values(to)
+  (first, last) = schedule.room_for(index)
+  uncut = grow(saw.site, schedule.without_cut(index))
+  choices = uncut[first..=last].map(year => cut_leaving(saw, year, density))
+  nearest =
+    choices.min_by(cut => distance(diameter_left(saw, uncut[cut.age].standing, cut), diameter))
+  schedule.with_cut_moved(index, nearest else panic("a cut can always stay in its own year"))
+}
+
+pub fn drag_harvest(saw: Sawtooth, schedule: Schedule, to: Spot) -> Schedule {
+  years = grow(saw.site, schedule.with_harvest_at(oldest_age))
+  schedule.with_harvest_at(nearest_age(saw, years, to) else panic("a stand always has some years"))
+}
+
+// Returns none if every year already has a cut.
+pub fn free_age_near(saw: Sawtooth, schedule: Schedule, spot: Spot) -> Int? {
+  nearest_age(saw, grow(saw.site, schedule).filter(year => schedule.is_free(year.age)), spot)
+}
+
+fn nearest_age(saw: Sawtooth, years: [Year], spot: Spot) -> Int? {
+  diameter = saw.frame.x.value(spot.x)
+  years.min_by(year => distance(year.standing.diameter, diameter))?.age
+}
+
+fn cut_leaving(saw: Sawtooth, year: Year, density: F64) -> Cut {
+  percent = 100.0 * (1.0 - density / saw.site.per_hectare(year.standing.count))
+  Cut { age: year.age, percent: percent.round().to_int_clamped(lightest_cut, heaviest_cut) }
+}
+
+fn diameter_left(saw: Sawtooth, trees: Trees, cut: Cut) -> F64 {
+  saw.site.split_diameters(trees, trees.count * cut.percent / 100).1
+}
+
+fn distance(a: F64, b: F64) -> F64 { (a - b).abs() }

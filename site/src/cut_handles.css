@@ -1,0 +1,19 @@
+.heavy { --knob: var(--heavy) }
+.harvest { --knob: var(--felled); --knob-radius: 4px; cursor: ew-resize }
+
+.tag {
+  position: absolute;
+  top: 1.45rem;
+  right: 1.45rem;
+  padding: 0 0.4rem;
+  border: 1px solid var(--knob, var(--standing));
+  border-radius: 1rem;
+  background: var(--card);
+  color: var(--foreground);
+  font-size: 0.72rem;
+  line-height: 1.6;
+  white-space: nowrap;
+}
+
+.heavy .tag { background: var(--heavy); color: var(--card) }
+.harvest .tag { top: 0.38rem; right: 2rem }

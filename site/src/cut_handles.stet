@@ -1,0 +1,55 @@
+// What can be taken hold of on the sawtooth chart: each thinning, and the final harvest.
+import ./aiming { drag_cut, drag_harvest }
+import ./axes { Spot }
+import ./handle { Handle, Nudge }
+import ./planner
+import ./sawtooth { Sawtooth }
+import ./schedule { Cut, heaviest_cut, lightest_cut }
+
+live timetable = planner.current.schedule
+
+pub view CutHandles(saw: Sawtooth) {
+  for index, cut in @timetable.cuts key index { <CutHandle saw={saw} index={index} cut={cut}/> }
+  <HarvestHandle saw={saw}/>
+}
+
+view CutHandle(saw: Sawtooth, index: Size, cut: Cut) {
+  live is_heavy = planner.forecast.flags.heavy_ages.has(cut.age)
+
+  // Up on the chart is more trees, and so a lighter cut.
+  fn nudge(by: Nudge) {
+    percent = (cut.percent - by.up).clamp(lightest_cut, heaviest_cut)
+    planner.reschedule(@timetable.with_cut_moved(index, Cut { age: cut.age + by.right, percent }))
+  }
+
+  year = planner.forecast.years.get(cut.age) else return
+
+  <Handle
+    chart="sawtooth"
+    id="cut-{index}"
+    class="cut"
+    class.heavy={@is_heavy}
+    aria-label="Thinning at age {cut.age}, {cut.percent}%"
+    aria-describedby="sawtooth-keys"
+    spot={saw.spot(year.standing)}
+    on.move={planner.preview_schedule(drag_cut(saw, @timetable, index, value))}
+    on.nudge={nudge(value)}
+    on.remove={planner.reschedule(@timetable.without_cut(index))}
+  >
+    <span class="tag">"{cut.age} yr " <strong>"−{cut.percent}%"</strong></span>
+  </Handle>
+}
+
+// It sits near the floor of the chart, clear of a thinning that's made just before it.
+view HarvestHandle(saw: Sawtooth) {
+  <Handle
+    chart="sawtooth"
+    class="harvest"
+    aria-label="Final harvest at age {@timetable.harvest_age}"
+    spot={Spot { ..saw.spot(planner.forecast.final_year().standing), y: 95.0 }}
+    on.move={planner.preview_schedule(drag_harvest(saw, @timetable, value))}
+    on.nudge={planner.reschedule(@timetable.with_harvest_at(@timetable.harvest_age + value.right))}
+  >
+    <span class="tag">"Final harvest " <strong>"{@timetable.harvest_age} yr"</strong></span>
+  </Handle>
+}

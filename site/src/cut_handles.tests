@@ -1,0 +1,96 @@
+import test_tabs { css, open_tab }
+import ./helpers { cuts_shown, drawn, example_cuts, on_sawtooth, point_to, take_hold }
+
+with test_tabs
+
+const third_cut = "Thinning at age 48, 30%"
+
+test "a dragged cut lands under the pointer, and the path before it doesn't move" {
+  tab = open_tab("/")
+  before = drawn(tab, "#sawtooth .plan-line")
+  take_hold(tab, third_cut)
+
+  // Felling 30% of the 1,470 trees at age 30 leaves 1,029, of 22.9 cm.
+  point_to(tab, "#sawtooth", on_sawtooth(22.92, 1029.0))
+  expect cuts_shown(tab) == ["16 yr −30%", "22 yr −30%", "30 yr −30%"]
+  tab.pointer_up()
+  point_to(tab, "#sawtooth", (80.0, 80.0))
+  expect cuts_shown(tab)[2] == "30 yr −30%"
+  after = drawn(tab, "#sawtooth .plan-line")
+  expect after[..33] == before[..33] and after[33] != before[33]
+}
+
+test "a cut that's dragged off the chart stops at its neighbor, and at the heaviest share" {
+  tab = open_tab("/")
+  take_hold(tab, third_cut)
+  point_to(tab, "#sawtooth", (-3.0, 118.0))
+  tab.pointer_up()
+  expect cuts_shown(tab) == ["16 yr −30%", "22 yr −30%", "23 yr −80%"]
+  expect tab.texts(css(".heavy .tag")) == ["23 yr −80%"] and tab.count(css(".heavy-line")) == 1
+}
+
+test "a click on a knob moves nothing, and Escape takes back a drag" {
+  tab = open_tab("/")
+  tab.click(third_cut)
+  expect cuts_shown(tab) == example_cuts
+  take_hold(tab, third_cut)
+  point_to(tab, "#sawtooth", (50.0, 60.0))
+  expect cuts_shown(tab) != example_cuts
+  tab.press("escape")
+  point_to(tab, "#sawtooth", (52.0, 62.0))
+  tab.pointer_up()
+  expect cuts_shown(tab) == example_cuts
+}
+
+test "deleting a cut in the middle of its drag doesn't drag the next one" {
+  tab = open_tab("/")
+  take_hold(tab, "Thinning at age 22, 30%")
+  tab.press("delete")
+  point_to(tab, "#sawtooth", (50.0, 60.0))
+  tab.pointer_up()
+  expect cuts_shown(tab) == ["16 yr −30%", "48 yr −30%"]
+}
+
+test "a second finger is ignored, and a touch that's canceled changes nothing" {
+  tab = open_tab("/")
+  tab.finger_down(css("#cut-2"), 16.0, 16.0)
+  tab.finger_down(css("#cut-0"), 16.0, 16.0, finger: 2)
+  tab.finger_move(css("#cut-0"), -20.0, 40.0, finger: 2)
+  expect cuts_shown(tab) == example_cuts
+  tab.finger_move(css("#cut-2"), -20.0, 40.0)
+  expect cuts_shown(tab) != example_cuts
+  tab.cancel_touch()
+  expect cuts_shown(tab) == example_cuts
+}
+
+test "a press on the path adds the cut that was offered, and can go on to drag it" {
+  tab = open_tab("/")
+  point_to(tab, "#sawtooth", on_sawtooth(21.74, 1470.0))
+  expect tab.is_visible("Thin at 30")
+  tab.pointer_down()
+  expect cuts_shown(tab)[2] == "30 yr −25%"
+  point_to(tab, "#sawtooth", on_sawtooth(22.92, 1029.0))
+  tab.pointer_up()
+  expect cuts_shown(tab) == ["16 yr −30%", "22 yr −30%", "30 yr −30%", "48 yr −30%"]
+  expect tab.is_focused("Thinning at age 30, 30%")
+}
+
+test "the final harvest is dragged along the path, but not past the last cut" {
+  tab = open_tab("/")
+  take_hold(tab, "Final harvest at age 60")
+  point_to(tab, "#sawtooth", (10.0, 95.0))
+  expect tab.is_visible("Final harvest at age 49")
+  point_to(tab, "#sawtooth", on_sawtooth(28.08, 500.0))
+  tab.pointer_up()
+  expect tab.is_visible("Final harvest at age 50")
+}
+
+test "the arrow keys move a cut and the final harvest" {
+  tab = open_tab("/")
+  tab.focus(third_cut)
+  for key in ["shift+left", "right", "down", "down", "up"] { tab.press(key) }
+
+  expect cuts_shown(tab)[2] == "44 yr −31%"
+  tab.press_in("Final harvest at age 60", "shift+right")
+  expect tab.is_focused("Final harvest at age 65")
+}

@@ -1,0 +1,27 @@
+// Follows a pointer that has taken hold of something on a chart.
+import page { Rect }
+import ./axes { Spot }
+
+// A press that wobbles by fewer pixels than this is a click, and moves nothing.
+const slack = 4.0
+
+pub fn spot_under(event: PointerEvent, area: Rect) -> Spot {
+  Spot {
+    x: 100.0 * (event.client_x - area.x) / area.width,
+    y: 100.0 * (event.client_y - area.y) / area.height,
+  }
+}
+
+// `origin` is where the thing was, which may be a little way from where it was pressed.
+pub data Grab { press: PointerEvent, origin: Spot, area: Rect, has_moved: Bool = false }
+
+pub fn Grab.is_by(self, event: PointerEvent) -> Bool { event.id == @press.id }
+
+// Returns where the thing has been dragged to, or none if it should stay where it is.
+pub fn Grab.follow(edit self, event: PointerEvent) -> Spot? {
+  if not @is_by(event) { return none }
+  (across, down) = (event.client_x - @press.client_x, event.client_y - @press.client_y)
+  if across.hypot(down) >= slack { @has_moved = true }
+  if not @has_moved { return none }
+  Spot { x: @origin.x + 100.0 * across / @area.width, y: @origin.y + 100.0 * down / @area.height }
+}

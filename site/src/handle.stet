@@ -1,0 +1,50 @@
+import page
+import ./axes { Spot }
+import ./planner
+
+// A press of an arrow key, in steps to the right and steps up.
+pub data Nudge { right: Int = 0, up: Int = 0 }
+
+fn nudge_for(event: KeyEvent) -> Nudge? {
+  if event.alt or event.ctrl or event.meta { return none }
+  steps = if event.shift { 5 } else { 1 }
+  match event.key {
+    "ArrowLeft" => Nudge { right: -steps }
+    "ArrowRight" => Nudge { right: steps }
+    "ArrowUp" => Nudge { up: steps }
+    "ArrowDown" => Nudge { up: -steps }
+    else => none
+  }
+}
+
+// A knob on the chart that has the id `chart`, which moves with a pointer or the arrow keys.
+// `on.move` should preview a plan, which is settled when the knob is let go.
+pub view Handle(
+  chart: Str,
+  spot: Spot,
+  on.move: Spot,
+  on.nudge: Nudge,
+  on.remove,
+  children: view(),
+  ...button,
+) {
+  live shown = spot.kept_inside()
+
+  <button
+    class="plain handle"
+    style.left="{@shown.x}%"
+    style.top="{@shown.y}%"
+    on.pointerdown={planner.hold(event, @shown, page.rect("#{chart}") else return)}
+    on.pointermove={on.move(planner.follow(event) else return)}
+    on.pointerup={planner.release(event)}
+    on.pointercancel={planner.abandon(event)}
+    on.keydown={
+      if event.key is "Delete" | "Backspace" and not event.repeat { on.remove() }
+      on.nudge(nudge_for(event) else return)
+      event.prevent_default()
+    }
+    ...
+  >
+    children()
+  </button>
+}
