@@ -5,6 +5,7 @@
 :root {
   --font-heading: "Iowan Old Style", "Palatino Linotype", Palatino, Georgia, serif;
   --radius: 8px;
+  --gutter: 0.75rem;
   --paper: light-dark(#f4f0e6, #131612);
   --grid: light-dark(#3c321414, #ffffff14);
 
@@ -28,6 +29,12 @@ html, body { background: var(--paper) }
 .masthead h1 { margin: 0; font-size: clamp(1.2rem, 4vw, 1.55rem); line-height: 1.2 }
 .masthead p { margin: 0; color: var(--muted-foreground) }
 
+main {
+  display: grid;
+  grid-template: "figures" "sawtooth" / minmax(0, 1fr);
+  gap: var(--gutter);
+}
+
 .panel {
   min-width: 0;
   padding: 0.9rem 1rem 1rem;
@@ -38,7 +45,7 @@ html, body { background: var(--paper) }
 
 .panel h2 { margin: 0; font-size: 1.05rem }
 .hint { margin: 0.2rem 0 0.5rem; color: var(--muted-foreground); font-size: 0.8rem }
-.sawtooth { --chart-height: clamp(19rem, 100vh - 27rem, 34rem) }
+.sawtooth { grid-area: sawtooth; --chart-height: clamp(19rem, 100vh - 27rem, 34rem) }
 
 /* Lines that several charts draw, and their legends */
 

@@ -1,3 +1,4 @@
+import ./outcome { Figures, FlagList }
 import ./planner
 import ./sawtooth_chart { SawtoothChart }
 
@@ -11,12 +12,14 @@ view Page() {
       </hgroup>
     </header>
     <main>
+      <Figures/>
       <section class="panel sawtooth">
         <h2>"The sawtooth"</h2>
         <p class="hint">
           "Drag the knobs to keep the path under the red line. Click the path to add a thinning."
         </p>
         <SawtoothChart/>
+        <FlagList/>
       </section>
     </main>
   </div>

@@ -31,6 +31,8 @@ pub data Period { key first: Int, last: Int }
 
 pub fn Period.has(self, age: Int) -> Bool { @first <= age <= @last }
 
+pub fn Period.years(self) -> Int { @last - @first + 1 }
+
 pub data Flags { heavy_ages: List<Int>, slender: List<Period>, dying: List<Period> }
 
 pub fn Flags.new(years: [Year], limits: Limits) -> Flags {

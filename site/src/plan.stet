@@ -1,6 +1,6 @@
 // A plan is all that someone has entered, and its forecast is all that follows from that.
 import json { Json }
-import ./flags { Flags, Limits }
+import ./flags { Flags, Limits, Period }
 import ./growth { Assumptions, Site }
 import ./heights { HeightCurve }
 import ./plot { Plot, Survey, planted }
@@ -71,6 +71,8 @@ pub fn Plan.forecast(self) -> Forecast {
 pub fn Plan.unthinned(self) -> Plan { Plan { ..self, schedule: Schedule(@schedule.harvest_age) } }
 
 pub fn Forecast.final_year(self) -> Year { @years[@years.size - 1] }
+
+pub fn Forecast.during(self, period: Period) -> [Year] { @years[period.first..=period.last] }
 
 pub fn Forecast.cut_timber(self, year: Year) -> F64 { @site.timber(year.cut, year.height) }
 

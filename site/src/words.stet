@@ -1,4 +1,5 @@
 // How numbers and ages are written on the page.
+import ./flags { Period }
 
 pub fn whole(number: F64) -> Text { number.round().to_int_clamped().with_commas() }
 
@@ -6,4 +7,14 @@ pub fn tick_label(number: F64) -> Text {
   if number >= 100.0 { whole(number) } else { number.round_to(6).without_exponent() }
 }
 
+pub fn trees(count: Int) -> Text {
+  if count == 1 { "1 tree" } else { "{count.with_commas()} trees" }
+}
+
+pub fn ages(period: Period) -> Text {
+  if period.years() == 1 { "age {period.first}" } else { "ages {period.first}–{period.last}" }
+}
+
+expect [0, 1, 1540].map(trees) == ["0 trees", "1 tree", "1,540 trees"]
+expect ages(Period { first: 7, last: 7 }) == "age 7"
 expect [0.0, 0.1 + 0.2, 5.0, 1500.0].map(tick_label) == ["0", "0.3", "5", "1,500"]

@@ -1,0 +1,28 @@
+.figures { display: grid; grid-area: figures; grid-template-columns: repeat(4, 1fr); gap: var(--gutter); margin: 0 }
+.figures > div { padding: 0.55rem 0.9rem 0.6rem }
+dt, dd { margin: 0 }
+dt { color: var(--foreground); font-size: 0.8rem; font-weight: 600 }
+.amount { font: 600 1.6rem / 1.25 var(--font-heading); font-variant-numeric: lining-nums tabular-nums }
+.compared { color: var(--muted-foreground); font-size: 0.75rem }
+
+@media (width < 44rem) {
+  .figures { grid-template-columns: 1fr 1fr }
+}
+
+.flags { display: grid; gap: 0.35rem; margin: 0.7rem 0 0; padding: 0; font-size: 0.82rem }
+.flags p { margin: 0 }
+.flags :global(svg) { flex: none; margin-top: 0.1rem; color: color-mix(in srgb, var(--tone) 80%, var(--foreground)) }
+
+.flags li {
+  display: flex;
+  gap: 0.5rem;
+  margin: 0;
+  padding: 0.35rem 0.6rem;
+  border-radius: var(--radius);
+  background: color-mix(in srgb, var(--tone) 13%, transparent);
+}
+
+.clear { --tone: var(--standing) }
+.heavy { --tone: var(--heavy) }
+.dying { --tone: var(--dying) }
+.slender { --tone: var(--slender) }
