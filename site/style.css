@@ -31,7 +31,7 @@ html, body { background: var(--paper) }
 
 main {
   display: grid;
-  grid-template: "figures" "sawtooth" / minmax(0, 1fr);
+  grid-template: "setup figures" auto "setup sawtooth" 1fr / 18rem minmax(0, 1fr);
   gap: var(--gutter);
 }
 
@@ -45,6 +45,7 @@ main {
 
 .panel h2 { margin: 0; font-size: 1.05rem }
 .hint { margin: 0.2rem 0 0.5rem; color: var(--muted-foreground); font-size: 0.8rem }
+.setup { display: grid; grid-area: setup; align-content: start; gap: var(--gutter) }
 .sawtooth { grid-area: sawtooth; --chart-height: clamp(19rem, 100vh - 27rem, 34rem) }
 
 /* Lines that several charts draw, and their legends */

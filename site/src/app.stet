@@ -1,5 +1,6 @@
 import ./outcome { Figures, FlagList }
 import ./planner
+import ./plot_form { PlotForm }
 import ./sawtooth_chart { SawtoothChart }
 
 view Page() {
@@ -21,6 +22,15 @@ view Page() {
         <SawtoothChart/>
         <FlagList/>
       </section>
+      <div class="setup">
+        <section class="panel">
+          <h2>"Plot count"</h2>
+          <p class="hint">
+            "Count every tree that was planted in a sample plot, with stumps and dead ones."
+          </p>
+          <PlotForm/>
+        </section>
+      </div>
     </main>
   </div>
 }

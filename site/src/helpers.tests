@@ -38,3 +38,13 @@ pub fn take_hold(tab: BrowserTab, knob: Str) {
 pub fn cuts_shown(tab: BrowserTab) -> List<Text> { tab.texts(css(".cut .tag")) }
 
 pub const example_cuts: List<Text> = ["16 yr −30%", "22 yr −30%", "48 yr −30%"]
+
+pub fn figures(tab: BrowserTab) -> List<Text> { tab.texts(css(".amount")) }
+
+pub const example_figures: List<Text> = ["761 m³", "30.4 cm", "218 trees", "9 years"]
+
+// Types in a field, and then leaves it.
+pub fn enter(tab: BrowserTab, field: Str, text: Str) {
+  tab.type(field, text)
+  tab.press("tab")
+}

@@ -7,10 +7,10 @@ const square_meters_per_hectare = 10_000
 pub const sparsest = 500
 pub const densest = 12_000
 
-pub type PlotCount = Int where 1 <= it <= 5000, "Enter a whole number of trees, from 1 to 5,000."
-pub type PlotArea = Int where 10 <= it <= 10_000, "Enter whole square meters, from 10 to 10,000."
+pub type PlotCount = Int where 1 <= it <= 5000
+pub type PlotArea = Int where 10 <= it <= 10_000
 pub type Hundredths = Decimal(2)
-pub type Hectares = Hundredths where 0.01 <= it <= 1000, "Enter from 0.01 to 1,000 hectares."
+pub type Hectares = Hundredths where 0.01 <= it <= 1000
 
 // What someone entered, which may not make sense as a whole.
 pub data Survey { count: PlotCount, square_meters: PlotArea, hectares: Hectares }
