@@ -46,10 +46,12 @@ main {
 .panel h2 { margin: 0; font-size: 1.05rem }
 .hint { margin: 0.2rem 0 0.5rem; color: var(--muted-foreground); font-size: 0.8rem }
 .setup { display: grid; grid-area: setup; align-content: start; gap: var(--gutter) }
+.heights { --axis-width: 1.4rem; --chart-height: 11rem; --knob-inset: 0.62rem }
 .sawtooth { grid-area: sawtooth; --chart-height: clamp(19rem, 100vh - 27rem, 34rem) }
 
 /* Lines that several charts draw, and their legends */
 
+.plan-area { fill: var(--standing); opacity: 0.11 }
 .plan-line { stroke: var(--standing); stroke-width: 2 }
 .unthinned-line { stroke: var(--unthinned); stroke-width: 1.5; stroke-dasharray: 3 5 }
 

@@ -1,3 +1,4 @@
+import ./height_chart { HeightChart }
 import ./outcome { Figures, FlagList }
 import ./planner
 import ./plot_form { PlotForm }
@@ -29,6 +30,11 @@ view Page() {
             "Count every tree that was planted in a sample plot, with stumps and dead ones."
           </p>
           <PlotForm/>
+        </section>
+        <section class="panel heights">
+          <h2>"Height growth"</h2>
+          <p class="hint">"Drag the points to your trees' height, in meters."</p>
+          <HeightChart/>
         </section>
       </div>
     </main>

@@ -1,6 +1,5 @@
 .y-title { margin: 0; color: var(--muted-foreground); font-size: 0.75rem }
 
-.blade { fill: var(--standing); opacity: 0.11 }
 .crowded-zone { fill: var(--dying); opacity: 0.09 }
 .crowding-line { stroke: var(--dying); stroke-width: 1.25; opacity: 0.8 }
 .plan-line { stroke-width: 3 }

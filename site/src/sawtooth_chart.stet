@@ -53,7 +53,7 @@ pub view SawtoothChart() {
 }
 
 view Lines() {
-  <polygon class="blade" points={points(@saw.blade(@years))}/>
+  <polygon class="plan-area" points={points(@saw.blade(@years))}/>
   <polygon class="crowded-zone" points={points(@saw.crowded_zone())}/>
   <polyline class="crowding-line" points={points(@saw.crowding_line())}/>
   <polyline class="unthinned-line" points={points(@saw.path(planner.unthinned.years))}/>
