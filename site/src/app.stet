@@ -3,6 +3,7 @@ import ./outcome { Figures, FlagList }
 import ./planner
 import ./plot_form { PlotForm }
 import ./sawtooth_chart { SawtoothChart }
+import ./sliders { AssumptionSliders, LimitSliders }
 
 view Page() {
   <div class="page" on.keydown.escape={planner.drop_draft()}>
@@ -35,6 +36,14 @@ view Page() {
           <h2>"Height growth"</h2>
           <p class="hint">"Drag the points to your trees' height, in meters."</p>
           <HeightChart/>
+        </section>
+        <section class="panel">
+          <h2>"Your limits"</h2>
+          <LimitSliders/>
+        </section>
+        <section class="panel">
+          <h2>"Growth assumptions"</h2>
+          <AssumptionSliders/>
         </section>
       </div>
     </main>

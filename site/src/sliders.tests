@@ -1,0 +1,37 @@
+import test_tabs { css, open_tab }
+import ./helpers { enter, example_figures, figures }
+
+with test_tabs
+
+test "each assumption regrows the stand, until they're reset" {
+  (slider, setting, expected) = each(
+    ("Crowding line", "1500", ["944 m³", "32.8 cm", "126 trees", "0 years"]),
+    ("Deaths", "30", ["720 m³", "30.9 cm", "332 trees", "6 years"]),
+    ("Thickening", "20", ["795 m³", "32.2 cm", "343 trees", "0 years"]),
+    ("Size of felled trees", "100", ["776 m³", "28.4 cm", "163 trees", "25 years"]),
+    ("Usable timber", "50", ["507 m³", "30.4 cm", "218 trees", "9 years"]),
+  )
+  tab = open_tab("/")
+  enter(tab, slider, setting)
+  expect figures(tab).join("|") == expected.join("|")
+  tab.click("Reset assumptions")
+  expect figures(tab) == example_figures and tab.is_disabled("Reset assumptions")
+}
+
+test "the chosen share decides which cuts are flagged" {
+  tab = open_tab("/")
+  enter(tab, "Heaviest thinning", "30")
+  expect tab.count(css(".flags .heavy")) == 0
+  enter(tab, "Heaviest thinning", "29")
+  expect tab.texts(css(".flags .heavy strong"))
+    == [16, 22, 48].map(age => "Heavy cut at age {age}.")
+  expect figures(tab) == example_figures
+}
+
+test "the chosen slenderness decides which years are flagged" {
+  tab = open_tab("/")
+  enter(tab, "Most slender trunk", "82")
+  expect tab.count(css(".flags .slender")) == 1
+  enter(tab, "Most slender trunk", "83")
+  expect tab.count(css(".flags .slender")) == 0
+}
