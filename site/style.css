@@ -31,7 +31,7 @@ html, body { background: var(--paper) }
 
 main {
   display: grid;
-  grid-template: "setup figures" auto "setup sawtooth" 1fr / 18rem minmax(0, 1fr);
+  grid-template: "setup figures" auto "setup sawtooth" auto "setup timber" 1fr / 18rem minmax(0, 1fr);
   gap: var(--gutter);
 }
 
@@ -47,6 +47,7 @@ main {
 .hint { margin: 0.2rem 0 0.5rem; color: var(--muted-foreground); font-size: 0.8rem }
 .setup { display: grid; grid-area: setup; align-content: start; gap: var(--gutter) }
 .heights { --axis-width: 1.4rem; --chart-height: 11rem; --knob-inset: 0.62rem }
+.timber { grid-area: timber }
 .sawtooth { grid-area: sawtooth; --chart-height: clamp(19rem, 100vh - 27rem, 34rem) }
 
 /* Lines that several charts draw, and their legends */

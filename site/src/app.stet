@@ -1,3 +1,5 @@
+import widgets/toasts
+import ./harvest_table { HarvestTable }
 import ./height_chart { HeightChart }
 import ./outcome { Figures, FlagList }
 import ./planner
@@ -46,6 +48,11 @@ view Page() {
           <AssumptionSliders/>
         </section>
       </div>
+      <section class="panel timber">
+        <h2>"Timber by year"</h2>
+        <HarvestTable/>
+      </section>
     </main>
+    <toasts.ToastList/>
   </div>
 }

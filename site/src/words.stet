@@ -3,6 +3,13 @@ import ./flags { Period }
 
 pub fn whole(number: F64) -> Text { number.round().to_int_clamped().with_commas() }
 
+pub fn tenths(number: F64) -> Text {
+  require number >= 0.0
+
+  count = (number * 10.0).round().to_int_clamped()
+  "{(count / 10).with_commas()}.{count % 10}"
+}
+
 pub fn tick_label(number: F64) -> Text {
   if number >= 100.0 { whole(number) } else { number.round_to(6).without_exponent() }
 }
@@ -15,6 +22,7 @@ pub fn ages(period: Period) -> Text {
   if period.years() == 1 { "age {period.first}" } else { "ages {period.first}–{period.last}" }
 }
 
+expect [0.04, 9.96, 1345.17].map(tenths) == ["0.0", "10.0", "1,345.2"]
 expect [0, 1, 1540].map(trees) == ["0 trees", "1 tree", "1,540 trees"]
 expect ages(Period { first: 7, last: 7 }) == "age 7"
 expect [0.0, 0.1 + 0.2, 5.0, 1500.0].map(tick_label) == ["0", "0.3", "5", "1,500"]

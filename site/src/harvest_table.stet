@@ -1,0 +1,106 @@
+// Lists the timber from each cut. The schedule can be typed here as well as dragged on the chart.
+import icons { Icon }
+import extra/data_table { column }
+import widgets/toasts
+import ./heights { oldest_age }
+import ./ledger { Harvest, harvests }
+import ./planner
+import ./schedule { Cut, heaviest_cut, lightest_cut }
+import ./words { tenths, trees }
+
+live timetable = planner.current.schedule
+
+pub view HarvestTable() {
+  live columns = [
+    column("name", "Cut", has_data: false),
+    column("age", "Age", sortable: false),
+    column("percent", "Share (%)", sortable: false),
+    column("trees", "Trees felled", sortable: false),
+    column("diameter", "Trunks (cm)", sortable: false),
+    column("timber", "Timber (m³)", sortable: false),
+    data_table.actions_column("Remove"),
+  ]
+  live rows = harvests(@timetable, planner.forecast)
+  live table = data_table.table(@rows, row => name(row), @columns, is_paged: false)
+
+  <data_table.Table id="harvests" table={@table} label="Harvests">
+    view cell(row, field) { <Cell row={row} field={field}/> }
+  </data_table.Table>
+  <p class="total">
+    "{trees(@rows.sum(row => row.trees))} felled in all, for "
+    <strong>"{tenths(planner.forecast.total_timber())} m³"</strong>
+  </p>
+}
+
+fn name(row: Harvest) -> Text {
+  if row.cut_index is some(index) { "Thinning {index + 1}" } else { "Final harvest" }
+}
+
+view Cell(row: Harvest, field: Str) {
+  match (field, row.cut_index) {
+    ("name", _) => {
+      {name(row)}
+      if planner.forecast.flags.heavy_ages.has(row.age) {
+        " " <span class="heavy-badge">"Heavy"</span>
+      }
+    }
+    ("age", _) => <input
+      type="number"
+      aria-label="{name(row)} age"
+      value={row.age}
+      on.change={set_age(row.cut_index, value)}
+    />
+    ("percent", some(index)) => <input
+      type="number"
+      aria-label="{name(row)} share"
+      value={row.percent}
+      on.change={set_percent(index, value)}
+    />
+    ("percent", none) => "All the rest"
+    ("trees", _) => "{row.trees.with_commas()}"
+    ("diameter", _) => "{tenths(row.diameter)}"
+    ("timber", _) => "{tenths(row.timber)}"
+    (_, some(index)) => <button
+      class="ghost icon small"
+      aria-label="Remove thinning {index + 1}"
+      on.click={remove(index, event)}
+    >
+      <Icon name={icons.x}/>
+    </button>
+    (_, none) => {}
+  }
+}
+
+// The next thinning moves up into this row, where the rest of a double click would remove it too.
+fn remove(index: Size, click: PointerEvent) {
+  if click.click_count < 2 { planner.reschedule(@timetable.without_cut(index)) }
+}
+
+fn set_age(cut_index: Size?, wanted: Int) {
+  if cut_index is some(index) {
+    planner.reschedule(@timetable.with_cut_moved(index, Cut {
+      ..@timetable.cuts[index],
+      age: wanted,
+    }))
+
+    (first, last) = @timetable.room_for(index)
+    if @timetable.cuts[index].age != wanted {
+      toasts.show("That thinning can be from age {first} to {last}.")
+    }
+  } else {
+    planner.reschedule(@timetable.with_harvest_at(wanted))
+    if @timetable.harvest_age != wanted {
+      toasts.show(
+        "The final harvest can be from age {@timetable.earliest_harvest()} to {oldest_age}."
+      )
+    }
+  }
+}
+
+fn set_percent(index: Size, wanted: Int) {
+  percent = wanted.clamp(lightest_cut, heaviest_cut)
+  planner.reschedule(@timetable.with_cut_moved(index, Cut { ..@timetable.cuts[index], percent }))
+  if percent != wanted {
+    toasts.show("A thinning fells from {lightest_cut}% to {heaviest_cut}% of the trees.")
+  }
+}

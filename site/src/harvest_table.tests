@@ -1,0 +1,60 @@
+import test_tabs { BrowserTab, css, open_tab }
+import ./helpers { cuts_shown, enter, example_cuts }
+
+with test_tabs
+
+fn cells(tab: BrowserTab, place: Int) -> List<Text> {
+  tab.texts(css("#harvests tbody :is(td, th):nth-child({place})"))
+}
+
+test "each cut's trees and timber are listed for the whole stand" {
+  tab = open_tab("/")
+  for (field, text) in [("Trees", "97"), ("Plot (m²)", "400"), ("Stand (ha)", "2.4")] {
+    enter(tab, field, text)
+  }
+
+  expect [1, 2, 3].map(n => tab.value("Thinning {n} age")) == ["16", "22", "48"]
+  expect cells(tab, 4) == ["1,746", "1,222", "780", "1,823"]
+  expect cells(tab, 5) == ["12.8", "16.2", "24.2", "32.6"]
+  expect cells(tab, 6) == ["74.3", "113.2", "281.8", "1,345.2"]
+  expect tab.texts(css(".total")) == ["5,571 trees felled in all, for 1,814.5 m³"]
+}
+
+test "a typed age or share moves the cut on the chart" {
+  tab = open_tab("/")
+  enter(tab, "Thinning 3 age", "30")
+  enter(tab, "Thinning 2 share", "40")
+  enter(tab, "Final harvest age", "45")
+  expect cuts_shown(tab) == ["16 yr −30%", "22 yr −40%", "30 yr −30%"]
+  expect cells(tab, 1) == ["Thinning 1", "Thinning 2 Heavy", "Thinning 3", "Final harvest"]
+  expect tab.is_visible("Final harvest at age 45")
+}
+
+test "an entry that's out of range goes to the nearest that's allowed, with a reason" {
+  tab = open_tab("/")
+  enter(tab, "Thinning 2 age", "")
+  expect cuts_shown(tab) == example_cuts and tab.value("Thinning 2 age") == "22"
+  enter(tab, "Thinning 2 age", "70")
+  expect tab.value("Thinning 2 age") == "47"
+    and tab.is_visible("That thinning can be from age 17 to 47.")
+  enter(tab, "Thinning 1 share", "100")
+  expect tab.value("Thinning 1 share") == "80"
+  expect tab.is_visible("A thinning fells from 1% to 80% of the trees.")
+  enter(tab, "Final harvest age", "5")
+  expect tab.is_visible("The final harvest can be from age 49 to 100.")
+}
+
+test "with every thinning removed, only the final harvest is left" {
+  tab = open_tab("/")
+  tab.click("Remove thinning 2")
+  expect cuts_shown(tab) == ["16 yr −30%", "48 yr −30%"]
+  tab.click("Remove thinning 2")
+  tab.click("Remove thinning 1")
+  expect cells(tab, 1) == ["Final harvest"] and cells(tab, 6) == ["579.9"]
+}
+
+test "a double click removes one thinning, and not the next that takes its row" {
+  tab = open_tab("/")
+  tab.double_click("Remove thinning 1")
+  expect cuts_shown(tab) == ["22 yr −30%", "48 yr −30%"]
+}
