@@ -31,7 +31,11 @@ html, body { background: var(--paper) }
 
 main {
   display: grid;
-  grid-template: "setup figures" auto "setup sawtooth" auto "setup timber" 1fr / 18rem minmax(0, 1fr);
+  grid-template:
+    "setup figures figures" auto
+    "setup sawtooth year" auto
+    "setup timber timber" 1fr
+    / 18rem minmax(0, 1fr) clamp(18rem, 24vw, 24rem);
   gap: var(--gutter);
 }
 
@@ -48,6 +52,7 @@ main {
 .setup { display: grid; grid-area: setup; align-content: start; gap: var(--gutter) }
 .heights { --axis-width: 1.4rem; --chart-height: 11rem; --knob-inset: 0.62rem }
 .timber { grid-area: timber }
+.year { grid-area: year }
 .sawtooth { grid-area: sawtooth; --chart-height: clamp(19rem, 100vh - 27rem, 34rem) }
 
 /* Lines that several charts draw, and their legends */
@@ -68,6 +73,8 @@ main {
 
 .legend li { display: flex; align-items: center; gap: 0.35rem; margin: 0 }
 .legend li::before { content: ""; width: 1.1rem }
+.now, .legend .key-now::before { width: 0.6rem; height: 0.6rem; border-radius: 50%; background: var(--foreground) }
+.now { translate: -50% -50%; box-shadow: 0 0 0 2px var(--card) }
 .key-plan::before { border-top: 3px solid var(--standing) }
 .key-unthinned::before { border-top: 2px dashed var(--unthinned) }
 .key-dying::before { border-top: 3px solid var(--dying) }

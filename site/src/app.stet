@@ -6,6 +6,7 @@ import ./planner
 import ./plot_form { PlotForm }
 import ./sawtooth_chart { SawtoothChart }
 import ./sliders { AssumptionSliders, LimitSliders }
+import ./year_panel { YearPanel }
 
 view Page() {
   <div class="page" on.keydown.escape={planner.drop_draft()}>
@@ -26,6 +27,7 @@ view Page() {
         <SawtoothChart/>
         <FlagList/>
       </section>
+      <section class="panel year"><YearPanel/></section>
       <div class="setup">
         <section class="panel">
           <h2>"Plot count"</h2>

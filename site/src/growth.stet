@@ -80,8 +80,10 @@ pub fn Site.timber(self, trees: Trees, height: F64) -> F64 {
   F64(trees.count) * trunk * F64(@assumptions.usable_share) / 100.0
 }
 
-// Returns the height as a whole multiple of the diameter. Snow and wind snap trunks where it's
-// high.
+// Returns the height as a multiple of the diameter. Snow and wind snap trunks where it's high.
+pub fn Trees.exact_slenderness(self, height: F64) -> F64 { height * 100.0 / @diameter }
+
+// Flags go by this whole number, so that they always agree with what the page shows.
 pub fn Trees.slenderness(self, height: F64) -> Int {
-  (height * 100.0 / @diameter).round().to_int_clamped()
+  @exact_slenderness(height).round().to_int_clamped()
 }

@@ -7,6 +7,7 @@ import ./cut_handles { CutHandles }
 import ./grab { spot_under }
 import ./planner
 import ./sawtooth { Sawtooth, frame_for }
+import ./viewing
 
 // The axes go by the settled plan, so that they hold still during a drag.
 live frame = frame_for(planner.settled.forecast())
@@ -35,6 +36,7 @@ pub view SawtoothChart() {
       "Trees die above the line"
     </Pin>
     <Decades/>
+    <Pin class="now" spot={@saw.spot(viewing.year.standing)}/>
     if @offered_age is some(age) and @years.get(age) is some(year) {
       <Pin class="offer" spot={@saw.spot(year.standing)}><span>"Thin at {age}"</span></Pin>
     }
@@ -46,6 +48,7 @@ pub view SawtoothChart() {
     <li class="key-dying">"Trees dying"</li>
     <li class="key-slender">"Slender trunks"</li>
     <li class="key-heavy">"Heavy cut"</li>
+    <li class="key-now">"Age shown"</li>
   </ul>
   <p id="sawtooth-keys" class="hint wide-only">
     "On a knob, ← and → change the year, ↑ and ↓ change the share, and Delete removes it."

@@ -1,0 +1,42 @@
+import test_tabs { css, open_tab, wait }
+import ./helpers { enter }
+
+with test_tabs
+
+test "a year's trees add up to those planted, and a thinning shows its before and after" {
+  tab = open_tab("/")
+  tab.type("Age shown", "48")
+  expect tab.texts(css(".tally b")) == ["877", "1,905", "218", "3,000"]
+  expect tab.texts(css(".measures dd"))
+    == ["21.8 m", "112 → 85% of the line", "26.1 → 27.5 cm", "83 → 79 to 1", "525 → 409 m³"]
+
+  whole_width = tab.bounding_box(css(".tally-bar")).width
+  for (part, count) in [("standing", 877.0), ("felled", 1905.0), ("dead", 218.0)] {
+    expect tab.bounding_box(css(".tally-bar .{part}")).width
+      .is_near(whole_width * count / 3000.0, 0.5)
+  }
+
+  tab.type("Age shown", "0")
+  expect tab.texts(css(".tally b")) == ["3,000", "0", "0", "3,000"]
+}
+
+test "the years play up to the harvest, and then again from planting" {
+  tab = open_tab("/")
+  tab.click("Play the years")
+  wait(5s)
+  expect tab.is_visible("The stand at age 60")
+  tab.click("Play the years")
+  wait(500ms)
+  tab.click("Pause")
+  wait(1s)
+  expect tab.is_visible("The stand at age 3")
+}
+
+test "the year that's shown is never after the final harvest" {
+  tab = open_tab("/")
+  tab.type("Age shown", "60")
+  enter(tab, "Final harvest age", "50")
+  expect tab.is_visible("The stand at age 50")
+  enter(tab, "Final harvest age", "70")
+  expect tab.is_visible("The stand at age 60") and tab.value("Age shown") == "60"
+}
