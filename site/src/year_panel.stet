@@ -1,5 +1,6 @@
 // The stand in one year: where every planted tree has gone, and how those that are left measure up.
 import icons { Icon }
+import ./grove { Grove }
 import ./measures { Measure }
 import ./planner
 import ./viewing
@@ -9,6 +10,7 @@ live site = planner.forecast.site
 
 pub view YearPanel() {
   <h2>"The stand at age {viewing.age}"</h2>
+  <Grove/>
   <Player/>
   <Tally/>
   <Measures/>

@@ -40,3 +40,11 @@ test "the year that's shown is never after the final harvest" {
   enter(tab, "Final harvest age", "70")
   expect tab.is_visible("The stand at age 60") and tab.value("Age shown") == "60"
 }
+
+test "the picture has a tree, a stump or a dead trunk for each hundredth of the stand" {
+  tab = open_tab("/")
+  tab.type("Age shown", "15")
+  expect [".crown", ".stump", ".snag"].map(kind => tab.count(css(kind))) == [100, 0, 0]
+  tab.type("Age shown", "40")
+  expect [".crown", ".stump", ".snag"].map(kind => tab.count(css(kind))) == [46, 51, 3]
+}

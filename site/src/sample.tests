@@ -1,0 +1,23 @@
+import ./plan { Plan }
+import ./schedule { Cut, Percent, Schedule }
+
+test "each fate has its share of the sample, to within two trees" (cuts: List<(u8, Percent)>) {
+  var schedule = Schedule(100)
+  for (age, percent) in cuts { schedule = schedule.with_cut(Cut { age, percent }) }
+
+  years = Plan { ..Plan.example(), schedule }.forecast().years
+  for age in 0..=100 by 10 {
+    trees = sample(years[..=age], 3000)
+    year = years[age]
+    expect trees.size == sample_size
+    for (fate, count) in [
+      (Fate.standing, year.standing.count),
+      (Fate.felled, year.total_felled),
+      (Fate.dead, year.total_dead),
+    ] {
+      shown = trees.count(tree => tree.fate == fate)
+      expect (shown * 30 - count).abs() < 60
+      if count == 0 { expect shown == 0 }
+    }
+  }
+}
