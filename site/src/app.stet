@@ -1,7 +1,7 @@
 import widgets/toasts
 import ./harvest_table { HarvestTable }
 import ./height_chart { HeightChart }
-import ./outcome { Figures, FlagList }
+import ./outcome { Checks, Figures }
 import ./planner
 import ./plot_form { PlotForm }
 import ./sawtooth_chart { SawtoothChart }
@@ -25,7 +25,7 @@ view Page() {
           "Drag the knobs to keep the path under the red line. Click the path to add a thinning."
         </p>
         <SawtoothChart/>
-        <FlagList/>
+        <Checks/>
       </section>
       <section class="panel year"><YearPanel/></section>
       <div class="setup">

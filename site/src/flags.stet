@@ -29,6 +29,8 @@ pub fn Limits.is_too_slender(self, year: Year) -> Bool {
 // A run of ages, with both of its ends.
 pub data Period { key first: Int, last: Int }
 
+pub fn Period.of_one(age: Int) -> Period { Period { first: age, last: age } }
+
 pub fn Period.has(self, age: Int) -> Bool { @first <= age <= @last }
 
 pub fn Period.years(self) -> Int { @last - @first + 1 }
@@ -51,8 +53,6 @@ pub fn Flags.new(years: [Year], limits: Limits) -> Flags {
     dying: periods(years.map(year => year.died > 0)),
   }
 }
-
-pub fn Flags.count(self) -> Int { @heavy_ages.size + @slender.size + @dying.size }
 
 spec fn covers(periods: [Period], age: Int) -> Bool {
   any period in periods { period.has(age) }

@@ -5,24 +5,28 @@ dt { color: var(--foreground); font-size: 0.8rem; font-weight: 600 }
 .amount { font: 600 1.6rem / 1.25 var(--font-heading); font-variant-numeric: lining-nums tabular-nums }
 .compared { color: var(--muted-foreground); font-size: 0.75rem }
 
-@media (width < 44rem) {
-  .figures { grid-template-columns: 1fr 1fr }
-}
+.checks { display: grid; grid-template-columns: repeat(3, 1fr); gap: 0.4rem; margin: 0.7rem 0 0; padding: 0; font-size: 0.78rem }
+.checks p { margin: 0; line-height: 1.35 }
+.checks strong { display: block; font-size: 0.82rem }
+.checks :global(svg) { flex: none; margin-top: 0.1rem; color: color-mix(in srgb, var(--tone) 80%, var(--foreground)) }
 
-.flags { display: grid; gap: 0.35rem; margin: 0.7rem 0 0; padding: 0; font-size: 0.82rem }
-.flags p { margin: 0 }
-.flags :global(svg) { flex: none; margin-top: 0.1rem; color: color-mix(in srgb, var(--tone) 80%, var(--foreground)) }
-
-.flags li {
+li {
+  --tone: var(--standing);
   display: flex;
-  gap: 0.5rem;
+  gap: 0.4rem;
+  min-height: 6.6rem;
   margin: 0;
-  padding: 0.35rem 0.6rem;
+  padding: 0.5rem 0.6rem;
   border-radius: var(--radius);
   background: color-mix(in srgb, var(--tone) 13%, transparent);
 }
 
-.clear { --tone: var(--standing) }
 .heavy { --tone: var(--heavy) }
 .dying { --tone: var(--dying) }
 .slender { --tone: var(--slender) }
+
+@media (width < 44rem) {
+  .figures { grid-template-columns: 1fr 1fr }
+  .checks { grid-template-columns: 1fr }
+  li { min-height: 0 }
+}

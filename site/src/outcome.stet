@@ -3,7 +3,9 @@ import icons { Icon }
 import ./flags { Period, felled_percent }
 import ./plan { Forecast }
 import ./planner
-import ./words { ages, trees, whole }
+import ./words { ages, listed, trees, whole }
+
+live flags = planner.forecast.flags
 
 table Figure | label: Str {
   timber     | "Timber in all"
@@ -33,51 +35,54 @@ pub view Figures() {
   </dl>
 }
 
-pub view FlagList() {
-  live flags = planner.forecast.flags
-
-  <ul class="flags" aria-label="Flags">
-    if @flags.count() == 0 {
-      <li class="clear">
-        <Icon name={icons.circle_check}/>
-        <p>
-          <strong>"No flags. "</strong>
-          "No tree dies of crowding, no trunks grow too slender, and no cut is too heavy."
-        </p>
-      </li>
-    }
-    for age in @flags.heavy_ages {
-      <li class="heavy">
-        <Icon name={icons.axe}/>
-        <p><strong>"Heavy cut at age {age}. "</strong>{heavy_detail(age)}</p>
-      </li>
-    }
-    for period in @flags.dying {
-      <li class="dying">
-        <Icon name={icons.triangle_alert}/>
-        <p><strong>"Too crowded at {ages(period)}. "</strong>{dying_detail(period)}</p>
-      </li>
-    }
-    for period in @flags.slender {
-      <li class="slender">
-        <Icon name={icons.wind}/>
-        <p><strong>"Slender trunks at {ages(period)}. "</strong>{slender_detail(period)}</p>
-      </li>
-    }
+// All three checks always show, so that what's below them doesn't jump as flags come and go.
+pub view Checks() {
+  <ul class="checks" aria-label="Flags">
+    <CrowdingCheck/>
+    <SlendernessCheck/>
+    <ShareCheck/>
   </ul>
 }
 
-fn heavy_detail(age: Int) -> Text {
-  percent = felled_percent(planner.forecast.years[age])
-  "It fells {percent}% of the trees, and your limit is {planner.current.limits.share}%."
+view CrowdingCheck() {
+  if @flags.dying.is_empty() {
+    <Check title="Under the line">"No tree dies of crowding."</Check>
+  } else {
+    <Check class="dying" icon={icons.triangle_alert} title="Too crowded at {ages(@flags.dying)}">
+      "Crowding kills {trees(planner.forecast.final_year().total_dead)}."
+    </Check>
+  }
 }
 
-fn dying_detail(period: Period) -> Text {
-  "Crowding kills {trees(planner.forecast.during(period).sum(year => year.died))}."
+view SlendernessCheck() {
+  shape = "Up to {planner.forecast.worst_slenderness()} times as tall as they're thick"
+
+  if @flags.slender.is_empty() {
+    <Check title="Sturdy trunks">"{shape}, within your limit."</Check>
+  } else {
+    <Check class="slender" icon={icons.wind} title="Slender at {ages(@flags.slender)}">
+      "{shape}, trunks may snap in snow or wind."
+    </Check>
+  }
 }
 
-fn slender_detail(period: Period) -> Text {
-  ratios = planner.forecast.during(period).map(year => year.before_cut.slenderness(year.height))
-  worst = ratios.max() else panic("a period has at least one year")
-  "At up to {worst} times as tall as they're thick, they may snap in snow or wind."
+view ShareCheck() {
+  limit = planner.current.limits.share
+  heavy = @flags.heavy_ages
+
+  if heavy.is_empty() {
+    <Check title="No heavy cut">"No thinning fells more than {limit}% of the trees."</Check>
+  } else {
+    shares = heavy.map(age => "{felled_percent(planner.forecast.years[age])}%")
+    <Check class="heavy" icon={icons.axe} title="Too heavy at {ages(heavy.map(Period.of_one))}">
+      "Felling {listed(shares)} of the trees is over your limit of {limit}%."
+    </Check>
+  }
+}
+
+view Check(title: Str, icon: icons.Drawing = icons.circle_check, children: view(), ...li) {
+  <li ...>
+    <Icon name={icon}/>
+    <p><strong>{title}</strong>" "<span>children()</span></p>
+  </li>
 }

@@ -15,19 +15,20 @@ test "the main figures are set beside those of a stand that's never thinned" {
 
 test "each flag says when it is, and how bad" {
   tab = open_tab("/")
-  snap = "times as tall as they're thick, they may snap in snow or wind."
-  expect tab.texts(css(".flags li")) == [
-    "Too crowded at ages 31–48. Crowding kills 218 trees.",
-    "Slender trunks at ages 42–48. At up to 83 {snap}",
-    "Slender trunks at ages 59–60. At up to 81 {snap}",
+  expect tab.texts(css(".checks strong"))
+    == ["Too crowded at ages 31–48", "Slender at ages 42–48 and 59–60", "No heavy cut"]
+  expect tab.texts(css(".checks p > span")) == [
+    "Crowding kills 218 trees.",
+    "Up to 83 times as tall as they're thick, trunks may snap in snow or wind.",
+    "No thinning fells more than 35% of the trees.",
   ]
 }
 
 test "a cut is flagged once it's over the limit, and not when it's on it" {
   tab = open_tab("/")
   tab.press_in(css("#cut-0"), "shift+down")
-  expect tab.count(css(".flags .heavy")) == 0
+  expect tab.count(css(".checks .heavy")) == 0
   tab.press("down")
-  expect tab.texts(css(".flags .heavy"))
-    == ["Heavy cut at age 16. It fells 36% of the trees, and your limit is 35%."]
+  expect tab.texts(css(".checks .heavy strong")) == ["Too heavy at age 16"]
+  expect tab.is_visible("Felling 36% of the trees is over your limit of 35%.")
 }

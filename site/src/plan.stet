@@ -1,6 +1,6 @@
 // A plan is all that someone has entered, and its forecast is all that follows from that.
 import json { Json }
-import ./flags { Flags, Limits, Period }
+import ./flags { Flags, Limits }
 import ./growth { Assumptions, Site }
 import ./heights { HeightCurve }
 import ./plot { Plot, Survey, planted }
@@ -72,7 +72,10 @@ pub fn Plan.unthinned(self) -> Plan { Plan { ..self, schedule: Schedule(@schedul
 
 pub fn Forecast.final_year(self) -> Year { @years[@years.size - 1] }
 
-pub fn Forecast.during(self, period: Period) -> [Year] { @years[period.first..=period.last] }
+pub fn Forecast.worst_slenderness(self) -> Int {
+  ratios = @years.map(year => year.before_cut.slenderness(year.height))
+  ratios.max() else panic("a stand always has some years")
+}
 
 pub fn Forecast.cut_timber(self, year: Year) -> F64 { @site.timber(year.cut, year.height) }
 

@@ -21,17 +21,16 @@ test "each assumption regrows the stand, until they're reset" {
 test "the chosen share decides which cuts are flagged" {
   tab = open_tab("/")
   enter(tab, "Heaviest thinning", "30")
-  expect tab.count(css(".flags .heavy")) == 0
+  expect tab.count(css(".checks .heavy")) == 0
   enter(tab, "Heaviest thinning", "29")
-  expect tab.texts(css(".flags .heavy strong"))
-    == [16, 22, 48].map(age => "Heavy cut at age {age}.")
+  expect tab.texts(css(".checks .heavy strong")) == ["Too heavy at ages 16, 22 and 48"]
   expect figures(tab) == example_figures
 }
 
 test "the chosen slenderness decides which years are flagged" {
   tab = open_tab("/")
   enter(tab, "Most slender trunk", "82")
-  expect tab.count(css(".flags .slender")) == 1
+  expect tab.count(css(".checks .slender")) == 1
   enter(tab, "Most slender trunk", "83")
-  expect tab.count(css(".flags .slender")) == 0
+  expect tab.count(css(".checks .slender")) == 0
 }
