@@ -34,6 +34,7 @@ main {
   grid-template:
     "setup figures figures" auto
     "setup sawtooth year" auto
+    "setup decades decades" auto
     "setup timber timber" 1fr
     / 18rem minmax(0, 1fr) clamp(18rem, 24vw, 24rem);
   gap: var(--gutter);
@@ -52,6 +53,7 @@ main {
 .setup { display: grid; grid-area: setup; align-content: start; gap: var(--gutter) }
 .heights { --axis-width: 1.4rem; --chart-height: 11rem; --knob-inset: 0.62rem }
 .timber { grid-area: timber }
+.decades { grid-area: decades }
 .year { grid-area: year }
 .sawtooth { grid-area: sawtooth; --chart-height: clamp(19rem, 100vh - 27rem, 34rem) }
 

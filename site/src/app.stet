@@ -6,6 +6,7 @@ import ./planner
 import ./plot_form { PlotForm }
 import ./sawtooth_chart { SawtoothChart }
 import ./sliders { AssumptionSliders, LimitSliders }
+import ./timelines { Timelines }
 import ./year_panel { YearPanel }
 
 view Page() {
@@ -50,6 +51,13 @@ view Page() {
           <AssumptionSliders/>
         </section>
       </div>
+      <section class="panel decades">
+        <h2>"Over the decades"</h2>
+        <p class="hint">
+          "The dashed line is the same stand, never thinned. Click a chart to look at that year."
+        </p>
+        <Timelines/>
+      </section>
       <section class="panel timber">
         <h2>"Timber by year"</h2>
         <HarvestTable/>

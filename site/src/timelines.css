@@ -1,0 +1,14 @@
+.timelines { display: grid; grid-template-columns: 1fr 1fr; gap: 0.8rem 1.5rem; --chart-height: 7.5rem; --axis-width: 3rem }
+figure { min-width: 0; margin: 0 }
+figcaption { color: var(--muted-foreground); font-size: 0.82rem; font-variant-numeric: tabular-nums }
+figcaption strong { margin-right: 0.3rem; color: var(--foreground) }
+
+.scrubber { cursor: col-resize; touch-action: pan-y }
+#timeline-crowding { --tone: var(--dying); --wash: 0.1 }
+#timeline-slenderness { --tone: var(--slender); --wash: 0.25 }
+.over { fill: var(--tone); opacity: var(--wash) }
+.limit { stroke: var(--tone); stroke-width: 1.5 }
+
+@media (width < 44rem) {
+  .timelines { grid-template-columns: 1fr }
+}

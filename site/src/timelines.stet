@@ -1,0 +1,87 @@
+// Each measure of the stand against its age. A press on any of them picks the year that's shown.
+import ./axes { Axis, Frame, Spot, points }
+import ./chart { Chart, Pin }
+import ./flags { Period }
+import ./measures { Measure, Reading }
+import ./planner
+import ./viewing
+
+pub view Timelines() {
+  <div class="timelines">
+    for measure in Measure.all { <Timeline measure={measure}/> }
+  </div>
+}
+
+// The level that a measure should stay under, and the periods in which it doesn't.
+fn limit_of(measure: Measure) -> (F64, List<Period>)? {
+  match measure {
+    :crowding => (100.0, planner.forecast.flags.dying)
+    :slenderness => (F64(planner.current.limits.slenderness), planner.forecast.flags.slender)
+    :thickness | :timber => none
+  }
+}
+
+fn frame_for(measure: Measure, readings: [Reading]) -> Frame {
+  var values = readings.map(reading => reading.value)
+  if limit_of(measure) is some((limit, _)) { values.push(limit) }
+  values.sort()
+  Frame {
+    x: Axis.linear(0.0, F64(planner.current.schedule.harvest_age), 10),
+    y: Axis.linear(values[0], values[values.size - 1] * 1.02, 5),
+  }
+}
+
+view Timeline(measure: Measure) {
+  live planned = measure.readings(planner.forecast)
+  live unthinned = measure.readings(planner.unthinned)
+  live frame = frame_for(measure, @planned + @unthinned)
+  live site = planner.forecast.site
+  live now = measure.of(@site, viewing.year.standing, viewing.year.height)
+  var is_pressed = false
+
+  fn show_year_under(event: PointerEvent) {
+    viewing.show(@frame.x.value(100.0 * event.x / event.width).round().to_int_clamped())
+  }
+
+  <figure>
+    <figcaption>
+      <strong>{measure.label}</strong>" {measure.describe(@site, viewing.year)}"
+    </figcaption>
+    <Chart
+      id="timeline-{measure.name}"
+      class="scrubber"
+      frame={@frame}
+      label="{measure.label} against age"
+      x_title="Age (years)"
+      on.pointerdown={@is_pressed = event.button == 0}
+      on.pointermove={if @is_pressed { show_year_under(event) }}
+      on.pointerup={@is_pressed = false}
+      on.pointercancel={@is_pressed = false}
+      on.click={show_year_under(event)}
+    >
+      view lines() {
+        if limit_of(measure) is some((limit, periods)) {
+          <Limit frame={@frame} limit={limit} periods={periods}/>
+        }
+        <polyline class="unthinned-line" points={line(@frame, @unthinned)}/>
+        <polyline class="plan-line" points={line(@frame, @planned)}/>
+      }
+      <Pin class="now" spot={@frame.spot(F64(viewing.age), @now)}/>
+    </Chart>
+  </figure>
+}
+
+view Limit(frame: Frame, limit: F64, periods: [Period]) {
+  for period in periods {
+    left = frame.x.percent(F64(period.first - 1))
+    <rect class="over" x={left} width={frame.x.percent(F64(period.last)) - left} height="100"/>
+  }
+
+  start = frame.spot(0.0, limit)
+
+  <polyline class="limit" points={points([start, Spot { ..start, x: 100.0 }])}/>
+}
+
+fn line(frame: Frame, readings: [Reading]) -> Text {
+  points(readings.map(reading => frame.spot(F64(reading.age), reading.value)))
+}

@@ -1,0 +1,39 @@
+import test_tabs { css, open_tab }
+import ./helpers { drawn, number, point_to }
+
+with test_tabs
+
+test "each timeline, read against its own ticks, ends at the final year's figures" {
+  tab = open_tab("/")
+  ends = [
+    ("crowding", 99.9, 113.5), ("thickness", 30.37, 23.95), ("slenderness", 80.7, 102.3),
+    ("timber", 560.2, 579.9),
+  ]
+  for (name, planned, unthinned) in ends {
+    ticks = tab.texts(css("#timeline-{name} .y-tick")).map(tick => number(tick))
+    (low, high) = (ticks[0], ticks[ticks.size - 1])
+    for (kind, expected) in [("plan", planned), ("unthinned", unthinned)] {
+      (x, y) = drawn(tab, "#timeline-{name} .{kind}-line").last() else panic("it has no points")
+      expect x == 100.0 and (high - (high - low) * y / 100.0).is_near(expected, 0.1)
+    }
+  }
+}
+
+test "the crowded years are shaded, under a line at the limit" {
+  tab = open_tab("/")
+  expect tab.attribute(css("#timeline-crowding .over"), "x") == "50"
+  expect tab.attribute(css("#timeline-crowding .over"), "width") == "30"
+  expect tab.texts(css("#timeline-crowding .y-tick")) == ["0", "50", "100", "150"]
+  expect drawn(tab, "#timeline-crowding .limit") == [(0.0, 33.33), (100.0, 33.33)]
+  expect tab.count(css("#timeline-slenderness .over")) == 2
+}
+
+test "dragging along a timeline picks the year, and hovering doesn't" {
+  tab = open_tab("/")
+  point_to(tab, "#timeline-timber", (10.0, 50.0))
+  tab.pointer_down()
+  point_to(tab, "#timeline-timber", (50.0, 50.0))
+  tab.pointer_up()
+  point_to(tab, "#timeline-timber", (90.0, 50.0))
+  expect tab.is_visible("The stand at age 30")
+}
