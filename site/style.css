@@ -48,11 +48,13 @@ main {
   background: var(--card);
 }
 
+.panel > header { display: flex; flex-wrap: wrap; align-items: center; gap: 0.4rem }
+.panel > header h2 { margin-right: auto }
 .panel h2 { margin: 0; font-size: 1.05rem }
 .hint { margin: 0.2rem 0 0.5rem; color: var(--muted-foreground); font-size: 0.8rem }
 .setup { display: grid; grid-area: setup; align-content: start; gap: var(--gutter) }
 .heights { --axis-width: 1.4rem; --chart-height: 11rem; --knob-inset: 0.62rem }
-.timber { grid-area: timber }
+.timber { grid-area: timber; --background: var(--card) }
 .decades { grid-area: decades }
 .year { grid-area: year }
 .sawtooth { grid-area: sawtooth; --chart-height: clamp(19rem, 100vh - 27rem, 34rem) }

@@ -1,11 +1,11 @@
 import widgets/toasts
-import ./harvest_table { HarvestTable }
 import ./height_chart { HeightChart }
 import ./outcome { Checks, Figures }
 import ./planner
 import ./plot_form { PlotForm }
 import ./sawtooth_chart { SawtoothChart }
 import ./sliders { AssumptionSliders, LimitSliders }
+import ./timber_panel { TimberPanel }
 import ./timelines { Timelines }
 import ./year_panel { YearPanel }
 
@@ -58,10 +58,7 @@ view Page() {
         </p>
         <Timelines/>
       </section>
-      <section class="panel timber">
-        <h2>"Timber by year"</h2>
-        <HarvestTable/>
-      </section>
+      <section class="panel timber"><TimberPanel/></section>
     </main>
     <toasts.ToastList/>
   </div>

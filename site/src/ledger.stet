@@ -1,5 +1,7 @@
 // A forecast as the rows of a table.
+import csv
 import fields { Fields }
+import ./flags { Flags }
 import ./plan { Forecast }
 import ./schedule { Schedule }
 import ./stand { Year }
@@ -41,4 +43,88 @@ pub fn harvests(schedule: Schedule, forecast: Forecast) -> List<Harvest> {
   })
 
   rows
+}
+
+// Trunks are measured before any cut, and trees are counted after it.
+pub data YearRow {
+  age: Int,
+  height: F64,
+  diameter: F64,
+  slenderness: Int,
+  standing: Int,
+  felled: Int,
+  dead: Int,
+  timber: F64,
+  flags: Text,
+}
+
+pub YearRow is Fields
+
+// Returns a row for each year. The last has the final harvest, which leaves nothing standing.
+pub fn year_rows(forecast: Forecast) -> List<YearRow> {
+  claim result.size == forecast.years.size
+  claim every age, row in result {
+    spec year = forecast.years[age]
+    row.standing + row.felled + row.dead
+      == year.standing.count + year.total_felled + year.total_dead
+  }
+
+  forecast.years.map(year => year_row(forecast, year))
+}
+
+fn year_row(forecast: Forecast, year: Year) -> YearRow {
+  row = YearRow {
+    age: year.age,
+    height: year.height,
+    diameter: year.before_cut.diameter,
+    slenderness: year.before_cut.slenderness(year.height),
+    standing: year.standing.count,
+    felled: year.total_felled,
+    dead: year.total_dead,
+    timber: forecast.cut_timber(year),
+    flags: flag_names(forecast.flags, year.age).join(", "),
+  }
+
+  if year.age < forecast.final_year().age { return row }
+  YearRow {
+    ..row,
+    standing: 0,
+    felled: row.felled + row.standing,
+    timber: forecast.standing_timber(year),
+  }
+}
+
+fn flag_names(flags: Flags, age: Int) -> List<Text> {
+  var names = List<Text>()
+  if flags.dying.any(period => period.has(age)) { names.push("Crowded") }
+  if flags.slender.any(period => period.has(age)) { names.push("Slender") }
+  if flags.heavy_ages.has(age) { names.push("Heavy cut") }
+  names
+}
+
+// Each of a YearRow's fields, in order, with its heading.
+pub const year_headings: List<(Text, Text)> = [
+  ("age", "Age"),
+  ("height", "Height (m)"),
+  ("diameter", "Trunks (cm)"),
+  ("slenderness", "Slenderness"),
+  ("standing", "Standing"),
+  ("felled", "Felled"),
+  ("dead", "Dead"),
+  ("timber", "Timber cut (m³)"),
+  ("flags", "Flags"),
+]
+
+pub fn spreadsheet(rows: [YearRow]) -> Text {
+  var sheet = csv.Writer.for_people(',')
+  sheet.write_row(year_headings.map(heading => heading.1))
+  for row in rows {
+    sheet.write_row([
+      "{row.age}", row.height.to_fixed(1), row.diameter.to_fixed(1), "{row.slenderness}",
+      "{row.standing}", "{row.felled}", "{row.dead}", row.timber.to_fixed(1), row.flags,
+    ])
+  }
+
+  // Without this mark, Excel wouldn't read the file as UTF-8.
+  "\u{feff}{sheet.take_text()}"
 }
