@@ -1,4 +1,5 @@
 import widgets/toasts
+import widgets/tooltips
 import ./height_chart { HeightChart }
 import ./outcome { Checks, Figures }
 import ./planner
@@ -7,16 +8,18 @@ import ./sawtooth_chart { SawtoothChart }
 import ./sliders { AssumptionSliders, LimitSliders }
 import ./timber_panel { TimberPanel }
 import ./timelines { Timelines }
+import ./toolbar { Toolbar }
 import ./year_panel { YearPanel }
 
 view Page() {
-  <div class="page" on.keydown.escape={planner.drop_draft()}>
+  <div class="page" on.keydown={toolbar.press(event)}>
     <header class="masthead">
       <img src="/icon.svg" alt="" width="44" height="44"/>
       <hgroup>
         <h1>"Cedar Thinning Sawtooth"</h1>
         <p>"Fell some trees so that the others thicken. When, and how many?"</p>
       </hgroup>
+      <Toolbar/>
     </header>
     <main>
       <Figures/>
@@ -61,5 +64,6 @@ view Page() {
       <section class="panel timber"><TimberPanel/></section>
     </main>
     <toasts.ToastList/>
+    <tooltips.Tooltips/>
   </div>
 }

@@ -1,19 +1,25 @@
 // The plan that's on the page, and what follows from it. While something is being dragged, the
 // page shows a draft, which either becomes the plan or is dropped.
 import page { Rect }
+import storage
+import extra/undo { History }
 import ./axes { Spot }
 import ./grab { Grab }
 import ./plan { Plan }
 import ./schedule { Schedule }
 
-pub var settled = Plan.example()
+live saved = storage.slot("cedar-thinning-plan", Plan.example(), on.outside_change: start_afresh())
+var history = History<Plan>.new()
 var draft: Plan? = none
 var held: Grab? = none
 
+pub live settled = @saved.value
 pub live current = @draft else @settled
 pub live forecast = @current.forecast()
 pub live unthinned = @current.unthinned().forecast()
 pub live is_dragging = @held is not none
+pub live can_undo = @history.can_undo()
+pub live can_redo = @history.can_redo()
 
 pub fn preview(changed: Plan) { @draft = changed }
 
@@ -23,9 +29,31 @@ pub fn drop_draft() {
   @held = none
 }
 
+// Saves a plan, as one step that can be undone.
 pub fn settle(take changed: Plan) {
   drop_draft()
-  @settled = changed
+  if changed == @settled { return }
+  @history.record(@settled)
+  @saved.set(changed)
+}
+
+// In the middle of a drag, this takes back only the drag.
+pub fn undo() {
+  var restored = copy @settled
+  if @current == restored and @history.undo(edit restored) { @saved.set(restored) }
+  drop_draft()
+}
+
+pub fn redo() {
+  var restored = copy @settled
+  if @history.redo(edit restored) { @saved.set(restored) }
+  drop_draft()
+}
+
+// Another tab has saved a plan, which an older draft or an undo would erase.
+fn start_afresh() {
+  drop_draft()
+  @history.clear()
 }
 
 pub fn preview_schedule(schedule: Schedule) { preview(Plan { ..@current, schedule }) }

@@ -1,0 +1,71 @@
+import test_tabs { css, open_tab }
+import ./helpers { cuts_shown, enter, example_cuts, point_to, take_hold }
+
+with test_tabs
+
+test "a whole drag is one step to undo, and a mere click is none" {
+  tab = open_tab("/")
+  tab.click(css("#cut-2"))
+  expect tab.is_disabled("Undo")
+  take_hold(tab, css("#cut-2"))
+  point_to(tab, "#sawtooth", (60.0, 62.0))
+  point_to(tab, "#sawtooth", (50.0, 60.0))
+  tab.pointer_up()
+  dragged = cuts_shown(tab)
+  tab.press("ctrl+z")
+  expect cuts_shown(tab) == example_cuts and tab.is_disabled("Undo")
+  tab.click("Redo")
+  expect cuts_shown(tab) == dragged and dragged != example_cuts
+}
+
+test "undo in the middle of a drag takes back only the drag" {
+  tab = open_tab("/")
+  tab.click("Remove thinning 1")
+  take_hold(tab, css("#cut-1"))
+  point_to(tab, "#sawtooth", (50.0, 60.0))
+  tab.press("ctrl+z")
+  point_to(tab, "#sawtooth", (52.0, 62.0))
+  tab.pointer_up()
+  expect cuts_shown(tab) == example_cuts[1..]
+}
+
+test "starting over can be undone, and the form follows" {
+  tab = open_tab("/")
+  enter(tab, "Trees", "42")
+  tab.click("Start over")
+  expect tab.value("Trees") == "30"
+  tab.click("Undo")
+  expect tab.value("Trees") == "42"
+  tab.reload()
+  expect tab.value("Trees") == "42" and tab.is_visible("4,200 trees planted")
+}
+
+test "another tab's change ends a drag here, and can't be undone from here" {
+  first = open_tab("/")
+  second = open_tab("/")
+  first.click("Rich")
+  take_hold(first, css("#cut-2"))
+  point_to(first, "#sawtooth", (50.0, 60.0))
+  second.click("Remove thinning 3")
+  point_to(first, "#sawtooth", (52.0, 62.0))
+  first.pointer_up()
+  expect cuts_shown(first) == example_cuts[..2] and cuts_shown(second) == example_cuts[..2]
+  expect first.is_disabled("Undo")
+}
+
+test "a saved plan that breaks a rule gives way to the example" {
+  tab = open_tab("/")
+  tab.click("Remove thinning 3")
+  text = tab.stored(:local, "cedar-thinning-plan") else panic("nothing was saved")
+  tab.store(:local, "cedar-thinning-plan", text.replace(`"age":22`, `"age":16`))
+  tab.reload()
+  expect cuts_shown(tab) == example_cuts
+}
+
+test "the page goes on working when the browser can't save" {
+  tab = open_tab("/")
+  tab.set_storage_full(true)
+  tab.press_in(css("#cut-2"), "left")
+  tab.press("left")
+  expect cuts_shown(tab)[2] == "46 yr −30%"
+}
