@@ -55,9 +55,11 @@ view Timeline(measure: Measure) {
       x_title="Age (years)"
       on.pointerdown={@is_pressed = event.button == 0}
       on.pointermove={if @is_pressed { show_year_under(event) }}
-      on.pointerup={@is_pressed = false}
+      on.pointerup={
+        if @is_pressed { show_year_under(event) }
+        @is_pressed = false
+      }
       on.pointercancel={@is_pressed = false}
-      on.click={show_year_under(event)}
     >
       view lines() {
         if limit_of(measure) is some((limit, periods)) {
