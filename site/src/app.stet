@@ -1,10 +1,10 @@
 import widgets/toasts
 import widgets/tooltips
 import ./height_chart { HeightChart }
-import ./outcome { Checks, Figures }
+import ./outcome { Figures }
 import ./planner
 import ./plot_form { PlotForm }
-import ./sawtooth_chart { SawtoothChart }
+import ./sawtooth_panel { SawtoothPanel }
 import ./sliders { AssumptionSliders, LimitSliders }
 import ./timber_panel { TimberPanel }
 import ./timelines { Timelines }
@@ -23,14 +23,7 @@ view Page() {
     </header>
     <main>
       <Figures/>
-      <section class="panel sawtooth">
-        <h2>"The sawtooth"</h2>
-        <p class="hint">
-          "Drag the knobs to keep the path under the red line. Click the path to add a thinning."
-        </p>
-        <SawtoothChart/>
-        <Checks/>
-      </section>
+      <section class="panel sawtooth"><SawtoothPanel/></section>
       <section class="panel year"><YearPanel/></section>
       <div class="setup">
         <section class="panel">

@@ -1,0 +1,28 @@
+import test_tabs { css, open_tab }
+import ./helpers { cuts_shown, enter, example_cuts, figures }
+
+with test_tabs
+
+test "a suggested plan passes all three checks, and can be undone" {
+  tab = open_tab("/")
+  tab.double_click("Suggest a plan")
+  expect tab.texts(css(".checks strong")) == ["Under the line", "Sturdy trunks", "No heavy cut"]
+  expect figures(tab)[2..] == ["0 trees", "0 years"]
+    and tab.is_visible("This plan raises no flags.")
+  tab.click("Undo")
+  expect cuts_shown(tab) == example_cuts
+}
+
+test "a suggestion that leaves flags says so" {
+  tab = open_tab("/")
+  enter(tab, "Heaviest thinning", "5")
+  tab.click("Suggest a plan")
+  expect tab.has_text(css(".toast"), "too tight") and tab.count(css(".checks .heavy")) == 0
+}
+
+test "an added thinning comes before the trouble, and keeps within the chosen share" {
+  tab = open_tab("/")
+  enter(tab, "Heaviest thinning", "20")
+  tab.click("Add a thinning")
+  expect cuts_shown(tab) == ["16 yr −30%", "22 yr −30%", "30 yr −20%", "48 yr −30%"]
+}
