@@ -1,3 +1,4 @@
+import widgets/dialog
 import widgets/toasts
 import widgets/tooltips
 import ./height_chart { HeightChart }
@@ -56,6 +57,7 @@ view Page() {
       </section>
       <section class="panel timber"><TimberPanel/></section>
     </main>
+    <dialog.ConfirmDialog/>
     <toasts.ToastList/>
     <tooltips.Tooltips/>
   </div>

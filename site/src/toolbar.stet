@@ -1,6 +1,7 @@
 // The commands that act on the plan as a whole.
 import icons { Icon }
 import widgets/shortcuts { Command }
+import ./links
 import ./plan { Plan }
 import ./planner
 
@@ -52,5 +53,6 @@ pub view Toolbar() {
     >
       <Icon name={icons.rotate_ccw}/>"Start over"
     </button>
+    <button on.click={links.copy_link()}><Icon name={icons.link}/>"Copy link"</button>
   </div>
 }
