@@ -3,6 +3,7 @@ import icons { Icon }
 import ./grove { Grove }
 import ./measures { Measure }
 import ./planner
+import ./rings { Rings }
 import ./viewing
 import ./words { tenths }
 
@@ -14,6 +15,7 @@ pub view YearPanel() {
   <Player/>
   <Tally/>
   <Measures/>
+  <Rings/>
 }
 
 view Player() {

@@ -1,5 +1,5 @@
 import test_tabs { css, open_tab, wait }
-import ./helpers { enter }
+import ./helpers { enter, number }
 
 with test_tabs
 
@@ -47,4 +47,14 @@ test "the picture has a tree, a stump or a dead trunk for each hundredth of the 
   expect [".crown", ".stump", ".snag"].map(kind => tab.count(css(kind))) == [100, 0, 0]
   tab.type("Age shown", "40")
   expect [".crown", ".stump", ".snag"].map(kind => tab.count(css(kind))) == [46, 51, 3]
+}
+
+test "the two logs are drawn to one scale" {
+  tab = open_tab("/")
+  tab.type("Age shown", "30")
+  expect tab.texts(css(".logs figcaption")) == ["Your plan 21.7 cm", "Never thinned 18.2 cm"]
+  for (place, diameter) in [(1, 21.74), (2, 18.15)] {
+    radius = tab.attribute(css(".logs figure:nth-child({place}) .bark"), "r") else ""
+    expect number(radius).is_near(50.0 * diameter / 30.37, 0.02)
+  }
 }

@@ -1,0 +1,40 @@
+// The end of an average log, with and without the thinnings, in the year that's being looked at.
+import ./planner
+import ./stand { Year }
+import ./viewing
+import ./words { tenths }
+
+const years_per_ring = 5
+
+// Both logs are drawn to one scale, at which the thicker one just fits by the final harvest.
+live widest = max(
+  planner.forecast.final_year().standing.diameter,
+  planner.unthinned.final_year().standing.diameter,
+)
+
+pub view Rings() {
+  <div class="logs">
+    <LogEnd years={planner.forecast.years} name="Your plan"/>
+    <LogEnd years={planner.unthinned.years} name="Never thinned"/>
+  </div>
+}
+
+view LogEnd(years: [Year], name: Str) {
+  now = years.get(viewing.age) else return
+
+  <figure>
+    <svg
+      viewBox="-52 -52 104 104"
+      role="img"
+      aria-label="A trunk, with a ring every {years_per_ring} years"
+    >
+      <circle class="bark" r={radius(now)}/>
+      for age in years_per_ring..now.age by years_per_ring {
+        <circle class="ring" r={radius(years[age])}/>
+      }
+    </svg>
+    <figcaption>"{name} "<strong>"{tenths(now.standing.diameter)} cm"</strong></figcaption>
+  </figure>
+}
+
+fn radius(year: Year) -> F64 { 50.0 * year.standing.diameter / @widest }
