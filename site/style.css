@@ -6,6 +6,7 @@
   --font-heading: "Iowan Old Style", "Palatino Linotype", Palatino, Georgia, serif;
   --radius: 8px;
   --gutter: 0.75rem;
+  --background: var(--card);
   --paper: light-dark(#f4f0e6, #131612);
   --grid: light-dark(#3c321414, #ffffff14);
 
@@ -53,13 +54,35 @@ main {
 .panel > header { display: flex; flex-wrap: wrap; align-items: center; gap: 0.4rem }
 .panel > header h2 { margin-right: auto }
 .panel h2 { margin: 0; font-size: 1.05rem }
-.hint { margin: 0.2rem 0 0.5rem; color: var(--muted-foreground); font-size: 0.8rem }
+.caveat { max-width: 46rem; margin: 1.2rem auto 0; color: var(--muted-foreground); font-size: 0.82rem; text-align: center }
+.hint { margin: 0.3rem 0 0.5rem; color: var(--muted-foreground); font-size: 0.8rem }
 .setup { display: grid; grid-area: setup; align-content: start; gap: var(--gutter) }
 .heights { --axis-width: 1.4rem; --chart-height: 11rem; --knob-inset: 0.62rem }
-.timber { grid-area: timber; --background: var(--card) }
+.timber { grid-area: timber }
 .decades { grid-area: decades }
 .year { grid-area: year }
-.sawtooth { grid-area: sawtooth; --chart-height: clamp(19rem, 100vh - 27rem, 34rem) }
+.sawtooth { grid-area: sawtooth; --chart-height: min(clamp(26rem, 100vh - 29rem, 36rem), 85vw) }
+
+@media (width < 76rem) {
+  main {
+    grid-template:
+      "setup figures" auto
+      "setup sawtooth" auto
+      "setup year" 1fr
+      "decades decades" auto
+      "timber timber" auto
+      / 18rem minmax(0, 1fr);
+  }
+}
+
+@media (width < 58rem) {
+  main { grid-template: "figures" "sawtooth" "year" "setup" "decades" "timber" / minmax(0, 1fr) }
+  .setup { grid-template-columns: repeat(auto-fit, minmax(min(18.5rem, 100%), 1fr)) }
+}
+
+@media (width < 30rem) {
+  .sawtooth > header h2 { width: 100% }
+}
 
 /* Lines that several charts draw, and their legends */
 

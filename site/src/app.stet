@@ -57,6 +57,11 @@ view Page() {
       </section>
       <section class="panel timber"><TimberPanel/></section>
     </main>
+    <footer class="caveat">
+      "This is a simple model of a stand whose trees are all one age. "
+      "Its starting numbers are plausible for planted cedar, but aren't fitted to any real forest, so check them against your own stands before you fell anything. "
+      "Slender trunks are flagged, but no storm damage is counted."
+    </footer>
     <dialog.ConfirmDialog/>
     <toasts.ToastList/>
     <tooltips.Tooltips/>

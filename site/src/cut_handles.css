@@ -15,5 +15,6 @@
   white-space: nowrap;
 }
 
+.near-left .tag { right: auto; left: 1.45rem }
 .heavy .tag { background: var(--heavy); color: var(--card) }
 .harvest .tag { top: 0.38rem; right: 2rem }

@@ -29,6 +29,7 @@ view CutHandle(saw: Sawtooth, index: Size, cut: Cut) {
     id="cut-{index}"
     class="cut"
     class.heavy={@is_heavy}
+    class.near-left={saw.spot(year.standing).x < 15.0}
     aria-label="Thinning at age {cut.age}, {cut.percent}%"
     aria-describedby="sawtooth-keys"
     spot={saw.spot(year.standing)}

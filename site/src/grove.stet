@@ -31,7 +31,13 @@ pub view Grove() {
       }
       <Ruler/>
     </svg>
-    <figcaption>"Each tree or stump is about 1% of those planted."</figcaption>
+    <figcaption>
+      if viewing.is_at_end {
+        "This is the eve of the final harvest."
+      } else {
+        "Each tree or stump is about 1% of those planted."
+      }
+    </figcaption>
   </figure>
 }
 

@@ -12,7 +12,7 @@ live timetable = planner.current.schedule
 
 pub view HarvestTable() {
   live columns = [
-    column("name", "Cut", has_data: false),
+    column("name", "Cut", width: 150, has_data: false),
     column("age", "Age", sortable: false),
     column("percent", "Share (%)", sortable: false),
     column("trees", "Trees felled", sortable: false),

@@ -1,5 +1,9 @@
 .plot-fields { display: grid; grid-template-columns: repeat(3, minmax(0, 1fr)); gap: 0.5rem }
 .plot-fields label { font-size: 0.8rem }
 .plot-fields input { width: 100%; min-width: 0 }
-.complaint, .planted { margin: 0.5rem 0 0; font-size: 0.82rem }
+
+/* The answer changes as a field is left. If its height did too, that click would miss its target. */
+.answer { display: grid; align-content: center; min-height: 3lh; margin-top: 0.5rem; font-size: 0.78rem; line-height: 1.3 }
+.answer p { margin: 0; line-height: inherit }
+.planted strong { font-size: 1rem }
 .complaint { color: var(--dying) }

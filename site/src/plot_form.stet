@@ -50,11 +50,12 @@ pub view PlotForm() {
     <label>"Plot (m²)" <input inputmode="numeric" value={edit @square_meters}/></label>
     <label>"Stand (ha)" <input inputmode="decimal" value={edit @hectares}/></label>
   </form>
-  if not @complaint.is_empty() {
-    <p class="complaint" role="alert">"{@complaint} The last good count is still in use."</p>
-  }
-  <p class="planted">
-    <strong>"{trees(@site.planted)} planted"</strong>
-    ", {whole(@site.per_hectare(@site.planted))} per hectare"
-  </p>
+  <div class="answer">
+    if @complaint.is_empty() {
+      <p class="planted"><strong>"{trees(@site.planted)} planted"</strong></p>
+      <p class="planted">"{whole(@site.per_hectare(@site.planted))} per hectare"</p>
+    } else {
+      <p class="complaint" role="alert">"{@complaint} The last good count is still in use."</p>
+    }
+  </div>
 }

@@ -12,7 +12,7 @@ test "a plot count is scaled up to the stand, by way of entries that make no sen
   enter(tab, "Trees", "194")
   enter(tab, "Stand (ha)", "2.4")
   expect tab.count(css(".complaint")) == 0
-  expect tab.texts(css(".planted")) == ["5,820 trees planted, 2,425 per hectare"]
+  expect tab.texts(css(".planted")) == ["5,820 trees planted", "2,425 per hectare"]
   expect figures(tab) == ["1,815 m³", "32.6 cm", "249 trees", "0 years"]
 }
 
@@ -28,4 +28,11 @@ test "an entry that can't be used is explained, and the plan stays as it was" {
   enter(tab, field, text)
   expect tab.has_text(css(".complaint"), advice)
   expect figures(tab) == example_figures
+}
+
+test "a click that leaves a field lands, whatever the form then has to say" {
+  tab = open_tab("/")
+  tab.type("Stand (ha)", each("1000", "0"))
+  tab.click("Rich")
+  expect tab.texts(css(".grounds [aria-pressed=true]")) == ["Rich"]
 }

@@ -105,11 +105,13 @@ view PathGrip() {
   />
 }
 
-// Time runs along the path, so every tenth year is marked on it.
+// Time runs along the path, so every tenth year is marked on it, unless a knob would be in the way.
 view Decades() {
   for age in 10..@years.size - 1 by 10 {
-    if not @years[age].is_thinned() {
-      <Pin class="decade" spot={@saw.spot(@years[age].standing)}><span>"{age} yr"</span></Pin>
+    if not @years[age - 3..=age + 1].any(year => year.is_thinned()) {
+      <Pin class="decade wide-only" spot={@saw.spot(@years[age].standing)}>
+        <span>"{age} yr"</span>
+      </Pin>
     }
   }
 }

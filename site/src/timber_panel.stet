@@ -42,8 +42,18 @@ fn download() {
   Files.download(File([spreadsheet(year_rows(planner.forecast))], "cedar-thinning.csv"))
 }
 
+table width_of(field: Str) -> data_table.Width {
+  "age"                            => 64
+  "timber"                         => 130
+  "flags"                          => 210
+  "standing" or "felled" or "dead" => 88
+  else                             => 104
+}
+
 view YearTable() {
-  live columns = year_headings.map(((field, heading)) => data_table.column(field, heading))
+  live columns = year_headings.map(
+    ((field, heading)) => data_table.column(field, heading, width: width_of(field))
+  )
   live table = data_table.table(
     year_rows(planner.forecast),
     row => "{row.age}",

@@ -6,7 +6,7 @@ pub var is_playing = false
 
 pub live age = @chosen_age.clamp(0, planner.current.schedule.harvest_age)
 pub live year = planner.forecast.years[@age]
-live is_at_end = @age == planner.current.schedule.harvest_age
+pub live is_at_end = @age == planner.current.schedule.harvest_age
 
 pub fn show(wanted: Int) {
   @is_playing = false

@@ -1,5 +1,7 @@
 h2 { font-variant-numeric: lining-nums tabular-nums }
 
+.halves { display: grid; grid-template-columns: repeat(auto-fit, minmax(15rem, 1fr)); align-items: center; gap: 0 1.5rem }
+
 .player { display: flex; align-items: center; gap: 0.7rem; margin: 0.6rem 0 0.8rem }
 .player input { flex: 1; min-width: 0 }
 

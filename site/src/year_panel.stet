@@ -11,11 +11,10 @@ live site = planner.forecast.site
 
 pub view YearPanel() {
   <h2>"The stand at age {viewing.age}"</h2>
-  <Grove/>
-  <Player/>
-  <Tally/>
-  <Measures/>
-  <Rings/>
+  <div class="halves">
+    <div><Grove/><Player/></div>
+    <div><Tally/><Measures/><Rings/></div>
+  </div>
 }
 
 view Player() {
