@@ -44,15 +44,20 @@ fn download() {
 
 table width_of(field: Str) -> data_table.Width {
   "age"                            => 64
-  "timber"                         => 130
-  "flags"                          => 210
-  "standing" or "felled" or "dead" => 88
+  "timber"                         => 150
+  "flags"                          => 200
+  "standing" or "felled" or "dead" => 96
   else                             => 104
 }
 
 view YearTable() {
   live columns = year_headings.map(
-    ((field, heading)) => data_table.column(field, heading, width: width_of(field))
+    ((field, heading)) => data_table.column(
+      field,
+      heading,
+      sortable: field is "age" | "timber",
+      width: width_of(field),
+    )
   )
   live table = data_table.table(
     year_rows(planner.forecast),
