@@ -94,3 +94,25 @@ test "the arrow keys move a cut and the final harvest" {
   tab.press_in("Final harvest at age 60", "shift+right")
   expect tab.is_focused("Final harvest at age 65")
 }
+
+test "a press with Control, which opens a menu on a Mac, starts no drag" {
+  tab = open_tab("/")
+  tab.key_down("ctrl")
+  take_hold(tab, third_cut)
+  tab.key_up("ctrl")
+  point_to(tab, "#sawtooth", (50.0, 60.0))
+  expect cuts_shown(tab) == example_cuts
+}
+
+test "a finger drags a knob, and a tap on the path adds a cut" {
+  tab = open_tab("/")
+  tab.finger_down(css("#cut-2"), 16.0, 16.0)
+  tab.finger_move(css("#cut-2"), 16.0, 46.0)
+  tab.finger_up()
+  expect cuts_shown(tab)[2] != example_cuts[2]
+  box = tab.bounding_box(css("#sawtooth"))
+  (x, y) = on_sawtooth(10.34, 3000.0)
+  tab.finger_down(css("#sawtooth"), box.width * x / 100.0, box.height * y / 100.0)
+  tab.finger_up()
+  expect cuts_shown(tab)[0] == "10 yr −25%"
+}

@@ -38,6 +38,7 @@ pub view Handle(
     on.pointermove={on.move(planner.follow(event) else return)}
     on.pointerup={planner.release(event)}
     on.pointercancel={planner.abandon(event)}
+    on.lostpointercapture={planner.abandon(event)}
     on.keydown={
       if event.key is "Delete" | "Backspace" and not event.repeat { on.remove() }
       on.nudge(nudge_for(event) else return)

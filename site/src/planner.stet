@@ -62,7 +62,8 @@ pub fn reschedule(schedule: Schedule) { settle(Plan { ..@current, schedule }) }
 
 // Begins a drag. Returns false if it's not the main button, or if another pointer is dragging.
 pub fn hold(press: PointerEvent, origin: Spot, area: Rect) -> ignorable Bool {
-  if press.button != 0 or @is_dragging { return false }
+  // On a Mac, a press with Control opens a menu, and is never reported as released.
+  if press.button != 0 or press.ctrl or @is_dragging { return false }
   @held = Grab { press, origin, area }
   true
 }

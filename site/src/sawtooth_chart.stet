@@ -101,6 +101,7 @@ view PathGrip() {
     on.pointermove={move(event)}
     on.pointerup={if planner.release(event) { Window.focus("cut-{@added}") }}
     on.pointercancel={planner.abandon(event)}
+    on.lostpointercapture={planner.abandon(event)}
     on.pointerleave={@offered_age = none}
   />
 }
