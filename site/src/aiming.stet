@@ -39,8 +39,14 @@ fn nearest_age(saw: Sawtooth, years: [Year], spot: Spot) -> Int? {
 }
 
 fn cut_leaving(saw: Sawtooth, year: Year, density: F64) -> Cut {
-  percent = 100.0 * (1.0 - density / saw.site.per_hectare(year.standing.count))
-  Cut { age: year.age, percent: percent.round().to_int_clamped(lightest_cut, heaviest_cut) }
+  count = year.standing.count
+  to_fell = F64(count) - density * saw.site.hectares
+  nearest = (100.0 * to_fell / F64(count)).round().to_int_clamped(lightest_cut, heaviest_cut)
+
+  // A cut rounds down to whole trees, so among a few trees the next percentage may come closer.
+  heavier = min(nearest + 1, heaviest_cut)
+  is_closer = distance(F64(count * heavier / 100), to_fell) < distance(F64(count * nearest / 100), to_fell)
+  Cut { age: year.age, percent: if is_closer { heavier } else { nearest } }
 }
 
 fn diameter_left(saw: Sawtooth, trees: Trees, cut: Cut) -> F64 {

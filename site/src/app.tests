@@ -1,4 +1,8 @@
+import json
 import test_tabs { css, open_tab }
+import ./helpers { enter, number }
+import ./plan { Plan }
+import ./schedule { Cut, Schedule }
 
 with test_tabs
 
@@ -8,4 +12,30 @@ test "the page fits a phone, a tablet and a laptop" {
     tab.resize(width, 800)
     expect not tab.overflows_horizontally(css("html"))
   }
+}
+
+test "the trees add up after any clicking and typing" {
+  set_time_limit(120s)
+  tab = open_tab("/")
+  for _ in 0..8 {
+    tab.run_random_steps(15)
+    counts = tab.texts(css(".tally b")).map(text => number(text.replace(",", "")))
+    expect counts[0] + counts[1] + counts[2] == counts[3]
+  }
+}
+
+test "the smallest and the largest stands are drawn, with the heaviest cut in every year" {
+  set_time_limit(120s)
+  (count, hectares, planted, crowns) =
+    each(("5", "0.01", "5", 20), ("120", "1000", "12,000,000", 1))
+  var schedule = Schedule(100)
+  for age in 0..100 { schedule = schedule.with_cut(Cut { age, percent: 80 }) }
+
+  tab = open_tab("/")
+  tab.store(:local, "cedar-thinning-plan", json.encode(Plan { ..Plan.example(), schedule }))
+  enter(tab, "Trees", count)
+  enter(tab, "Stand (ha)", hectares)
+  counts = tab.texts(css(".tally b"))
+  expect counts[0] == "1" and counts[3] == planted
+  expect tab.count(css(".cut")) == 95 and tab.count(css(".crown")) == crowns
 }

@@ -1,0 +1,69 @@
+import json
+import ./aiming { drag_cut, drag_harvest }
+import ./flags { Limits }
+import ./growth { Assumptions }
+import ./heights { Decimeters, HeightCurve, PointIndex }
+import ./plan { Plan }
+import ./plot { Hectares, Survey }
+import ./schedule { Cut, Percent, Schedule }
+
+type Count = Int where 5 <= it <= 120
+type Age = Int where 5 <= it <= 100
+
+// What someone could enter on the page.
+data Entries {
+  count: Count,
+  hectares: Hectares,
+  heights: List<(PointIndex, Decimeters)>,
+  cuts: List<(Age, Percent)>,
+  harvest_age: Age,
+  assumptions: Assumptions,
+  limits: Limits,
+}
+
+fn Entries.plan(self) -> Plan {
+  var curve = HeightCurve(:average), schedule = Schedule(100)
+  for (index, height) in @heights { curve = curve.with_point(index, height) }
+  for (age, percent) in @cuts { schedule = schedule.with_cut(Cut { age, percent }) }
+
+  Plan {
+    plot: Survey { count: @count, square_meters: 100, hectares: @hectares },
+    curve,
+    schedule: schedule.with_harvest_at(@harvest_age),
+    assumptions: @assumptions,
+    limits: @limits,
+  }
+}
+
+test "any plan's path is on the chart, from the first year that can be cut" (entries: Entries) {
+  forecast = entries.plan().forecast()
+  saw = Sawtooth { frame: frame_for(forecast), site: forecast.site }
+  expect saw.path(forecast.years[youngest_cut..]).all(spot => spot.is_inside())
+  expect 2 <= saw.frame.x.ticks.size <= 12 and 2 <= saw.frame.y.ticks.size <= 12
+}
+
+test "a knob that's dragged to where it already is changes nothing" (entries: Entries) {
+  plan = entries.plan()
+  forecast = plan.forecast()
+  saw = Sawtooth { frame: frame_for(forecast), site: forecast.site }
+  for index, cut in plan.schedule.cuts {
+    year = forecast.years[cut.age]
+    moved = Plan { ..plan, schedule: drag_cut(saw, plan.schedule, index, saw.spot(year.standing)) }
+    expect moved.forecast().final_year() == forecast.final_year()
+  }
+
+  expect drag_harvest(saw, plan.schedule, saw.spot(forecast.final_year().standing)) == plan.schedule
+}
+
+test "a drag can fell one tree of three, though 33% of them is none" {
+  plot = Survey { count: 5, square_meters: 100, hectares: 0.01 }
+  schedule =
+    Schedule(30).with_cut(Cut { age: 10, percent: 40 }).with_cut(Cut { age: 20, percent: 34 })
+  forecast = Plan { ..Plan.example(), plot, schedule }.forecast()
+  saw = Sawtooth { frame: frame_for(forecast), site: forecast.site }
+  expect drag_cut(saw, schedule, 1, saw.spot(forecast.years[20].standing)) == schedule
+}
+
+test "any plan reads back as it was saved" (entries: Entries) {
+  expect json.try_decode<Plan>(json.encode(entries.plan())) == entries.plan()
+}
