@@ -45,7 +45,8 @@ fn cut_leaving(saw: Sawtooth, year: Year, density: F64) -> Cut {
 
   // A cut rounds down to whole trees, so among a few trees the next percentage may come closer.
   heavier = min(nearest + 1, heaviest_cut)
-  is_closer = distance(F64(count * heavier / 100), to_fell) < distance(F64(count * nearest / 100), to_fell)
+  is_closer =
+    distance(F64(count * heavier / 100), to_fell) < distance(F64(count * nearest / 100), to_fell)
   Cut { age: year.age, percent: if is_closer { heavier } else { nearest } }
 }
 

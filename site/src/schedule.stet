@@ -86,6 +86,8 @@ pub fn Schedule.with_cut_moved(self, index: Size, wanted: Cut) -> Schedule {
 
   claim result.harvest_age == @harvest_age and result.cuts.size == @cuts.size
   claim result.cuts[index].percent == wanted.percent
+  spec room = @room_for(index)
+  claim if room.0 <= wanted.age <= room.1 { result.cuts[index].age == wanted.age }
   claim every other in 0..@cuts.size { other == index or result.cuts[other] == @cuts[other] }
 
   (first, last) = @room_for(index)

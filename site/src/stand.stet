@@ -36,6 +36,11 @@ pub fn grow(site: Site, schedule: Schedule) -> List<Year> {
     year.standing.count + year.total_felled + year.total_dead == site.planted
   }
 
+  // Each thinning is made in its own year, and no tree is felled in any other.
+  claim every age, year in result {
+    year.cut.count == year.before_cut.count * schedule.percent_at(age) / 100
+  }
+
   claim every age, year in result { identical(year, year_at(site, schedule, age)) }
 
   var years: List<Year> = [planting(site)]
@@ -101,6 +106,8 @@ fn next_year(site: Site, last: Year, percent: Int) -> Year {
     total_dead: last.total_dead + died,
   }
 }
+
+// The rest of this file proves that a change to the schedule never reaches back in time.
 
 spec fn year_at(site: Site, schedule: Schedule, age: Int) -> Year {
   require 0 <= age <= oldest_age
