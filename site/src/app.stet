@@ -3,7 +3,6 @@ import widgets/toasts
 import widgets/tooltips
 import ./height_chart { HeightChart }
 import ./outcome { Figures }
-import ./planner
 import ./plot_form { PlotForm }
 import ./sawtooth_panel { SawtoothPanel }
 import ./sliders { AssumptionSliders, LimitSliders }
@@ -14,40 +13,12 @@ import ./year_panel { YearPanel }
 
 view Page() {
   <div class="page" on.keydown={toolbar.press(event)}>
-    <header class="masthead">
-      <img src="/icon.svg" alt="" width="44" height="44"/>
-      <hgroup>
-        <h1>"Cedar Thinning Sawtooth"</h1>
-        <p>"Fell some trees so that the others thicken. When, and how many?"</p>
-      </hgroup>
-      <Toolbar/>
-    </header>
+    <Masthead/>
     <main>
       <Figures/>
       <section class="panel sawtooth"><SawtoothPanel/></section>
       <section class="panel year"><YearPanel/></section>
-      <div class="setup">
-        <section class="panel">
-          <h2>"Plot count"</h2>
-          <p class="hint">
-            "Count every tree that was planted in a sample plot, with stumps and dead ones."
-          </p>
-          <PlotForm/>
-        </section>
-        <section class="panel heights">
-          <h2>"Height growth"</h2>
-          <p class="hint">"Drag the points to your trees' height, in meters."</p>
-          <HeightChart/>
-        </section>
-        <section class="panel">
-          <h2>"Your limits"</h2>
-          <LimitSliders/>
-        </section>
-        <section class="panel">
-          <h2>"Growth assumptions"</h2>
-          <AssumptionSliders/>
-        </section>
-      </div>
+      <Setup/>
       <section class="panel decades">
         <h2>"Over the decades"</h2>
         <p class="hint">
@@ -59,11 +30,48 @@ view Page() {
     </main>
     <footer class="caveat">
       "This is a simple model of a stand whose trees are all one age. "
-      "Its starting numbers are plausible for planted cedar, but aren't fitted to any real forest, so check them against your own stands before you fell anything. "
+      "Its starting numbers are plausible for planted cedar, but aren't fitted to any real forest, "
+      "so check them against your own stands before you fell anything. "
       "Slender trunks are flagged, but no storm damage is counted."
     </footer>
     <dialog.ConfirmDialog/>
     <toasts.ToastList/>
     <tooltips.Tooltips/>
+  </div>
+}
+
+view Masthead() {
+  <header class="masthead">
+    <img src="/icon.svg" alt="" width="44" height="44"/>
+    <hgroup>
+      <h1>"Cedar Thinning Sawtooth"</h1>
+      <p>"Fell some trees so that the others thicken. When, and how many?"</p>
+    </hgroup>
+    <Toolbar/>
+  </header>
+}
+
+view Setup() {
+  <div class="setup">
+    <section class="panel">
+      <h2>"Plot count"</h2>
+      <p class="hint">
+        "Count every tree that was planted in a sample plot, with stumps and dead ones."
+      </p>
+      <PlotForm/>
+    </section>
+    <section class="panel heights">
+      <h2>"Height growth"</h2>
+      <p class="hint">"Drag the points to your trees' height, in meters."</p>
+      <HeightChart/>
+    </section>
+    <section class="panel">
+      <h2>"Your limits"</h2>
+      <LimitSliders/>
+    </section>
+    <section class="panel">
+      <h2>"Growth assumptions"</h2>
+      <AssumptionSliders/>
+    </section>
   </div>
 }

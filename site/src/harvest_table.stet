@@ -77,23 +77,20 @@ fn remove(index: Size, click: PointerEvent) {
 }
 
 fn set_age(cut_index: Size?, wanted: Int) {
-  if cut_index is some(index) {
-    planner.reschedule(@timetable.with_cut_moved(index, Cut {
-      ..@timetable.cuts[index],
-      age: wanted,
-    }))
+  index = cut_index else return set_harvest_age(wanted)
+  (first, last) = @timetable.room_for(index)
+  moved = Cut { ..@timetable.cuts[index], age: wanted }
+  planner.reschedule(@timetable.with_cut_moved(index, moved))
+  if not first <= wanted <= last {
+    toasts.show("That thinning can be from age {first} to {last}.")
+  }
+}
 
-    (first, last) = @timetable.room_for(index)
-    if @timetable.cuts[index].age != wanted {
-      toasts.show("That thinning can be from age {first} to {last}.")
-    }
-  } else {
-    planner.reschedule(@timetable.with_harvest_at(wanted))
-    if @timetable.harvest_age != wanted {
-      toasts.show(
-        "The final harvest can be from age {@timetable.earliest_harvest()} to {oldest_age}."
-      )
-    }
+fn set_harvest_age(wanted: Int) {
+  first = @timetable.earliest_harvest()
+  planner.reschedule(@timetable.with_harvest_at(wanted))
+  if not first <= wanted <= oldest_age {
+    toasts.show("The final harvest can be from age {first} to {oldest_age}.")
   }
 }
 
