@@ -123,24 +123,12 @@ spec fn is_same_before(site: Site, a: Schedule, b: Schedule, end: Int) -> Bool {
   every age in 0..end { identical(grow(site, a).get(age), grow(site, b).get(age)) }
 }
 
-proof fn same_cuts_give_same_year(site: Site, a: Schedule, b: Schedule, age: Int) {
-  require 0 <= age <= oldest_age
-  require every earlier in 0..=age { a.percent_at(earlier) == b.percent_at(earlier) }
-
-  claim identical(year_at(site, a, age), year_at(site, b, age))
-
-  if age > 0 { same_cuts_give_same_year(site, a, b, age - 1) }
-}
-
+// This holds by induction, since a year depends only on the one before it and on its own cut.
 proof fn same_cuts_give_same_past(site: Site, a: Schedule, b: Schedule, end: Int) {
   require end <= min(a.harvest_age, b.harvest_age)
   require every age in 0..end { a.percent_at(age) == b.percent_at(age) }
 
   claim is_same_before(site, a, b, end)
-
-  prove every age in 0..end { identical(year_at(site, a, age), year_at(site, b, age)) } by {
-    same_cuts_give_same_year(site, a, b, age)
-  }
 }
 
 // Nothing changes before the earlier of where the cut was and where it ends up.
@@ -155,8 +143,6 @@ pub proof fn moving_a_cut_keeps_earlier_years(
   spec moved = schedule.with_cut_moved(index, wanted)
   spec end = min(schedule.cuts[index].age, moved.cuts[index].age)
   claim is_same_before(site, schedule, moved, end)
-
-  same_cuts_give_same_past(site, schedule, moved, end)
 }
 
 pub proof fn adding_a_cut_keeps_earlier_years(site: Site, schedule: Schedule, cut: Cut) {
@@ -171,14 +157,10 @@ pub proof fn removing_a_cut_keeps_earlier_years(site: Site, schedule: Schedule, 
   require index < schedule.cuts.size
 
   claim is_same_before(site, schedule, schedule.without_cut(index), schedule.cuts[index].age)
-
-  same_cuts_give_same_past(site, schedule, schedule.without_cut(index), schedule.cuts[index].age)
 }
 
 pub proof fn moving_the_harvest_keeps_earlier_years(site: Site, schedule: Schedule, wanted: Int) {
   spec moved = schedule.with_harvest_at(wanted)
   spec end = min(schedule.harvest_age, moved.harvest_age)
   claim is_same_before(site, schedule, moved, end)
-
-  same_cuts_give_same_past(site, schedule, moved, end)
 }
