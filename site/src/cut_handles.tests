@@ -116,3 +116,12 @@ test "a finger drags a knob, and a tap on the path adds a cut" {
   tab.finger_up()
   expect cuts_shown(tab)[0] == "10 yr −25%"
 }
+
+test "the axes hold still during a drag, and make room once it's over" {
+  tab = open_tab("/")
+  take_hold(tab, third_cut)
+  point_to(tab, "#sawtooth", on_sawtooth(29.5, 330.0))
+  expect tab.texts(css("#sawtooth .y-tick"))[0] == "400"
+  tab.pointer_up()
+  expect tab.texts(css("#sawtooth .y-tick"))[0] == "200"
+}

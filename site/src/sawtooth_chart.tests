@@ -26,3 +26,12 @@ test "the path is marked where trees die, and where trunks are slender" {
   expect tab.count(css(".slender-line")) == 2
   expect is_at(drawn(tab, ".slender-line + .slender-line").last(), on_sawtooth(30.37, 877.0))
 }
+
+test "a dot on the path marks the age that's shown" {
+  tab = open_tab("/")
+  tab.type("Age shown", "30")
+  (area, dot) = (tab.bounding_box(css("#sawtooth")), tab.bounding_box(css("#sawtooth .now")))
+  (x, y) = on_sawtooth(21.74, 1470.0)
+  expect (dot.x + dot.width / 2.0).is_near(area.x + area.width * x / 100.0, 1.0)
+  expect (dot.y + dot.height / 2.0).is_near(area.y + area.height * y / 100.0, 1.0)
+}

@@ -29,3 +29,11 @@ test "in the download, every year adds up, and moving a later cut changes no ear
       == 3000
   }
 }
+
+test "a heavy cut is flagged in its own year's row" {
+  tab = open_tab("/")
+  enter(tab, "Thinning 1 share", "40")
+  tab.click("Download CSV")
+  rows = tab.downloads()[0].text().replace("\"", "")
+  expect rows.lines().filter(row => row.contains("Heavy cut")).map(row => row.cut(',').0) == ["16"]
+}

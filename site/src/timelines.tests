@@ -19,13 +19,15 @@ test "each timeline, read against its own ticks, ends at the final year's figure
   }
 }
 
-test "the crowded years are shaded, under a line at the limit" {
+test "crowded and slender years are shaded, and each limit has a line" {
   tab = open_tab("/")
   expect tab.attribute(css("#timeline-crowding .over"), "x") == "50"
   expect tab.attribute(css("#timeline-crowding .over"), "width") == "30"
   expect tab.texts(css("#timeline-crowding .y-tick")) == ["0", "50", "100", "150"]
   expect drawn(tab, "#timeline-crowding .limit") == [(0.0, 33.33), (100.0, 33.33)]
   expect tab.count(css("#timeline-slenderness .over")) == 2
+  expect tab.texts(css("#timeline-slenderness .y-tick")) == ["40", "60", "80", "100", "120"]
+  expect drawn(tab, "#timeline-slenderness .limit") == [(0.0, 50.0), (100.0, 50.0)]
 }
 
 test "dragging along a timeline picks the year, and hovering doesn't" {

@@ -58,3 +58,17 @@ test "the two logs are drawn to one scale" {
     expect number(radius).is_near(50.0 * diameter / 30.37, 0.02)
   }
 }
+
+test "the picture's trees are drawn to its ruler" {
+  tab = open_tab("/")
+  tab.type("Age shown", "40")
+  expect tab.texts(css(".ruler")) == ["10 m", "20 m", "30 m"]
+  mark = tab.attribute(css(".ruler:last-child"), "transform") else ""
+  trunk = tab.attribute(css(".depth-4 > g:first-child .trunk"), "transform") else ""
+  thirty_meters = 266.0 - second_argument(mark)
+  expect (30.0 * second_argument(trunk) / thirty_meters).is_near(19.5, 0.01)
+}
+
+fn second_argument(transform: Str) -> F64 {
+  number((transform.cut(' ').1 else "").replace(")", ""))
+}
