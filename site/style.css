@@ -93,15 +93,15 @@ main {
 .legend {
   display: flex;
   flex-wrap: wrap;
-  gap: 0.2rem 1rem;
+  gap: 0.2rem 0.7rem;
   margin: 0.6rem 0 0;
   padding: 0;
   color: var(--muted-foreground);
-  font-size: 0.78rem;
+  font-size: 0.75rem;
 }
 
 .legend li { display: flex; align-items: center; gap: 0.35rem; margin: 0 }
-.legend li::before { content: ""; width: 1.1rem }
+.legend li::before { content: ""; width: 0.95rem }
 .now, .legend .key-now::before { width: 0.6rem; height: 0.6rem; border-radius: 50%; background: var(--foreground) }
 .now { translate: -50% -50%; box-shadow: 0 0 0 2px var(--card) }
 .key-plan::before { border-top: 3px solid var(--standing) }
