@@ -37,8 +37,8 @@ main {
   grid-template:
     "setup figures figures" auto
     "setup sawtooth year" auto
-    "setup decades decades" auto
-    "setup timber timber" 1fr
+    "setup decades decades" 1fr
+    "timber timber timber" auto
     / 18rem minmax(0, 1fr) clamp(18rem, 24vw, 24rem);
   gap: var(--gutter);
 }
