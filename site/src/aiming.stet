@@ -10,8 +10,8 @@ import ./stand { Year, grow }
 pub fn drag_cut(saw: Sawtooth, schedule: Schedule, index: Size, to: Spot) -> Schedule {
   require index < schedule.cuts.size
 
-  // Wherever the pointer goes, the other cuts stay as they were.
-  claim result.cuts.size == schedule.cuts.size
+  // Wherever the pointer goes, the other cuts and the final harvest stay as they were.
+  claim result.cuts.size == schedule.cuts.size and result.harvest_age == schedule.harvest_age
   claim every other, cut in schedule.cuts { other == index or result.cuts[other] == cut }
 
   (diameter, density) = saw.frame.values(to)
@@ -24,6 +24,8 @@ pub fn drag_cut(saw: Sawtooth, schedule: Schedule, index: Size, to: Spot) -> Sch
 }
 
 pub fn drag_harvest(saw: Sawtooth, schedule: Schedule, to: Spot) -> Schedule {
+  claim result.cuts == schedule.cuts
+
   years = grow(saw.site, schedule.with_harvest_at(oldest_age))
   schedule.with_harvest_at(nearest_age(saw, years, to) else panic("a stand always has some years"))
 }

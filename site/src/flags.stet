@@ -58,7 +58,7 @@ pub fn Flags.is_clear(self) -> Bool {
   @heavy_ages.is_empty() and @slender.is_empty() and @dying.is_empty()
 }
 
-spec fn covers(periods: [Period], age: Int) -> Bool {
+pub spec fn covers(periods: [Period], age: Int) -> Bool {
   any period in periods { period.has(age) }
 }
 

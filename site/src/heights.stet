@@ -55,6 +55,9 @@ pub fn HeightCurve.with_point(self, index: PointIndex, height: Decimeters) -> He
 
 // Returns the height in meters at each age from 0 to the oldest.
 pub fn HeightCurve.by_age(self) -> List<F64> {
+  claim never panics
+  claim result.size == oldest_age + 1
+
   var knots: List<Knot> = [Knot { age: 0, meters: seedling_meters }]
   for i, height in @points {
     knots.push(Knot { age: point_ages[i], meters: F64(height) / 10.0 })
@@ -62,6 +65,8 @@ pub fn HeightCurve.by_age(self) -> List<F64> {
 
   var heights: List<F64> = [seedling_meters]
   for i in 1..knots.size {
+    invariant heights.size == knots[i - 1].age + 1
+
     for age in knots[i - 1].age + 1..=knots[i].age { heights.push(between(knots, i - 1, age)) }
   }
 

@@ -48,3 +48,11 @@ pub fn enter(tab: BrowserTab, field: Str, text: Str) {
   tab.type(field, text)
   tab.press("tab")
 }
+
+// Downloads the CSV, and returns its rows without the headings, so a row's index is its age.
+pub fn downloaded_rows(tab: BrowserTab) -> List<Text> {
+  tab.click("Download CSV")
+  file = tab.downloads().last() else panic("nothing was downloaded")
+  text = file.text().replace("\"", "")
+  text.lines()[1..].map(row => Text(row))
+}

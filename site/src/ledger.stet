@@ -62,6 +62,7 @@ pub YearRow is Fields
 
 // Returns a row for each year. The last has the final harvest, which leaves nothing standing.
 pub fn year_rows(forecast: Forecast) -> List<YearRow> {
+  claim never panics
   claim result.size == forecast.years.size
   claim every age, row in result {
     spec year = forecast.years[age]

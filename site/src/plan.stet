@@ -31,13 +31,19 @@ pub fn Plan.example() -> Plan {
   }
 }
 
+pub fn Plan.with_schedule(self, schedule: Schedule) -> Plan { Plan { ..self, schedule } }
+
 // Adds a thinning of an ordinary weight, or a lighter one if that would be flagged.
 pub fn Plan.with_usual_cut(self, age: Int) -> Plan {
   cut = Cut { age, percent: min(usual_percent, @limits.share) }
-  Plan { ..self, schedule: @schedule.with_cut(cut) }
+  @with_schedule(@schedule.with_cut(cut))
 }
 
 pub fn Plan.site(self) -> Site {
+  // The stand grows by what was entered, whatever the schedule and the limits are.
+  claim result.planted == planted(@plot) and identical(result.hectares, @plot.stand_area())
+  claim identical(result.heights, @curve.by_age()) and result.assumptions == @assumptions
+
   Site {
     planted: planted(@plot),
     hectares: @plot.stand_area(),
@@ -49,6 +55,9 @@ pub fn Plan.site(self) -> Site {
 pub data Forecast { site: Site, years: List<Year>, flags: Flags }
 
 pub fn Plan.forecast(self) -> Forecast {
+  claim never panics
+  claim identical(result.site, @site()) and identical(result.years, grow(@site(), @schedule))
+  claim identical(result.flags, Flags(result.years, @limits))
   claim result.years.size == @schedule.harvest_age + 1
   claim every year in result.years {
     year.standing.count + year.total_felled + year.total_dead == planted(@plot)
@@ -68,7 +77,7 @@ pub fn Plan.forecast(self) -> Forecast {
 }
 
 // The same plan with no thinnings, to compare it with.
-pub fn Plan.unthinned(self) -> Plan { Plan { ..self, schedule: Schedule(@schedule.harvest_age) } }
+pub fn Plan.unthinned(self) -> Plan { @with_schedule(Schedule(@schedule.harvest_age)) }
 
 pub fn Forecast.final_year(self) -> Year { @years[@years.size - 1] }
 

@@ -56,9 +56,9 @@ fn start_afresh() {
   @history.clear()
 }
 
-pub fn preview_schedule(schedule: Schedule) { preview(Plan { ..@current, schedule }) }
+pub fn preview_schedule(schedule: Schedule) { preview(@current.with_schedule(schedule)) }
 
-pub fn reschedule(schedule: Schedule) { settle(Plan { ..@current, schedule }) }
+pub fn reschedule(schedule: Schedule) { settle(@current.with_schedule(schedule)) }
 
 // Begins a drag. Returns false if it's not the main button, or if another pointer is dragging.
 pub fn hold(press: PointerEvent, origin: Spot, area: Rect) -> ignorable Bool {

@@ -2,7 +2,7 @@
 // thinning is made. Trees are counted in whole numbers, so that none is lost to rounding.
 import ./growth { Site, Trees }
 import ./heights { oldest_age }
-import ./schedule { Cut, Schedule, heaviest_cut }
+import ./schedule { Schedule, heaviest_cut }
 
 const seedling_diameter = 0.5
 
@@ -107,7 +107,7 @@ fn next_year(site: Site, last: Year, percent: Int) -> Year {
   }
 }
 
-// The rest of this file proves that a change to the schedule never reaches back in time.
+// The rest of this file proves that a cut never reaches back in time. past.stet builds on it.
 
 spec fn year_at(site: Site, schedule: Schedule, age: Int) -> Year {
   require 0 <= age <= oldest_age
@@ -124,43 +124,9 @@ spec fn is_same_before(site: Site, a: Schedule, b: Schedule, end: Int) -> Bool {
 }
 
 // This holds by induction, since a year depends only on the one before it and on its own cut.
-proof fn same_cuts_give_same_past(site: Site, a: Schedule, b: Schedule, end: Int) {
+pub proof fn same_cuts_give_same_past(site: Site, a: Schedule, b: Schedule, end: Int) {
   require end <= min(a.harvest_age, b.harvest_age)
   require every age in 0..end { a.percent_at(age) == b.percent_at(age) }
 
   claim is_same_before(site, a, b, end)
-}
-
-// Nothing changes before the earlier of where the cut was and where it ends up.
-pub proof fn moving_a_cut_keeps_earlier_years(
-  site: Site,
-  schedule: Schedule,
-  index: Size,
-  wanted: Cut,
-) {
-  require index < schedule.cuts.size
-
-  spec moved = schedule.with_cut_moved(index, wanted)
-  spec end = min(schedule.cuts[index].age, moved.cuts[index].age)
-  claim is_same_before(site, schedule, moved, end)
-}
-
-pub proof fn adding_a_cut_keeps_earlier_years(site: Site, schedule: Schedule, cut: Cut) {
-  require schedule.is_free(cut.age)
-
-  claim is_same_before(site, schedule, schedule.with_cut(cut), cut.age)
-
-  same_cuts_give_same_past(site, schedule, schedule.with_cut(cut), cut.age)
-}
-
-pub proof fn removing_a_cut_keeps_earlier_years(site: Site, schedule: Schedule, index: Size) {
-  require index < schedule.cuts.size
-
-  claim is_same_before(site, schedule, schedule.without_cut(index), schedule.cuts[index].age)
-}
-
-pub proof fn moving_the_harvest_keeps_earlier_years(site: Site, schedule: Schedule, wanted: Int) {
-  spec moved = schedule.with_harvest_at(wanted)
-  spec end = min(schedule.harvest_age, moved.harvest_age)
-  claim is_same_before(site, schedule, moved, end)
 }

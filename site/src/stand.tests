@@ -1,6 +1,6 @@
 import ./growth { Assumptions }
 import ./heights { Ground, HeightCurve }
-import ./schedule { Percent }
+import ./schedule { Cut, Percent }
 
 type Age = Int where 5 <= it < 70
 

@@ -1,5 +1,5 @@
-import test_tabs { css, open_tab }
-import ./helpers { enter }
+import test_tabs { BrowserTab, css, open_tab }
+import ./helpers { downloaded_rows, enter, point_to, take_hold }
 
 with test_tabs
 
@@ -36,4 +36,49 @@ test "a heavy cut is flagged in its own year's row" {
   tab.click("Download CSV")
   rows = tab.downloads()[0].text().replace("\"", "")
   expect rows.lines().filter(row => row.contains("Heavy cut")).map(row => row.cut(',').0) == ["16"]
+}
+
+test "with a member's own numbers, no way of changing a late cut changes an earlier row" {
+  set_time_limit(120s)
+  tab = open_tab("/")
+  tab.click("Poor")
+  for (field, text) in [
+    ("Trees", "41"), ("Crowding line", "1000"), ("Deaths", "25"), ("Thickening", "14"),
+    ("Size of felled trees", "90"), ("Usable timber", "60"), ("Heaviest thinning", "25"),
+    ("Most slender trunk", "70"), ("Final harvest age", "90"), ("Thinning 3 age", "80"),
+  ] {
+    enter(tab, field, text)
+  }
+
+  var before = downloaded_rows(tab)
+  expect ["Crowded", "Slender", "Heavy cut"].all(
+    flag => before[..40].any(row => row.contains(flag))
+  )
+
+  enter(tab, "Thinning 3 age", "70")
+  expect first_change(tab, edit before) == 70
+  enter(tab, "Thinning 3 share", "10")
+  expect first_change(tab, edit before) == 70
+  tab.press_in(css("#cut-2"), "shift+right")
+  expect first_change(tab, edit before) == 70
+
+  take_hold(tab, css("#cut-2"))
+  point_to(tab, "#sawtooth", (102.0, 80.0))
+  tab.pointer_up()
+  expect tab.value("Thinning 3 age") == "89" and first_change(tab, edit before) == 75
+
+  tab.click("Remove thinning 3")
+  expect first_change(tab, edit before) == 89
+  enter(tab, "Final harvest age", "65")
+  expect first_change(tab, edit before) == 65
+}
+
+// Downloads the rows again, and returns the first age at which they differ from the last time.
+fn first_change(tab: BrowserTab, edit rows: List<Text>) -> Int? {
+  before = replace(edit rows, downloaded_rows(tab))
+  for age, row in rows {
+    if before.get(age) != row { return age }
+  }
+
+  none
 }
