@@ -11,12 +11,21 @@ pub Limits is Json
 // Returns the percentage of its trees that a year's thinning fells. It's rounded up, so that a cut
 // that's over the limit never seems to be on it.
 pub fn felled_percent(year: Year) -> Int {
+  spec living = year.cut.count + year.standing.count
+  claim if living > 0 {
+    (result - 1) * living < year.cut.count * 100 <= result * living
+  }
+
   if year.cut.count == 0 { return 0 }
   (year.cut.count * 100).ceil_div(year.cut.count + year.standing.count)
 }
 
 pub fn Limits.is_too_heavy(self, year: Year) -> Bool {
   claim result == (year.cut.count * 100 > @share * (year.cut.count + year.standing.count))
+
+  // That's the same as leaving too few.
+  claim result
+    == (year.standing.count * 100 < (100 - @share) * (year.cut.count + year.standing.count))
 
   felled_percent(year) > @share
 }
@@ -41,6 +50,10 @@ pub fn Flags.new(years: [Year], limits: Limits) -> Flags {
   claim every age, year in years { result.heavy_ages.has(age) == limits.is_too_heavy(year) }
   claim every age, year in years { covers(result.slender, age) == limits.is_too_slender(year) }
   claim every age, year in years { covers(result.dying, age) == (year.died > 0) }
+
+  // The heavy cuts are listed in order, once each, and nothing else is.
+  claim every age in result.heavy_ages { 0 <= age < years.size }
+  claim every i in 1..result.heavy_ages.size { result.heavy_ages[i - 1] < result.heavy_ages[i] }
 
   var heavy_ages = List<Int>()
   for age, year in years {

@@ -40,7 +40,7 @@ view Cell(row: Harvest, field: Str) {
   match (field, row.cut_index) {
     ("name", _) => {
       {name(row)}
-      if planner.forecast.flags.heavy_ages.has(row.age) {
+      if row.is_heavy {
         " " <span class="heavy-badge">"Heavy"</span>
       }
     }

@@ -1,6 +1,25 @@
 // What the page tests share. Their expected figures were worked out apart from this program, from
 // the formulas in README.md.
-import test_tabs { BrowserTab, css }
+import json
+import test_tabs { BrowserTab, css, open_blank_tab }
+import ./plan { Plan }
+import ./schedule { Cut, Percent, Schedule }
+
+// Opens the page with this plan saved in the browser.
+pub fn open_plan(plan: Plan) -> BrowserTab {
+  tab = open_blank_tab()
+  tab.store(:local, "cedar-thinning-plan", json.encode(plan))
+  tab.visit("/")
+  tab
+}
+
+// The example, with other thinnings. Each is an age and a percentage.
+pub fn example_with(cuts: [(Int, Percent)]) -> Plan {
+  var schedule = Schedule(60)
+  for (age, percent) in cuts { schedule = schedule.with_cut(Cut { age, percent }) }
+
+  Plan.example().with_schedule(schedule)
+}
 
 // Reads the points of a line that's drawn, as percentages across and down.
 pub fn drawn(tab: BrowserTab, selector: Str) -> List<(F64, F64)> {

@@ -1,7 +1,7 @@
 // A forecast as the rows of a table.
 import csv
 import fields { Fields }
-import ./flags { Flags }
+import ./flags { Flags, covers }
 import ./plan { Forecast }
 import ./schedule { Schedule }
 import ./stand { Year }
@@ -14,11 +14,28 @@ pub data Harvest {
   trees: Int,
   diameter: F64,
   timber: F64,
+  is_heavy: Bool,
 }
 
 pub Harvest is Fields
 
 pub fn harvests(schedule: Schedule, forecast: Forecast) -> List<Harvest> {
+  // Each thinning has a row, with its own year's trees and flag.
+  claim result.size == schedule.cuts.size + 1
+  claim every index, cut in schedule.cuts {
+    spec row = result[index]
+    row.cut_index == index
+      and row.age == cut.age
+      and row.percent == cut.percent
+      and row.trees == forecast.years[cut.age].cut.count
+      and row.is_heavy == forecast.flags.heavy_ages.has(cut.age)
+  }
+
+  // The final harvest takes all the rest, and isn't a thinning to be flagged.
+  spec final = result[schedule.cuts.size]
+  claim final.cut_index is none and not final.is_heavy
+  claim final.trees == forecast.final_year().standing.count
+
   var rows = List<Harvest>()
   for index, cut in schedule.cuts {
     year = forecast.years[cut.age]
@@ -29,6 +46,7 @@ pub fn harvests(schedule: Schedule, forecast: Forecast) -> List<Harvest> {
       trees: year.cut.count,
       diameter: year.cut.diameter,
       timber: forecast.cut_timber(year),
+      is_heavy: forecast.flags.heavy_ages.has(cut.age),
     })
   }
 
@@ -40,6 +58,7 @@ pub fn harvests(schedule: Schedule, forecast: Forecast) -> List<Harvest> {
     trees: last.standing.count,
     diameter: last.standing.diameter,
     timber: forecast.standing_timber(last),
+    is_heavy: false,
   })
 
   rows
@@ -70,6 +89,11 @@ pub fn year_rows(forecast: Forecast) -> List<YearRow> {
       == year.standing.count + year.total_felled + year.total_dead
   }
 
+  // Each row names its own year's flags.
+  claim every age, row in result {
+    row.flags == flag_names(forecast.flags, forecast.years[age].age).join(", ")
+  }
+
   forecast.years.map(year => year_row(forecast, year))
 }
 
@@ -96,6 +120,10 @@ fn year_row(forecast: Forecast, year: Year) -> YearRow {
 }
 
 fn flag_names(flags: Flags, age: Int) -> List<Text> {
+  claim result.has("Crowded") == covers(flags.dying, age)
+  claim result.has("Slender") == covers(flags.slender, age)
+  claim result.has("Heavy cut") == flags.heavy_ages.has(age)
+
   var names = List<Text>()
   if flags.dying.any(period => period.has(age)) { names.push("Crowded") }
   if flags.slender.any(period => period.has(age)) { names.push("Slender") }

@@ -1,4 +1,7 @@
-import test_tabs { css, open_tab }
+import test_tabs { BrowserTab, css, open_tab }
+import ./helpers { downloaded_rows, drawn, enter, example_with, open_plan, point_to, take_hold }
+import ./plan { Plan }
+import ./plot { Survey }
 
 with test_tabs
 
@@ -31,4 +34,68 @@ test "a cut is flagged once it's over the limit, and not when it's on it" {
   tab.press("down")
   expect tab.texts(css(".checks .heavy strong")) == ["Too heavy at age 16"]
   expect tab.is_visible("Felling 36% of the trees is over your limit of 35%.")
+}
+
+// Expects these cuts, and no others, to be marked as heavy in every place that marks them.
+fn expect_heavy(tab: BrowserTab, ages: [Int]) {
+  expected = ages.map(age => "{age}")
+  expect tab.texts(css(".cut.heavy .tag")).map(first_word) == expected
+  expect tab.count(css(".checks .heavy")) == min(ages.size, 1)
+
+  badged = tab.texts(css("#harvests tbody tr:has(.heavy-badge) > :first-child"))
+  expect badged.map(name => tab.value(name.replace("Heavy", "age"))) == expected
+
+  rows = downloaded_rows(tab).filter(row => row.contains("Heavy cut"))
+  expect rows.map(row => Text(row.cut(',').0)) == expected
+
+  tab.click("Every year")
+  expect tab.texts(css("#years tbody tr", showing: "Heavy cut")).map(first_word) == expected
+  tab.click("Harvests")
+
+  // Each stroke on the chart ends at its own knob.
+  expect tab.count(css(".heavy-line")) == ages.size
+  for place, age in ages {
+    area = tab.bounding_box(css("#sawtooth"))
+    knob = tab.bounding_box(css(".cut", showing: "{age} yr"))
+    (x, y) = drawn(tab, "#sawtooth :nth-child({place + 1} of .heavy-line)")[1]
+    expect (knob.x + knob.width / 2.0).is_near(area.x + area.width * x / 100.0, 1.0)
+    expect (knob.y + knob.height / 2.0).is_near(area.y + area.height * y / 100.0, 1.0)
+  }
+}
+
+fn first_word(text: Text) -> Text { text.cut(' ').0 }
+
+test "every heavy cut is marked everywhere, whichever cuts come before it" {
+  set_time_limit(120s)
+  tab = open_plan(example_with([(12, 35), (18, 40), (25, 10), (33, 36), (34, 50), (59, 80)]))
+  expect_heavy(tab, [18, 33, 34, 59])
+  expect tab.texts(css(".checks .heavy strong")) == ["Too heavy at ages 18, 33, 34 and 59"]
+  expect tab.is_visible("Felling 40%, 36%, 50% and 80% of the trees is over your limit of 35%.")
+
+  tab.click("Remove thinning 2")
+  expect_heavy(tab, [33, 34, 59])
+  enter(tab, "Heaviest thinning", "50")
+  expect_heavy(tab, [59])
+  enter(tab, "Heaviest thinning", "9")
+  expect_heavy(tab, [12, 25, 33, 34, 59])
+}
+
+test "in a tiny stand, every mark goes by the whole trees that are felled" {
+  // These fell 1 tree of 5, 1 of 4 and 2 of 3, though all three are set over the limit.
+  plan = example_with([(10, 39), (20, 49), (30, 67)])
+  tab = open_plan(Plan { ..plan, plot: Survey { count: 5, square_meters: 100, hectares: 0.01 } })
+  expect_heavy(tab, [30])
+  enter(tab, "Thinning 3 share", "66")
+  expect_heavy(tab, [])
+}
+
+test "a second cut is marked as soon as it's dragged over the limit" {
+  tab = open_plan(example_with([(16, 40), (30, 20)]))
+  take_hold(tab, css("#cut-1"))
+  point_to(tab, "#sawtooth", (60.0, 90.0))
+  expect [".cut.heavy", ".heavy-line", ".heavy-badge"].map(mark => tab.count(css(mark)))
+    == [2, 2, 2]
+  tab.press("escape")
+  tab.pointer_up()
+  expect_heavy(tab, [16])
 }

@@ -70,6 +70,9 @@ pub fn Plan.forecast(self) -> Forecast {
       == (result.years[age].standing.count * 100 < living * (100 - @limits.share))
   }
 
+  // No flag is raised on a year with no thinning, or on one that was set within the chosen share.
+  claim every age in result.flags.heavy_ages { @schedule.percent_at(age) > @limits.share }
+
   site = @site()
   years = grow(site, @schedule)
   flags = Flags(years, @limits)

@@ -36,6 +36,19 @@ pub fn grow(site: Site, schedule: Schedule) -> List<Year> {
     year.standing.count + year.total_felled + year.total_dead == site.planted
   }
 
+  // Each year starts with the trees that the last one left, and its losses go to the right totals.
+  claim every age in 1..result.size {
+    spec last = result[age - 1]
+    spec year = result[age]
+    last.standing.count - year.died == year.before_cut.count
+      and year.total_dead == last.total_dead + year.died
+      and year.total_felled == last.total_felled + year.cut.count
+  }
+
+  claim every year in result {
+    year.before_cut.count == year.cut.count + year.standing.count
+  }
+
   // Each thinning is made in its own year, and no tree is felled in any other.
   claim every age, year in result {
     year.cut.count == year.before_cut.count * schedule.percent_at(age) / 100
