@@ -5,6 +5,9 @@ import ./axes { Spot }
 // A press that wobbles by fewer pixels than this is a click, and moves nothing.
 const slack = 4.0
 
+// On a Mac, a press with Control opens a menu, and is never reported as released.
+pub fn can_start_drag(press: PointerEvent) -> Bool { press.button == 0 and not press.ctrl }
+
 pub fn spot_under(event: PointerEvent, area: Rect) -> Spot {
   Spot {
     x: 100.0 * (event.client_x - area.x) / area.width,

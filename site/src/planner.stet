@@ -4,7 +4,7 @@ import page { Rect }
 import storage
 import extra/undo { History }
 import ./axes { Spot }
-import ./grab { Grab }
+import ./grab { Grab, can_start_drag }
 import ./plan { Plan }
 import ./schedule { Schedule }
 
@@ -62,8 +62,7 @@ pub fn reschedule(schedule: Schedule) { settle(@current.with_schedule(schedule))
 
 // Begins a drag. Returns false if it's not the main button, or if another pointer is dragging.
 pub fn hold(press: PointerEvent, origin: Spot, area: Rect) -> ignorable Bool {
-  // On a Mac, a press with Control opens a menu, and is never reported as released.
-  if press.button != 0 or press.ctrl or @is_dragging { return false }
+  if not can_start_drag(press) or @is_dragging { return false }
   @held = Grab { press, origin, area }
   true
 }

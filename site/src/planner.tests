@@ -1,5 +1,7 @@
-import test_tabs { css, open_tab }
-import ./helpers { cuts_shown, enter, example_cuts, point_to, take_hold }
+import test_tabs { BrowserTab, css, open_tab }
+import ./helpers {
+  cuts_shown, enter, example_cuts, example_figures, figures, on_sawtooth, point_to, take_hold,
+}
 
 with test_tabs
 
@@ -27,6 +29,69 @@ test "undo in the middle of a drag takes back only the drag" {
   point_to(tab, "#sawtooth", (52.0, 62.0))
   tab.pointer_up()
   expect cuts_shown(tab) == example_cuts[1..]
+}
+
+// Everything that can be dragged, with its chart and a place that it can go there.
+table Draggable | selector: Str                     | chart: Str  | x: F64 | y: F64 {
+  cut           | "#cut-2"                          | "#sawtooth" | 50.0   | 60.0
+  harvest       | ".harvest"                        | "#sawtooth" | 85.0   | 95.0
+  path          | ".grip"                           | "#sawtooth" | 50.0   | 60.0
+  height        | "#heights .handle:nth-of-type(3)" | "#heights"  | 40.0   | 30.0
+}
+
+fn Draggable.start_drag(self, tab: BrowserTab) {
+  if self is :path {
+    point_to(tab, @chart, on_sawtooth(21.74, 1470.0))
+    tab.pointer_down()
+  } else {
+    take_hold(tab, css(@selector))
+  }
+
+  point_to(tab, @chart, (@x, @y))
+}
+
+test "an interrupted drag is dropped and saves nothing, and the next drag works" {
+  set_time_limit(120s)
+  thing = each(Draggable.cut, Draggable.harvest, Draggable.path, Draggable.height)
+  tab = open_tab("/")
+  for interruption in ["lostpointercapture", "pointercancel", "escape"] {
+    thing.start_drag(tab)
+    expect figures(tab) != example_figures
+    if interruption == "escape" {
+      tab.press("escape")
+    } else {
+      tab.fire_event(css(thing.selector), interruption)
+    }
+
+    expect figures(tab) == example_figures
+
+    // The button is still down, but nothing is held any more.
+    point_to(tab, thing.chart, (thing.x + 5.0, thing.y - 5.0))
+    tab.pointer_up()
+    expect figures(tab) == example_figures and cuts_shown(tab) == example_cuts
+    expect tab.is_disabled("Undo") and tab.stored(:local, "cedar-thinning-plan") is none
+  }
+
+  // A release loses the capture too, and that mustn't take the drag back.
+  thing.start_drag(tab)
+  dragged = figures(tab)
+  tab.pointer_up()
+  tab.reload()
+  expect figures(tab) == dragged and dragged != example_figures
+}
+
+test "a finger's drag goes on when another pointer loses its capture, or is released" {
+  tab = open_tab("/")
+  tab.finger_down(css("#cut-2"), 16.0, 16.0)
+  tab.finger_move(css("#cut-2"), -20.0, 40.0)
+  dragged = cuts_shown(tab)
+
+  // A fired event comes from the mouse.
+  for event in ["lostpointercapture", "pointerup"] { tab.fire_event(css("#cut-2"), event) }
+
+  expect cuts_shown(tab) == dragged and dragged != example_cuts and tab.is_disabled("Undo")
+  tab.finger_up()
+  expect cuts_shown(tab) == dragged and tab.is_enabled("Undo")
 }
 
 test "starting over can be undone, and the form follows" {

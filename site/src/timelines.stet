@@ -2,6 +2,7 @@
 import ./axes { Axis, Frame, Spot, points }
 import ./chart { Chart, Pin }
 import ./flags { Period }
+import ./grab { can_start_drag }
 import ./measures { Measure, Reading }
 import ./planner
 import ./viewing
@@ -53,13 +54,14 @@ view Timeline(measure: Measure) {
       frame={@frame}
       label="{measure.label} against age"
       x_title="Age (years)"
-      on.pointerdown={@is_pressed = event.button == 0}
+      on.pointerdown={@is_pressed = can_start_drag(event)}
       on.pointermove={if @is_pressed { show_year_under(event) }}
       on.pointerup={
         if @is_pressed { show_year_under(event) }
         @is_pressed = false
       }
       on.pointercancel={@is_pressed = false}
+      on.lostpointercapture={@is_pressed = false}
     >
       view lines() {
         if limit_of(measure) is some((limit, periods)) {

@@ -39,3 +39,23 @@ test "dragging along a timeline picks the year, and hovering doesn't" {
   point_to(tab, "#timeline-timber", (90.0, 50.0))
   expect tab.is_visible("The stand at age 30")
 }
+
+test "a press that's interrupted on a timeline stops picking years" {
+  tab = open_tab("/")
+  point_to(tab, "#timeline-timber", (10.0, 50.0))
+  tab.pointer_down()
+  point_to(tab, "#timeline-timber", (50.0, 50.0))
+  tab.fire_event(css("#timeline-timber"), each("pointercancel", "lostpointercapture"))
+  point_to(tab, "#timeline-timber", (90.0, 50.0))
+  expect tab.is_visible("The stand at age 30")
+}
+
+test "a press with Control, which opens a menu on a Mac, doesn't start picking years" {
+  tab = open_tab("/")
+  point_to(tab, "#timeline-timber", (10.0, 50.0))
+  tab.key_down("ctrl")
+  tab.pointer_down()
+  tab.key_up("ctrl")
+  point_to(tab, "#timeline-timber", (90.0, 50.0))
+  expect tab.is_visible("The stand at age 45")
+}
