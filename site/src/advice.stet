@@ -28,6 +28,13 @@ pub fn suggest(plan: Plan) -> Schedule {
   best
 }
 
+pub proof fn a_suggestion_has_no_heavy_cut(plan: Plan) {
+  claim if suggest(plan) returns schedule
+      and plan.with_schedule(schedule).forecast() returns forecast {
+    every age: Int { not forecast.flags.heavy_ages.has(age) }
+  }
+}
+
 fn cost(site: Site, limits: Limits, schedule: Schedule) -> (Int, Int) {
   (grow(site, schedule).sum(year => troubles(limits, year)), schedule.cuts.size)
 }

@@ -44,6 +44,9 @@ pub fn Dial.turned(self, take plan: Plan, to: Int) -> Plan {
     dial.read(result) == if dial == self { to } else { dial.read(plan) }
   }
 
+  // No slider touches the plot count, the height curve or a cut.
+  claim result.plot == plan.plot and result.curve == plan.curve and result.schedule == plan.schedule
+
   match self {
     :share => plan.limits.share = to
     :slenderness => plan.limits.slenderness = to

@@ -50,6 +50,7 @@ pub fn Flags.new(years: [Year], limits: Limits) -> Flags {
   claim every age, year in years { result.heavy_ages.has(age) == limits.is_too_heavy(year) }
   claim every age, year in years { covers(result.slender, age) == limits.is_too_slender(year) }
   claim every age, year in years { covers(result.dying, age) == (year.died > 0) }
+  claim is_tidy(result.slender, years.size) and is_tidy(result.dying, years.size)
 
   // The heavy cuts are listed in order, once each, and nothing else is.
   claim every age in result.heavy_ages { 0 <= age < years.size }
@@ -72,15 +73,19 @@ pub fn Flags.is_clear(self) -> Bool {
 }
 
 pub spec fn covers(periods: [Period], age: Int) -> Bool {
-  any period in periods { period.has(age) }
+  any period in periods { period.first <= age <= period.last }
+}
+
+// The periods are within the first `size` years, and in order, with a gap between each two.
+spec fn is_tidy(periods: [Period], size: Int) -> Bool {
+  (every period in periods { 0 <= period.first <= period.last < size })
+    and every i in 1..periods.size { periods[i - 1].last + 1 < periods[i].first }
 }
 
 // Joins the marked ages into periods.
 fn periods(marks: [Bool]) -> List<Period> {
   claim every age, is_marked in marks { covers(result, age) == is_marked }
-
-  // The periods are in order, with a gap between each two.
-  claim every i in 1..result.size { result[i - 1].last + 1 < result[i].first }
+  claim is_tidy(result, marks.size)
 
   var found = List<Period>(), first = 0
   for age, is_marked in marks {

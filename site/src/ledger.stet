@@ -34,7 +34,7 @@ pub fn harvests(schedule: Schedule, forecast: Forecast) -> List<Harvest> {
   // The final harvest takes all the rest, and isn't a thinning to be flagged.
   spec final = result[schedule.cuts.size]
   claim final.cut_index is none and not final.is_heavy
-  claim final.trees == forecast.final_year().standing.count
+  claim forecast.years.last()?.standing.count == final.trees
 
   var rows = List<Harvest>()
   for index, cut in schedule.cuts {

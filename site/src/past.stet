@@ -73,11 +73,14 @@ pub proof fn moving_a_cut_keeps_earlier_years(plan: Plan, index: Size, wanted: C
 pub proof fn dragging_a_cut_keeps_earlier_years(plan: Plan, saw: Sawtooth, index: Size, to: Spot) {
   require index < plan.schedule.cuts.size
 
-  spec moved = drag_cut(saw, plan.schedule, index, to)
-  spec end = min(plan.schedule.cuts[index].age, moved.cuts[index].age)
-  claim is_same_before(plan, plan.with_schedule(moved), end)
+  spec from = plan.schedule.cuts[index].age
+  claim if drag_cut(saw, plan.schedule, index, to) returns moved {
+    is_same_before(plan, plan.with_schedule(moved), min(from, moved.cuts[index].age))
+  }
 
-  later_cuts_keep_earlier_years(plan, moved, end)
+  if drag_cut(saw, plan.schedule, index, to) returns moved {
+    later_cuts_keep_earlier_years(plan, moved, min(from, moved.cuts[index].age))
+  }
 }
 
 pub proof fn adding_a_cut_keeps_earlier_years(plan: Plan, cut: Cut) {

@@ -1,6 +1,6 @@
 // A plan is all that someone has entered, and its forecast is all that follows from that.
 import json { Json }
-import ./flags { Flags, Limits }
+import ./flags { Flags, Limits, covers }
 import ./growth { Assumptions, Site }
 import ./heights { HeightCurve }
 import ./plot { Plot, Survey, planted }
@@ -73,6 +73,20 @@ pub fn Plan.forecast(self) -> Forecast {
   // No flag is raised on a year with no thinning, or on one that was set within the chosen share.
   claim every age in result.flags.heavy_ages { @schedule.percent_at(age) > @limits.share }
 
+  // The slender periods go by this plan's own limit, and the crowded ones by its own line.
+  claim every age, year in result.years {
+    covers(result.flags.slender, age)
+      == (year.before_cut.slenderness(year.height) > @limits.slenderness)
+  }
+
+  claim every age in 1..result.years.size {
+    spec room = result.site.room_at(result.years[age].before_cut.diameter)
+    covers(result.flags.dying, age) == (result.years[age - 1].standing.count > room)
+  }
+
+  // There's always something left for the final harvest.
+  claim every year in result.years { year.standing.count > 0 }
+
   site = @site()
   years = grow(site, @schedule)
   flags = Flags(years, @limits)
@@ -82,7 +96,11 @@ pub fn Plan.forecast(self) -> Forecast {
 // The same plan with no thinnings, to compare it with.
 pub fn Plan.unthinned(self) -> Plan { @with_schedule(Schedule(@schedule.harvest_age)) }
 
-pub fn Forecast.final_year(self) -> Year { @years[@years.size - 1] }
+pub fn Forecast.final_year(self) -> Year {
+  claim identical(some(result), @years.last())
+
+  @years[@years.size - 1]
+}
 
 pub fn Forecast.worst_slenderness(self) -> Int {
   ratios = @years.map(year => year.before_cut.slenderness(year.height))

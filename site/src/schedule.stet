@@ -47,6 +47,8 @@ pub fn Schedule.percent_at(self, age: Int) -> Int {
 }
 
 pub fn Schedule.is_free(self, age: Int) -> Bool {
+  claim result == (youngest_cut <= age < @harvest_age and every cut in @cuts { cut.age != age })
+
   youngest_cut <= age < @harvest_age and @percent_at(age) == 0
 }
 
@@ -75,6 +77,14 @@ pub fn Schedule.without_cut(self, index: Size) -> Schedule {
 pub fn Schedule.room_for(self, index: Size) -> (Int, Int) {
   require index < @cuts.size
 
+  // Those are all the ages that keep it after the earlier cuts, and before whatever comes later.
+  claim every age: Int {
+    (result.0 <= age <= result.1)
+      == (youngest_cut <= age < @harvest_age
+        and (every other in 0..index { @cuts[other].age < age })
+        and every other in index + 1..@cuts.size { age < @cuts[other].age })
+  }
+
   first = if index == 0 { youngest_cut } else { @cuts[index - 1].age + 1 }
   next = if index + 1 < @cuts.size { @cuts[index + 1].age } else { @harvest_age }
   (first, next - 1)
@@ -88,6 +98,8 @@ pub fn Schedule.with_cut_moved(self, index: Size, wanted: Cut) -> Schedule {
   claim result.cuts[index].percent == wanted.percent
   spec room = @room_for(index)
   claim if room.0 <= wanted.age <= room.1 { result.cuts[index].age == wanted.age }
+  claim if wanted.age < room.0 { result.cuts[index].age == room.0 }
+  claim if wanted.age > room.1 { result.cuts[index].age == room.1 }
   claim every other in 0..@cuts.size { other == index or result.cuts[other] == @cuts[other] }
 
   (first, last) = @room_for(index)
@@ -104,6 +116,9 @@ pub fn Schedule.earliest_harvest(self) -> Int {
 // Moves the final harvest as near to the wanted age as the last cut allows.
 pub fn Schedule.with_harvest_at(self, wanted: Int) -> Schedule {
   claim result.cuts == @cuts
+  claim if youngest_harvest <= wanted <= oldest_age and every cut in @cuts { cut.age < wanted } {
+    result.harvest_age == wanted
+  }
 
   Schedule { ..self, harvest_age: wanted.clamp(@earliest_harvest(), oldest_age) }
 }

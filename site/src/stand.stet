@@ -36,6 +36,8 @@ pub fn grow(site: Site, schedule: Schedule) -> List<Year> {
     year.standing.count + year.total_felled + year.total_dead == site.planted
   }
 
+  claim result[0].standing.count == site.planted and result[0].died == 0
+
   // Each year starts with the trees that the last one left, and its losses go to the right totals.
   claim every age in 1..result.size {
     spec last = result[age - 1]
@@ -47,6 +49,16 @@ pub fn grow(site: Site, schedule: Schedule) -> List<Year> {
 
   claim every year in result {
     year.before_cut.count == year.cut.count + year.standing.count
+  }
+
+  // Trees die in just those years when the stand has grown over the crowding line.
+  claim every age in 1..result.size {
+    (result[age].died > 0)
+      == (result[age - 1].standing.count > site.room_at(result[age].before_cut.diameter))
+  }
+
+  claim if site.planted > 0 {
+    every year in result { year.standing.count > 0 }
   }
 
   // Each thinning is made in its own year, and no tree is felled in any other.
@@ -126,6 +138,7 @@ spec fn year_at(site: Site, schedule: Schedule, age: Int) -> Year {
   require 0 <= age <= oldest_age
 
   claim result.age == age and result.counted() == site.planted
+  claim if site.planted > 0 { result.standing.count > 0 }
 
   if age == 0 { return planting(site) }
   next_year(site, year_at(site, schedule, age - 1), schedule.percent_at(age))
