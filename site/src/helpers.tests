@@ -1,9 +1,41 @@
-// What the page tests share. Their expected figures were worked out apart from this program, from
-// the formulas in README.md.
+// What the tests share. Their expected figures were worked out apart from this program, from the
+// formulas in README.md.
 import json
 import test_tabs { BrowserTab, css, open_blank_tab }
+import ./flags { Limits }
+import ./growth { Assumptions }
+import ./heights { Decimeters, HeightCurve, PointIndex }
 import ./plan { Plan }
+import ./plot { Hectares, Survey }
 import ./schedule { Cut, Percent, Schedule }
+
+pub type Count = Int where 5 <= it <= 120
+pub type Age = Int where 5 <= it <= 100
+
+// What someone could enter on the page.
+pub data Entries {
+  count: Count,
+  hectares: Hectares,
+  heights: List<(PointIndex, Decimeters)>,
+  cuts: List<(Age, Percent)>,
+  harvest_age: Age,
+  assumptions: Assumptions,
+  limits: Limits,
+}
+
+pub fn Entries.plan(self) -> Plan {
+  var curve = HeightCurve(:average), schedule = Schedule(100)
+  for (index, height) in @heights { curve = curve.with_point(index, height) }
+  for (age, percent) in @cuts { schedule = schedule.with_cut(Cut { age, percent }) }
+
+  Plan {
+    plot: Survey { count: @count, square_meters: 100, hectares: @hectares },
+    curve,
+    schedule: schedule.with_harvest_at(@harvest_age),
+    assumptions: @assumptions,
+    limits: @limits,
+  }
+}
 
 // Opens the page with this plan saved in the browser.
 pub fn open_plan(plan: Plan) -> BrowserTab {

@@ -1,39 +1,9 @@
 import json
 import ./aiming { drag_cut, drag_harvest }
-import ./flags { Limits }
-import ./growth { Assumptions }
-import ./heights { Decimeters, HeightCurve, PointIndex }
+import ./helpers { Entries }
 import ./plan { Plan }
-import ./plot { Hectares, Survey }
-import ./schedule { Cut, Percent, Schedule }
-
-type Count = Int where 5 <= it <= 120
-type Age = Int where 5 <= it <= 100
-
-// What someone could enter on the page.
-data Entries {
-  count: Count,
-  hectares: Hectares,
-  heights: List<(PointIndex, Decimeters)>,
-  cuts: List<(Age, Percent)>,
-  harvest_age: Age,
-  assumptions: Assumptions,
-  limits: Limits,
-}
-
-fn Entries.plan(self) -> Plan {
-  var curve = HeightCurve(:average), schedule = Schedule(100)
-  for (index, height) in @heights { curve = curve.with_point(index, height) }
-  for (age, percent) in @cuts { schedule = schedule.with_cut(Cut { age, percent }) }
-
-  Plan {
-    plot: Survey { count: @count, square_meters: 100, hectares: @hectares },
-    curve,
-    schedule: schedule.with_harvest_at(@harvest_age),
-    assumptions: @assumptions,
-    limits: @limits,
-  }
-}
+import ./plot { Survey }
+import ./schedule { Cut, Schedule }
 
 test "any plan's path is on the chart, from the first year that can be cut" (entries: Entries) {
   forecast = entries.plan().forecast()
