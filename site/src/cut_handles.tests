@@ -51,6 +51,15 @@ test "deleting a cut in the middle of its drag doesn't drag the next one" {
   expect cuts_shown(tab) == ["16 yr −30%", "48 yr −30%"]
 }
 
+test "holding Delete down removes one cut, and not the next that takes its knob" {
+  tab = open_tab("/")
+  tab.focus(css("#cut-0"))
+  tab.key_down("delete")
+  tab.key_repeat("delete")
+  tab.key_up("delete")
+  expect cuts_shown(tab) == example_cuts[1..]
+}
+
 test "a second finger is ignored, and a touch that's canceled changes nothing" {
   tab = open_tab("/")
   tab.finger_down(css("#cut-2"), 16.0, 16.0)

@@ -1,5 +1,5 @@
 import test_tabs { BrowserTab, css, open_tab }
-import ./helpers { cuts_shown, enter, example_cuts }
+import ./helpers { cuts_shown, enter, example_cuts, open_plan, own_plan }
 
 with test_tabs
 
@@ -28,6 +28,14 @@ test "a typed age or share moves the cut on the chart" {
   expect cuts_shown(tab) == ["16 yr −30%", "22 yr −40%", "30 yr −30%"]
   expect cells(tab, 1) == ["Thinning 1", "Thinning 2 Heavy", "Thinning 3", "Final harvest"]
   expect tab.is_visible("Final harvest at age 45")
+}
+
+test "a typed age keeps that cut's share, and a typed share keeps its age" {
+  tab = open_plan(own_plan())
+  expect [1, 2, 3].map(n => tab.value("Thinning {n} share")) == ["20", "40", "15"]
+  enter(tab, "Thinning 2 age", "41")
+  enter(tab, "Thinning 3 share", "12")
+  expect cuts_shown(tab) == ["18 yr −20%", "41 yr −40%", "62 yr −12%"]
 }
 
 test "an entry that's out of range goes to the nearest that's allowed, with a reason" {

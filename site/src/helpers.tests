@@ -53,6 +53,29 @@ pub fn example_with(cuts: [(Int, Percent)]) -> Plan {
   Plan.example().with_schedule(schedule)
 }
 
+// A plan in which nothing is as it is in the example, and no two cuts are alike.
+pub fn own_plan() -> Plan {
+  Plan {
+    plot: Survey { count: 82, square_meters: 200, hectares: 1.2 },
+    curve: HeightCurve(:poor),
+    schedule: example_with([(18, 20), (38, 40)]).schedule
+      .with_harvest_at(75)
+      .with_cut(Cut { age: 62, percent: 15 }),
+    assumptions: Assumptions {
+      crowding_line: 1000,
+      die_off: 25,
+      thickening: 14,
+      felled_size: 90,
+      usable_share: 60,
+    },
+    limits: Limits { share: 30, slenderness: 85 },
+  }
+}
+
+pub fn saved_plan(tab: BrowserTab) -> Plan? {
+  json.try_decode<Plan>(try tab.stored(:local, "cedar-thinning-plan"))
+}
+
 // Reads the points of a line that's drawn, as percentages across and down.
 pub fn drawn(tab: BrowserTab, selector: Str) -> List<(F64, F64)> {
   points = tab.attribute(css(selector), "points") else panic("that has no points")

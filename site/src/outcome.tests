@@ -1,5 +1,7 @@
 import test_tabs { BrowserTab, css, open_tab }
-import ./helpers { downloaded_rows, drawn, enter, example_with, open_plan, point_to, take_hold }
+import ./helpers {
+  downloaded_rows, drawn, enter, example_with, open_plan, own_plan, point_to, take_hold,
+}
 import ./plan { Plan }
 import ./plot { Survey }
 
@@ -25,6 +27,22 @@ test "each flag says when it is, and how bad" {
     "Up to 83 times as tall as they're thick, trunks may snap in snow or wind.",
     "No thinning fells more than 35% of the trees.",
   ]
+}
+
+test "a member's own plan has its own figures, and every one of its crowded periods" {
+  tab = open_plan(own_plan())
+  expect tab.texts(css(".amount")) == ["463 m³", "23.1 cm", "1,158 trees", "44 years"]
+  expect tab.texts(css(".compared")).map(first_word) == ["327", "20.3", "3,194", "48"]
+  expect tab.texts(css(".checks strong")) == [
+    "Too crowded at ages 18, 23–38, 57–62 and 72–75",
+    "Slender at ages 32–75",
+    "Too heavy at age 38",
+  ]
+
+  expect tab.count(css(".dying-line")) == 4 and tab.count(css("#timeline-crowding .over")) == 4
+  rows = downloaded_rows(tab)
+  expect [18, 19, 31, 32, 38, 39].map(age => rows[age].split(',').list()[8..].join(","))
+    == ["Crowded", "", "Crowded", "Crowded, Slender", "Crowded, Slender, Heavy cut", "Slender"]
 }
 
 test "a cut is flagged once it's over the limit, and not when it's on it" {

@@ -94,7 +94,12 @@ pub fn Plan.forecast(self) -> Forecast {
 }
 
 // The same plan with no thinnings, to compare it with.
-pub fn Plan.unthinned(self) -> Plan { @with_schedule(Schedule(@schedule.harvest_age)) }
+pub fn Plan.unthinned(self) -> Plan {
+  claim result.schedule.cuts.is_empty() and result.schedule.harvest_age == @schedule.harvest_age
+  claim identical(result, Plan { ..self, schedule: result.schedule })
+
+  @with_schedule(Schedule(@schedule.harvest_age))
+}
 
 pub fn Forecast.final_year(self) -> Year {
   claim identical(some(result), @years.last())

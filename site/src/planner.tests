@@ -1,7 +1,12 @@
 import test_tabs { BrowserTab, css, open_tab }
 import ./helpers {
-  cuts_shown, enter, example_cuts, example_figures, figures, on_sawtooth, point_to, take_hold,
+  cuts_shown, enter, example_cuts, example_figures, figures, on_sawtooth, open_plan, own_plan,
+  saved_plan, point_to, take_hold,
 }
+import ./growth { Assumptions }
+import ./heights { HeightCurve }
+import ./plot { Survey }
+import ./schedule { Cut }
 
 with test_tabs
 
@@ -92,6 +97,49 @@ test "a finger's drag goes on when another pointer loses its capture, or is rele
   expect cuts_shown(tab) == dragged and dragged != example_cuts and tab.is_disabled("Undo")
   tab.finger_up()
   expect cuts_shown(tab) == dragged and tab.is_enabled("Undo")
+}
+
+test "each control changes its own part of a member's plan, and nothing else" {
+  set_time_limit(120s)
+  var expected = own_plan()
+  tab = open_plan(expected)
+
+  enter(tab, "Trees", "90")
+  expected.plot = Survey { ..expected.plot, count: 90 }
+  expect saved_plan(tab) == expected
+
+  tab.press_in("Height at age 20, 8.2 m", "up")
+  expected.curve = expected.curve.with_point(1, 83)
+  expect saved_plan(tab) == expected
+
+  tab.click("Rich")
+  expected.curve = HeightCurve(:rich)
+  expect saved_plan(tab) == expected
+
+  tab.press_in(css("#cut-1"), "right")
+  expected.schedule = expected.schedule.with_cut_moved(1, Cut { age: 39, percent: 40 })
+  expect saved_plan(tab) == expected
+
+  enter(tab, "Deaths", "30")
+  expected.assumptions.die_off = 30
+  expect saved_plan(tab) == expected
+
+  tab.click("Reset assumptions")
+  expected.assumptions = Assumptions {}
+  expect saved_plan(tab) == expected
+
+  tab.click("Suggest a plan")
+  suggested = saved_plan(tab) else panic("nothing was saved")
+  expect suggested != expected and suggested.with_schedule(expected.schedule) == expected
+}
+
+test "either shortcut redoes what was undone" {
+  tab = open_tab("/")
+  tab.click("Remove thinning 1")
+  tab.press_in(css("#cut-0"), "ctrl+z")
+  expect cuts_shown(tab) == example_cuts
+  tab.press(each("ctrl+shift+z", "ctrl+y"))
+  expect cuts_shown(tab) == example_cuts[1..]
 }
 
 test "starting over can be undone, and the form follows" {

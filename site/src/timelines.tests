@@ -1,5 +1,5 @@
 import test_tabs { css, open_tab }
-import ./helpers { drawn, number, point_to }
+import ./helpers { drawn, number, open_plan, own_plan, point_to }
 
 with test_tabs
 
@@ -28,6 +28,14 @@ test "crowded and slender years are shaded, and each limit has a line" {
   expect tab.count(css("#timeline-slenderness .over")) == 2
   expect tab.texts(css("#timeline-slenderness .y-tick")) == ["40", "60", "80", "100", "120"]
   expect drawn(tab, "#timeline-slenderness .limit") == [(0.0, 50.0), (100.0, 50.0)]
+}
+
+test "the slenderness line is at the member's own limit" {
+  tab = open_plan(own_plan())
+  ticks = tab.texts(css("#timeline-slenderness .y-tick")).map(tick => number(tick))
+  (low, high) = (ticks[0], ticks[ticks.size - 1])
+  (_, y) = drawn(tab, "#timeline-slenderness .limit")[0]
+  expect (high - (high - low) * y / 100.0).is_near(85.0, 0.1)
 }
 
 test "dragging along a timeline picks the year, and hovering doesn't" {
