@@ -30,6 +30,13 @@ pub fn Limits.is_too_heavy(self, year: Year) -> Bool {
   felled_percent(year) > @share
 }
 
+// Rounding down to whole trees can only make a cut lighter than it was set.
+pub proof fn a_heavy_cut_was_set_too_high(limits: Limits, year: Year, percent: Int) {
+  require percent >= 0 and year.cut.count == (year.cut.count + year.standing.count) * percent / 100
+
+  claim if limits.is_too_heavy(year) { percent > limits.share }
+}
+
 // A thinning takes the thinnest trunks, so a year is judged by how they stood before it.
 pub fn Limits.is_too_slender(self, year: Year) -> Bool {
   year.before_cut.slenderness(year.height) > @slenderness

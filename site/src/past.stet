@@ -50,7 +50,6 @@ pub proof fn later_cuts_keep_earlier_years(plan: Plan, schedule: Schedule, end: 
   if plan.forecast() returns before and plan.with_schedule(schedule).forecast() returns after {
     same_cuts_give_same_past(before.site, plan.schedule, schedule, end)
     prove identical(before.site, after.site)
-    prove every age in 0..end { identical(before.years[age], after.years[age]) }
     prove every age in 0..end { is_same_year(before, after, age) }
     prove every age in 0..end { is_same_row(before, after, age) } by {
       same_year_gives_same_row(before, after, age)

@@ -1,6 +1,6 @@
 // A plan is all that someone has entered, and its forecast is all that follows from that.
 import json { Json }
-import ./flags { Flags, Limits, covers }
+import ./flags { Flags, Limits, a_heavy_cut_was_set_too_high, covers }
 import ./growth { Assumptions, Site }
 import ./heights { HeightCurve }
 import ./plot { Plot, Survey, planted }
@@ -90,6 +90,10 @@ pub fn Plan.forecast(self) -> Forecast {
   site = @site()
   years = grow(site, @schedule)
   flags = Flags(years, @limits)
+  prove every age in flags.heavy_ages { @schedule.percent_at(age) > @limits.share } by {
+    a_heavy_cut_was_set_too_high(@limits, years[age], @schedule.percent_at(age))
+  }
+
   Forecast { site, years, flags }
 }
 
