@@ -18,20 +18,25 @@ The arrow keys move a knob too, by five steps with Shift. Delete removes a thinn
 
 ## Its rules
 
-These are **proved**, for every plan:
+These are **proved** for every plan, of the forecast that the page shows:
 
-- **Standing, felled and dead trees add up to the whole number planted,** in every year. That number is the plot count scaled to the stand, to the nearest tree.
-- **A thinning is flagged exactly when it fells more than the chosen share** of the trees then living. The share counts trees, and not volume. A cut is rounded down to whole trees, and it's judged by those.
-- **Moving a cut never changes earlier years,** which are those before both its old year and its new one. Nor does adding or removing one, or moving the final harvest. A dragged cut leaves the others' years and shares alone, and can't pass them.
+- **Standing, felled and dead trees add up to the whole number planted,** in every year and in every yearly row. So do the listed harvests and the dead. That number is the plot count scaled to the stand, to the nearest tree.
+- **A thinning is flagged exactly when it fells more than the chosen share** of the trees then living, and its rows in both tables carry that flag. The share counts trees, and not volume. A cut is rounded down to whole trees, and it's judged by those, so one that's set within the share is never flagged.
+- **Moving a cut never changes earlier years,** which are those before both its old year and its new one. They keep their trees, trunks and flags, and their yearly rows, timber included. Nor does changing a cut's share, adding or removing one, or moving the final harvest. A dragged cut leaves the others' years and shares alone, and can't pass them. That it lands under the pointer is only tested.
 - The slender periods cover just the years whose ratio of height to thickness is over your limit. That ratio is rounded, and taken before the year's cut. Working it out is only tested.
-- Trees die in just those years when more are standing than the crowding line has room for, and the last tree is never lost before the final harvest. Where that line lies is only tested.
+- Trees die in just those years when more are standing than the crowding line has room for, and those are the years that are flagged as crowded. Where that line lies, and how many die, are only tested.
+- The last tree is never lost before the final harvest.
 - A suggested plan has no cut that's over the chosen share.
+- The stand that's never thinned differs from yours only in having no thinnings.
+
+The proofs stop at the forecast and the tables' rows. They don't cover which plan a control hands over, or how a view or the CSV writes out the answer. They also take a plan's own rules as given, such as that its cuts are in order. A plan from a link or from the browser's storage is **checked against those as it's read,** and is refused if it breaks one.
 
 The rest is **only tested**:
 
-- The formulas below, against figures from a separate calculation. On generated input, the height curve never falls, and a thinning neither makes nor loses wood.
-- Everything that the page shows. Its tests read back the figures, flags, tables, lines and pictures.
-- Dragging, with a mouse, a finger or keys, and when it's interrupted.
+- The formulas below, against figures from a separate calculation. Thickening, deaths, thinning and timber are also compared with a plain model on generated plans. On generated input, the height curve never falls, and a thinning neither makes nor loses wood.
+- Everything that the page shows. Its tests read back the figures, flags, tables, lines and pictures. With several heavy cuts, they read each one's knob, stroke, badge, yearly row and CSV row.
+- That the form, the height curve, the knobs and the reset and suggest buttons each change only their own part of a plan.
+- Dragging, with a mouse, a finger or keys. A drag is dropped, and saves nothing, on Escape, a canceled touch or a lost pointer capture. The tests fire that last event themselves, since they can't make the browser lose a capture.
 - Undo, saving, two open tabs, links and the download.
 - That a suggestion clears the flags of ordinary stands. It's a simple search that ignores costs and prices, and it says so when it leaves a flag.
 
@@ -54,6 +59,7 @@ It's all in site/src. A file's tests and styles are beside it.
 |-|-|
 | The rules, with no vars or views | plot, heights, schedule, growth, stand, flags, plan, dials, advice |
 | What's drawn, as plain values | axes, sawtooth, aiming, grab, measures, ledger, sample, words |
+| Proofs alone, which nothing imports | past, totals |
 | The state | planner, viewing, links |
 | The views | app, and the rest |
 
