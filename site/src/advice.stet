@@ -1,7 +1,7 @@
 // Proposes thinnings. It only looks to clear a plan's flags, and knows nothing of costs or prices.
-import ./flags { Limits }
+import ./flags { Limits, covers }
 import ./growth { Site }
-import ./plan { Plan }
+import ./plan { Forecast, Plan }
 import ./schedule { Cut, Percent, Schedule, youngest_cut }
 import ./stand { Year, grow }
 
@@ -33,6 +33,32 @@ pub proof fn a_suggestion_has_no_heavy_cut(plan: Plan) {
       and plan.with_schedule(schedule).forecast() returns forecast {
     every age: Int { not forecast.flags.heavy_ages.has(age) }
   }
+}
+
+// Asking for a suggestion never brings a flag to a plan that had none.
+pub proof fn a_suggestion_spoils_no_clear_plan(plan: Plan) {
+  claim if plan.forecast() returns before
+      and before.flags.is_clear()
+      and suggest(plan) returns schedule
+      and plan.with_schedule(schedule).forecast() returns after {
+    after.flags.is_clear()
+  }
+}
+
+// Nor does it add to the crowded and slender years, unless that's to be rid of a heavy cut.
+pub proof fn a_suggestion_adds_no_trouble(plan: Plan) {
+  claim if plan.forecast() returns before
+      and before.flags.heavy_ages.is_empty()
+      and suggest(plan) returns schedule
+      and plan.with_schedule(schedule).forecast() returns after {
+    flagged_years(after) <= flagged_years(before)
+  }
+}
+
+// A year that has both flags counts twice.
+spec fn flagged_years(forecast: Forecast) -> Int {
+  forecast.years.count(year => covers(forecast.flags.dying, year.age))
+    + forecast.years.count(year => covers(forecast.flags.slender, year.age))
 }
 
 fn cost(site: Site, limits: Limits, schedule: Schedule) -> (Int, Int) {
