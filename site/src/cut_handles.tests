@@ -20,6 +20,16 @@ test "a dragged cut lands under the pointer, and the path before it doesn't move
   expect after[..33] == before[..33] and after[33] != before[33]
 }
 
+test "a dragged cut still lands under the pointer after the page has scrolled" {
+  tab = open_tab("/")
+  take_hold(tab, third_cut)
+  point_to(tab, "#sawtooth", on_sawtooth(25.0, 900.0))
+  tab.scroll_by(css("#cut-2"), 0.0, 100.0)
+  point_to(tab, "#sawtooth", on_sawtooth(22.92, 1029.0))
+  tab.pointer_up()
+  expect cuts_shown(tab) == ["16 yr −30%", "22 yr −30%", "30 yr −30%"]
+}
+
 test "a cut that's dragged off the chart stops at its neighbor, and at the heaviest share" {
   tab = open_tab("/")
   take_hold(tab, third_cut)
