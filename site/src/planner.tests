@@ -55,6 +55,25 @@ fn Draggable.start_drag(self, tab: BrowserTab) {
   point_to(tab, @chart, (@x, @y))
 }
 
+test "a drag goes by where it ends on the chart, however the chart has moved meanwhile" {
+  set_time_limit(120s)
+  thing = each(Draggable.cut, Draggable.harvest, Draggable.path, Draggable.height)
+  tab = open_tab("/")
+  var outcomes = List<Plan?>()
+  for movement in ["none", "scroll", "resize"] {
+    thing.start_drag(tab)
+    if movement == "scroll" { tab.scroll_by(css(thing.chart), 0.0, 100.0) }
+    if movement == "resize" { tab.resize(1000, 900) }
+    point_to(tab, thing.chart, (thing.x + 5.0, thing.y - 5.0))
+    tab.pointer_up()
+    outcomes.push(saved_plan(tab))
+    tab.click("Undo")
+  }
+
+  expect outcomes[0] is some(still) and still != Plan.example()
+  expect outcomes[1] == outcomes[0] and outcomes[2] == outcomes[0]
+}
+
 test "an interrupted drag is dropped and saves nothing, and the next drag works" {
   set_time_limit(120s)
   thing = each(Draggable.cut, Draggable.harvest, Draggable.path, Draggable.height)
