@@ -1,5 +1,5 @@
 // Follows a pointer that has taken hold of something on a chart.
-import page { Rect }
+import page
 import ./axes { Spot }
 
 // A press that wobbles by fewer pixels than this is a click, and moves nothing.
@@ -8,23 +8,25 @@ const slack = 4.0
 // On a Mac, a press with Control opens a menu, and is never reported as released.
 pub fn can_start_drag(press: PointerEvent) -> Bool { press.button == 0 and not press.ctrl }
 
-pub fn spot_under(event: PointerEvent, area: Rect) -> Spot {
+// The chart is measured each time, since the page may scroll in the middle of a drag.
+pub fn spot_under(event: PointerEvent, chart: Str) -> Spot {
+  area = page.rect("#{chart}") else panic("a chart is on the page while it hears a pointer")
   Spot {
     x: 100.0 * (event.client_x - area.x) / area.width,
     y: 100.0 * (event.client_y - area.y) / area.height,
   }
 }
 
-// `origin` is where the thing was, which may be a little way from where it was pressed.
-pub data Grab { press: PointerEvent, origin: Spot, area: Rect, has_moved: Bool = false }
+// `offset` leads from the pointer to what it holds, which may have been pressed off center.
+pub data Grab { press: PointerEvent, offset: Spot, has_moved: Bool = false }
 
 pub fn Grab.is_by(self, event: PointerEvent) -> Bool { event.id == @press.id }
 
 // Returns where the thing has been dragged to, or none if it should stay where it is.
-pub fn Grab.follow(edit self, event: PointerEvent) -> Spot? {
+pub fn Grab.follow(edit self, event: PointerEvent, pointer: Spot) -> Spot? {
   if not @is_by(event) { return none }
   (across, down) = (event.client_x - @press.client_x, event.client_y - @press.client_y)
   if across.hypot(down) >= slack { @has_moved = true }
   if not @has_moved { return none }
-  Spot { x: @origin.x + 100.0 * across / @area.width, y: @origin.y + 100.0 * down / @area.height }
+  Spot { x: pointer.x + @offset.x, y: pointer.y + @offset.y }
 }

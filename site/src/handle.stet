@@ -1,5 +1,5 @@
-import page
 import ./axes { Spot }
+import ./grab { spot_under }
 import ./planner
 
 // A press of an arrow key, in steps to the right and steps up.
@@ -30,12 +30,17 @@ pub view Handle(
 ) {
   live shown = spot.kept_inside()
 
+  fn take_hold(press: PointerEvent) {
+    pointer = spot_under(press, chart)
+    planner.hold(press, offset: Spot { x: @shown.x - pointer.x, y: @shown.y - pointer.y })
+  }
+
   <button
     class="plain handle"
     style.left="{@shown.x}%"
     style.top="{@shown.y}%"
-    on.pointerdown={planner.hold(event, @shown, page.rect("#{chart}") else return)}
-    on.pointermove={on.move(planner.follow(event) else return)}
+    on.pointerdown={take_hold(event)}
+    on.pointermove={on.move(planner.follow(event, spot_under(event, chart)) else return)}
     on.pointerup={planner.release(event)}
     on.pointercancel={planner.abandon(event)}
     on.lostpointercapture={planner.abandon(event)}

@@ -1,6 +1,5 @@
 // The plan that's on the page, and what follows from it. While something is being dragged, the
 // page shows a draft, which either becomes the plan or is dropped.
-import page { Rect }
 import storage
 import extra/undo { History }
 import ./axes { Spot }
@@ -61,14 +60,14 @@ pub fn preview_schedule(schedule: Schedule) { preview(@current.with_schedule(sch
 pub fn reschedule(schedule: Schedule) { settle(@current.with_schedule(schedule)) }
 
 // Begins a drag. Returns false if it's not the main button, or if another pointer is dragging.
-pub fn hold(press: PointerEvent, origin: Spot, area: Rect) -> ignorable Bool {
+pub fn hold(press: PointerEvent, offset: Spot = Spot { x: 0.0, y: 0.0 }) -> ignorable Bool {
   if not can_start_drag(press) or @is_dragging { return false }
-  @held = Grab { press, origin, area }
+  @held = Grab { press, offset }
   true
 }
 
-pub fn follow(event: PointerEvent) -> Spot? {
-  if edit @held is some(grip) { grip.follow(event) } else { none }
+pub fn follow(event: PointerEvent, pointer: Spot) -> Spot? {
+  if edit @held is some(grip) { grip.follow(event, pointer) } else { none }
 }
 
 // Keeps what a drag has done. Returns false if this pointer wasn't dragging.

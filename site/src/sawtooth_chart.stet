@@ -1,5 +1,4 @@
 // The main chart, where thinnings are dragged.
-import page
 import ./aiming { drag_cut, free_age_near }
 import ./axes { Spot, points }
 import ./chart { Chart, Pin }
@@ -77,20 +76,20 @@ view PathGrip() {
   var added: Size = 0
 
   fn add(press: PointerEvent) {
-    area = page.rect("#sawtooth") else return
-    spot = spot_under(press, area)
+    spot = spot_under(press, "sawtooth")
     age = free_age_near(@saw, planner.current.schedule, spot) else return
-    if not planner.hold(press, spot, area) { return }
+    if not planner.hold(press) { return }
     @offered_age = none
     @added = planner.current.schedule.cuts.count(cut => cut.age < age)
     planner.preview(planner.current.with_usual_cut(age))
   }
 
   fn move(event: PointerEvent) {
-    if planner.follow(event) is some(spot) {
+    pointer = spot_under(event, "sawtooth")
+    if planner.follow(event, pointer) is some(spot) {
       planner.preview_schedule(drag_cut(@saw, planner.current.schedule, @added, spot))
-    } else if not planner.is_dragging and page.rect("#sawtooth") is some(area) {
-      @offered_age = free_age_near(@saw, planner.current.schedule, spot_under(event, area))
+    } else if not planner.is_dragging {
+      @offered_age = free_age_near(@saw, planner.current.schedule, pointer)
     }
   }
 
