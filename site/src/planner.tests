@@ -36,6 +36,15 @@ test "undo in the middle of a drag takes back only the drag" {
   expect cuts_shown(tab) == example_cuts[1..]
 }
 
+test "undo takes back only the drag, even while that has changed nothing" {
+  tab = open_tab("/")
+  tab.click("Remove thinning 1")
+  take_hold(tab, css("#cut-1"))
+  tab.press("ctrl+z")
+  tab.pointer_up()
+  expect cuts_shown(tab) == example_cuts[1..]
+}
+
 // Everything that can be dragged, with its chart and a place that it can go there.
 table Draggable | selector: Str                     | chart: Str  | x: F64 | y: F64 {
   cut           | "#cut-2"                          | "#sawtooth" | 50.0   | 60.0

@@ -1,4 +1,4 @@
-import test_tabs { css, open_tab }
+import test_tabs { css, open_blank_tab, open_tab }
 import ./helpers { enter, example_figures, figures }
 
 with test_tabs
@@ -33,4 +33,35 @@ test "the chosen slenderness decides which years are flagged" {
   expect tab.count(css(".checks .slender")) == 1
   enter(tab, "Most slender trunk", "83")
   expect tab.count(css(".checks .slender")) == 0
+}
+
+test "a touch that's canceled on a slider leaves the page showing the plan that's saved" {
+  tab = open_tab("/")
+  tab.finger_down(css("#dial-share"), 100.0, 8.0)
+  tab.finger_move(css("#dial-share"), 20.0, 8.0)
+  expect tab.count(css(".cut.heavy")) == 3
+  tab.cancel_touch()
+  expect tab.count(css(".cut.heavy")) == 0 and tab.value("Heaviest thinning") == "35"
+}
+
+test "Escape takes back a slider's drag, though the mouse moves on before it's let go" {
+  tab = open_tab("/")
+  tab.point_at(css("#dial-share"), 100.0, 8.0)
+  tab.pointer_down()
+  tab.point_at(css("#dial-share"), 20.0, 8.0)
+  tab.press("escape")
+  tab.point_at(css("#dial-share"), 30.0, 8.0)
+  tab.pointer_up()
+  expect tab.value("Heaviest thinning") == "35" and tab.is_disabled("Undo")
+}
+
+test "a finger that scrolls the page from a slider doesn't set it" {
+  tab = open_blank_tab()
+  tab.add_touch_screen()
+  tab.resize(390, 800)
+  tab.visit("/")
+  tab.finger_down(css("#dial-share"), 20.0, 8.0)
+  tab.finger_move(css("#dial-share"), 20.0, -200.0)
+  tab.finger_up()
+  expect tab.value("Heaviest thinning") == "35" and tab.is_disabled("Undo")
 }
