@@ -20,6 +20,9 @@ pub live is_dragging = @held is not none
 pub live can_undo = @history.can_undo()
 pub live can_redo = @history.can_redo()
 
+// Unless something is being held, the plan that's shown is the one that's saved.
+tested claim @is_dragging or @current == @settled
+
 pub fn preview(changed: Plan) { @draft = changed }
 
 // This also ends any drag, since what was held may no longer be there.

@@ -46,11 +46,12 @@ test "undo takes back only the drag, even while that has changed nothing" {
 }
 
 // Everything that can be dragged, with its chart and a place that it can go there.
-table Draggable | selector: Str                     | chart: Str  | x: F64 | y: F64 {
-  cut           | "#cut-2"                          | "#sawtooth" | 50.0   | 60.0
-  harvest       | ".harvest"                        | "#sawtooth" | 85.0   | 95.0
-  path          | ".grip"                           | "#sawtooth" | 50.0   | 60.0
-  height        | "#heights .handle:nth-of-type(3)" | "#heights"  | 40.0   | 30.0
+table Draggable | selector: Str                     | chart: Str         | x: F64 | y: F64 {
+  cut           | "#cut-2"                          | "#sawtooth"        | 50.0   | 60.0
+  harvest       | ".harvest"                        | "#sawtooth"        | 85.0   | 95.0
+  path          | ".grip"                           | "#sawtooth"        | 50.0   | 60.0
+  height        | "#heights .handle:nth-of-type(3)" | "#heights"         | 40.0   | 30.0
+  slider        | "#dial-thickening"                | "#dial-thickening" | 85.0   | 50.0
 }
 
 fn Draggable.start_drag(self, tab: BrowserTab) {
@@ -85,7 +86,7 @@ test "a drag goes by where it ends on the chart, however the chart has moved mea
 
 test "an interrupted drag is dropped and saves nothing, and the next drag works" {
   set_time_limit(120s)
-  thing = each(Draggable.cut, Draggable.harvest, Draggable.path, Draggable.height)
+  thing = each(Draggable.cut, Draggable.harvest, Draggable.path, Draggable.height, Draggable.slider)
   tab = open_tab("/")
   for interruption in ["lostpointercapture", "pointercancel", "escape"] {
     thing.start_drag(tab)
