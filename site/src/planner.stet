@@ -23,7 +23,10 @@ pub live can_redo = @history.can_redo()
 // Unless something is being held, the plan that's shown is the one that's saved.
 tested claim @is_dragging or @current == @settled
 
-pub fn preview(changed: Plan) { @draft = changed }
+// Does nothing if the drag has been taken back.
+pub fn preview(changed: Plan) {
+  if @is_dragging { @draft = changed }
+}
 
 // This also ends any drag, since what was held may no longer be there.
 pub fn drop_draft() {
@@ -42,7 +45,7 @@ pub fn settle(take changed: Plan) {
 // In the middle of a drag, this takes back only the drag.
 pub fn undo() {
   var restored = copy @settled
-  if @current == restored and @history.undo(edit restored) { @saved.set(restored) }
+  if not @is_dragging and @history.undo(edit restored) { @saved.set(restored) }
   drop_draft()
 }
 

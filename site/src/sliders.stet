@@ -1,4 +1,5 @@
 import ./dials { Dial, hint }
+import ./grab { can_start_drag }
 import ./growth { Assumptions }
 import ./plan { Plan }
 import ./planner
@@ -25,6 +26,14 @@ view Slider(dial: Dial) {
   live setting = dial.read(planner.current)
   live reading = "{@setting.with_commas()}{dial.unit}"
 
+  // The browser goes on sliding after a drag has been taken back, so a press can outlast its drag.
+  var is_pressed = false
+
+  fn turn(to: Int) {
+    turned = dial.turned(planner.current, to)
+    if @is_pressed { planner.preview(turned) } else { planner.settle(turned) }
+  }
+
   <div class="slider">
     <label for="dial-{dial.name}">{dial.label}</label>
     <span class="reading">{@reading}</span>
@@ -37,8 +46,19 @@ view Slider(dial: Dial) {
       max={dial.high}
       step={dial.step}
       value={@setting}
-      on.input={planner.preview(dial.turned(planner.current, value))}
-      on.change={planner.settle(dial.turned(planner.current, value))}
+      on.input={turn(value)}
+      on.pointerdown={
+        @is_pressed = can_start_drag(event)
+        planner.hold(event)
+      }
+      on.pointerup={
+        @is_pressed = false
+        planner.release(event)
+      }
+      on.pointercancel={planner.abandon(event)}
+      on.lostpointercapture={planner.abandon(event)}
+      // A canceled touch is never released, but it does leave.
+      on.pointerleave={@is_pressed = false}
     />
     <small id="hint-{dial.name}">{hint(dial)}</small>
   </div>

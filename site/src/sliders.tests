@@ -1,5 +1,5 @@
 import test_tabs { css, open_blank_tab, open_tab }
-import ./helpers { enter, example_figures, figures }
+import ./helpers { enter, example_figures, figures, saved_plan }
 
 with test_tabs
 
@@ -42,6 +42,8 @@ test "a touch that's canceled on a slider leaves the page showing the plan that'
   expect tab.count(css(".cut.heavy")) == 3
   tab.cancel_touch()
   expect tab.count(css(".cut.heavy")) == 0 and tab.value("Heaviest thinning") == "35"
+  tab.press_in("Heaviest thinning", "right")
+  expect saved_plan(tab)?.limits.share == 36
 }
 
 test "Escape takes back a slider's drag, though the mouse moves on before it's let go" {
@@ -64,4 +66,33 @@ test "a finger that scrolls the page from a slider doesn't set it" {
   tab.finger_move(css("#dial-share"), 20.0, -200.0)
   tab.finger_up()
   expect tab.value("Heaviest thinning") == "35" and tab.is_disabled("Undo")
+}
+
+test "a click, a tap, a drag or a key on a slider is saved, as one step to undo" {
+  set_time_limit(120s)
+  tab = open_tab("/")
+  slider = css("#dial-share")
+  for way in ["click", "tap", "drag", "swipe", "key"] {
+    match way {
+      "click" | "drag" => {
+        tab.point_at(slider, 200.0, 8.0)
+        tab.pointer_down()
+
+        // This leaves the slider, and is let go somewhere else.
+        if way == "drag" { tab.point_at(slider, 400.0, -90.0) }
+        tab.pointer_up()
+      }
+      "tap" | "swipe" => {
+        tab.finger_down(slider, 200.0, 8.0)
+        if way == "swipe" { tab.finger_move(slider, 20.0, 8.0) }
+        tab.finger_up()
+      }
+      else => tab.press_in(slider, "right")
+    }
+
+    shown = tab.value(slider)
+    expect shown != "35" and saved_plan(tab)?.limits.share == shown.to_int()
+    tab.click("Undo")
+    expect tab.value(slider) == "35" and tab.is_disabled("Undo")
+  }
 }
