@@ -1,5 +1,5 @@
 import test_tabs { css, open_tab }
-import ./helpers { cuts_shown, drawn, example_cuts, on_sawtooth, point_to, take_hold }
+import ./helpers { cuts_shown, drawn, example_cuts, on_sawtooth, point_to, take_hold, tap_at }
 
 with test_tabs
 
@@ -129,10 +129,7 @@ test "a finger drags a knob, and a tap on the path adds a cut" {
   tab.finger_move(css("#cut-2"), 16.0, 46.0)
   tab.finger_up()
   expect cuts_shown(tab)[2] != example_cuts[2]
-  box = tab.bounding_box(css("#sawtooth"))
-  (x, y) = on_sawtooth(10.34, 3000.0)
-  tab.finger_down(css("#sawtooth"), box.width * x / 100.0, box.height * y / 100.0)
-  tab.finger_up()
+  tap_at(tab, "#sawtooth", on_sawtooth(10.34, 3000.0))
   expect cuts_shown(tab)[0] == "10 yr −25%"
 }
 

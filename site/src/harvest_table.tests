@@ -1,5 +1,5 @@
 import test_tabs { BrowserTab, css, open_tab }
-import ./helpers { cuts_shown, enter, example_cuts, open_plan, own_plan }
+import ./helpers { cuts_shown, enter, example_cuts, on_sawtooth, open_plan, own_plan, tap_at }
 
 with test_tabs
 
@@ -36,6 +36,13 @@ test "a typed age keeps that cut's share, and a typed share keeps its age" {
   enter(tab, "Thinning 2 age", "41")
   enter(tab, "Thinning 3 share", "12")
   expect cuts_shown(tab) == ["18 yr −20%", "41 yr −40%", "62 yr −12%"]
+}
+
+test "a typed share goes to its own cut, though a tap on the path has just added an earlier one" {
+  tab = open_tab("/")
+  tab.type("Thinning 3 share", "50")
+  tap_at(tab, "#sawtooth", on_sawtooth(10.34, 3000.0))
+  expect cuts_shown(tab) == ["10 yr −25%", "16 yr −30%", "22 yr −30%", "48 yr −50%"]
 }
 
 test "an entry that's out of range goes to the nearest that's allowed, with a reason" {

@@ -104,6 +104,12 @@ pub fn point_to(tab: BrowserTab, chart: Str, place: (F64, F64)) {
   tab.point_at(css(chart), box.width * place.0 / 100.0, box.height * place.1 / 100.0)
 }
 
+pub fn tap_at(tab: BrowserTab, chart: Str, place: (F64, F64)) {
+  box = tab.bounding_box(css(chart))
+  tab.finger_down(css(chart), box.width * place.0 / 100.0, box.height * place.1 / 100.0)
+  tab.finger_up()
+}
+
 pub fn take_hold(tab: BrowserTab, knob: Str) {
   tab.hover(knob)
   tab.pointer_down()
