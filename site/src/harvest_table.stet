@@ -44,17 +44,23 @@ view Cell(row: Harvest, field: Str) {
         " " <span class="heavy-badge">"Heavy"</span>
       }
     }
-    ("age", _) => <input
+    ("age", none) => <input
       type="number"
       aria-label="{name(row)} age"
       value={row.age}
-      on.change={set_age(row.cut_index, value)}
+      on.change={set_harvest_age(value)}
     />
-    ("percent", some(index)) => <input
-      type="number"
-      aria-label="{name(row)} share"
-      value={row.percent}
-      on.change={set_percent(index, value)}
+    ("age", some(_)) => <CutField
+      label="{name(row)} age"
+      age={row.age}
+      number={row.age}
+      on.enter={set_age(value)}
+    />
+    ("percent", some(_)) => <CutField
+      label="{name(row)} share"
+      age={row.age}
+      number={row.percent}
+      on.enter={set_percent(value)}
     />
     ("percent", none) => "All the rest"
     ("trees", _) => "{row.trees.with_commas()}"
@@ -71,13 +77,32 @@ view Cell(row: Harvest, field: Str) {
   }
 }
 
+// A number that was typed for the cut at `index`.
+data Entry { index: Size, wanted: Int }
+
+// A tap on the path, or another tab, can give this row to a different cut before an entry is
+// finished. So the entry goes to the cut that it was typed for, if that's still there.
+view CutField(label: Str, age: Int, number: Int, on.enter: Entry) {
+  var typed_for = age
+
+  fn finish(wanted: Int) {
+    index = @timetable.cuts.find_where(cut => cut.age == @typed_for) else return
+    on.enter(Entry { index, wanted })
+  }
+
+  // A handler on the field itself would put its old value back at each key.
+  <span on.input={@typed_for = age}>
+    <input type="number" aria-label={label} value={number} on.change={finish(value)}/>
+  </span>
+}
+
 // The next thinning moves up into this row, where the rest of a double click would remove it too.
 fn remove(index: Size, click: PointerEvent) {
   if click.click_count < 2 { planner.reschedule(@timetable.without_cut(index)) }
 }
 
-fn set_age(cut_index: Size?, wanted: Int) {
-  index = cut_index else return set_harvest_age(wanted)
+fn set_age(entry: Entry) {
+  Entry { index, wanted } = entry
   (first, last) = @timetable.room_for(index)
   moved = Cut { ..@timetable.cuts[index], age: wanted }
   planner.reschedule(@timetable.with_cut_moved(index, moved))
@@ -94,7 +119,8 @@ fn set_harvest_age(wanted: Int) {
   }
 }
 
-fn set_percent(index: Size, wanted: Int) {
+fn set_percent(entry: Entry) {
+  Entry { index, wanted } = entry
   percent = wanted.clamp(lightest_cut, heaviest_cut)
   planner.reschedule(@timetable.with_cut_moved(index, Cut { ..@timetable.cuts[index], percent }))
   if percent != wanted {

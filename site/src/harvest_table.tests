@@ -42,6 +42,14 @@ test "a typed age keeps that cut's share, and a typed share keeps its age" {
   expect cuts_shown(tab) == ["18 yr −20%", "41 yr −40%", "62 yr −12%"]
 }
 
+test "a field keeps the focus, and goes on changing its cut, as its arrow keys are pressed" {
+  tab = open_tab("/")
+  tab.focus("Thinning 2 age")
+  for key in ["up", "up", "tab", "down", "down"] { tab.press(key) }
+
+  expect cuts_shown(tab) == ["16 yr −30%", "24 yr −28%", "48 yr −30%"]
+}
+
 test "a typed share goes to its own cut, though a tap on the path has just added an earlier one" {
   tab = open_tab("/")
   tab.type("Thinning 3 share", "50")
