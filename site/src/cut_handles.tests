@@ -94,6 +94,13 @@ test "a press on the path adds the cut that was offered, and can go on to drag i
   expect tab.is_focused("Thinning at age 30, 30%")
 }
 
+test "a double click on the path adds one thinning" {
+  tab = open_tab("/")
+  point_to(tab, "#sawtooth", on_sawtooth(21.74, 1470.0))
+  tab.double_click(css("#sawtooth"))
+  expect cuts_shown(tab) == ["16 yr −30%", "22 yr −30%", "30 yr −25%", "48 yr −30%"]
+}
+
 test "the final harvest is dragged along the path, but not past the last cut" {
   tab = open_tab("/")
   take_hold(tab, "Final harvest at age 60")
