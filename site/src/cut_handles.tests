@@ -1,4 +1,4 @@
-import test_tabs { css, open_tab }
+import test_tabs { css, open_tab, wait }
 import ./helpers { cuts_shown, drawn, example_cuts, on_sawtooth, point_to, take_hold, tap_at }
 
 with test_tabs
@@ -99,6 +99,35 @@ test "a double click on the path adds one thinning" {
   point_to(tab, "#sawtooth", on_sawtooth(21.74, 1470.0))
   tab.double_click(css("#sawtooth"))
   expect cuts_shown(tab) == ["16 yr −30%", "22 yr −30%", "30 yr −25%", "48 yr −30%"]
+}
+
+test "two presses on the path add two cuts, unless they're together in both time and place" {
+  set_time_limit(120s)
+  is_finger = each(false, true)
+  tab = open_tab("/")
+  first = on_sawtooth(10.34, 3000.0)
+  for (pause, second, added) in [
+    (100ms, first, 1),
+    (100ms, (first.0 - 1.0, first.1), 1),
+    (100ms, on_sawtooth(21.74, 1470.0), 2),
+    (1s, first, 2),
+  ] {
+    for place in [first, second] {
+      if is_finger {
+        tap_at(tab, "#sawtooth", place)
+      } else {
+        point_to(tab, "#sawtooth", place)
+        tab.pointer_down()
+        tab.pointer_up()
+      }
+
+      wait(pause)
+    }
+
+    expect cuts_shown(tab).size == example_cuts.size + added
+    tab.click("Start over")
+    wait(1s)
+  }
 }
 
 test "the final harvest is dragged along the path, but not past the last cut" {
