@@ -105,11 +105,11 @@ test "two presses on the path add two cuts, unless they're together in both time
   set_time_limit(120s)
   is_finger = each(false, true)
   tab = open_tab("/")
-  first = on_sawtooth(10.34, 3000.0)
+  first = on_sawtooth(12.5, 3000.0)
   for (pause, second, added) in [
     (100ms, first, 1),
     (100ms, (first.0 - 1.0, first.1), 1),
-    (100ms, on_sawtooth(21.74, 1470.0), 2),
+    (100ms, on_sawtooth(8.0, 3000.0), 2),
     (1s, first, 2),
   ] {
     for place in [first, second] {

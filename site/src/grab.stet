@@ -5,8 +5,21 @@ import ./axes { Spot }
 // A press that wobbles by fewer pixels than this is a click, and moves nothing.
 const slack = 4.0
 
+// The two halves of a double click or a double tap are this close.
+const repeat_ms = 500.0
+const repeat_pixels = 24.0
+
 // On a Mac, a press with Control opens a menu, and is never reported as released.
 pub fn can_start_drag(press: PointerEvent) -> Bool { press.button == 0 and not press.ctrl }
+
+// The browser doesn't say whether a pointer's press is the second of a double click.
+pub fn is_repeat(press: PointerEvent, last: PointerEvent) -> Bool {
+  press.time_stamp - last.time_stamp < repeat_ms and pixels_between(press, last) < repeat_pixels
+}
+
+fn pixels_between(a: PointerEvent, b: PointerEvent) -> F64 {
+  (a.client_x - b.client_x).hypot(a.client_y - b.client_y)
+}
 
 // The chart is measured each time, since the page may scroll in the middle of a drag.
 pub fn spot_under(event: PointerEvent, chart: Str) -> Spot {
@@ -25,8 +38,7 @@ pub fn Grab.is_by(self, event: PointerEvent) -> Bool { event.id == @press.id }
 // Returns where the thing has been dragged to, or none if it should stay where it is.
 pub fn Grab.follow(edit self, event: PointerEvent, pointer: Spot) -> Spot? {
   if not @is_by(event) { return none }
-  (across, down) = (event.client_x - @press.client_x, event.client_y - @press.client_y)
-  if across.hypot(down) >= slack { @has_moved = true }
+  if pixels_between(event, @press) >= slack { @has_moved = true }
   if not @has_moved { return none }
   Spot { x: pointer.x + @offset.x, y: pointer.y + @offset.y }
 }

@@ -3,7 +3,7 @@ import ./aiming { drag_cut, free_age_near }
 import ./axes { Spot, points }
 import ./chart { Chart, Pin }
 import ./cut_handles { CutHandles }
-import ./grab { spot_under }
+import ./grab { is_repeat, spot_under }
 import ./planner
 import ./sawtooth { Sawtooth, frame_for }
 import ./viewing
@@ -74,8 +74,10 @@ view Lines() {
 // An unseen, wider copy of the path. A press on it adds a thinning, and goes on to drag that.
 view PathGrip() {
   var added: Size = 0
+  var last_release: PointerEvent? = none
 
   fn add(press: PointerEvent) {
+    if @last_release is some(last) and is_repeat(press, last) { return }
     spot = spot_under(press, "sawtooth")
     age = free_age_near(@saw, planner.current.schedule, spot) else return
     if not planner.hold(press) { return }
@@ -93,12 +95,18 @@ view PathGrip() {
     }
   }
 
+  fn finish(release: PointerEvent) {
+    if not planner.release(release) { return }
+    @last_release = release
+    Window.focus("cut-{@added}")
+  }
+
   <polyline
     class="grip"
     points={points(@saw.path(@years))}
     on.pointerdown={add(event)}
     on.pointermove={move(event)}
-    on.pointerup={if planner.release(event) { Window.focus("cut-{@added}") }}
+    on.pointerup={finish(event)}
     on.pointercancel={planner.abandon(event)}
     on.lostpointercapture={planner.abandon(event)}
     on.pointerleave={@offered_age = none}
