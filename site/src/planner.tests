@@ -1,3 +1,4 @@
+import json
 import test_tabs { BrowserTab, css, open_tab }
 import ./helpers {
   cuts_shown, enter, example_cuts, example_figures, figures, on_sawtooth, open_plan, own_plan,
@@ -202,6 +203,18 @@ test "a saved plan that breaks a rule gives way to the example" {
   tab.store(:local, "cedar-thinning-plan", text.replace(`"age":22`, `"age":16`))
   tab.reload()
   expect cuts_shown(tab) == example_cuts
+}
+
+test "a member is told that their saved plan couldn't be read, until they've saved another" {
+  tab = open_plan(own_plan())
+  expect tab.count(css(".unreadable")) == 0
+  damaged = json.encode(own_plan()).replace(`"age":18`, `"age":2`)
+  tab.store(:local, "cedar-thinning-plan", damaged)
+  tab.reload()
+  expect tab.count(css(".unreadable", showing: "couldn't be read")) == 1
+  tab.click("Rich")
+  expect tab.count(css(".unreadable")) == 0
+  expect tab.stored(:local, "cedar-thinning-plan.unread") == damaged
 }
 
 test "the page goes on working when the browser can't save" {
