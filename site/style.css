@@ -30,6 +30,7 @@ html, body { background: var(--paper) }
 .masthead h1 { margin: 0; font-size: clamp(1.2rem, 4vw, 1.55rem); line-height: 1.2 }
 .masthead p { margin: 0; color: var(--muted-foreground) }
 
+.unreadable { margin: 0 0 var(--gutter) }
 .toolbar { display: flex; flex-wrap: wrap; gap: 0.2rem }
 
 main {

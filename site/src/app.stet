@@ -3,6 +3,7 @@ import widgets/toasts
 import widgets/tooltips
 import ./height_chart { HeightChart }
 import ./outcome { Figures }
+import ./planner
 import ./plot_form { PlotForm }
 import ./sawtooth_panel { SawtoothPanel }
 import ./sliders { AssumptionSliders, LimitSliders }
@@ -14,6 +15,11 @@ import ./year_panel { YearPanel }
 view Page() {
   <div class="page" on.keydown={toolbar.press(event)}>
     <Masthead/>
+    if planner.is_unreadable {
+      <p class="alert warning unreadable" role="alert">
+        "The plan that was saved in this browser couldn't be read, so this is the example stand."
+      </p>
+    }
     <main>
       <Figures/>
       <section class="panel sawtooth"><SawtoothPanel/></section>

@@ -16,6 +16,7 @@ pub live settled = @saved.value
 pub live current = @draft else @settled
 pub live forecast = @current.forecast()
 pub live unthinned = @current.unthinned().forecast()
+pub live is_unreadable = @saved.is_unreadable
 pub live is_dragging = @held is not none
 pub live can_undo = @history.can_undo()
 pub live can_redo = @history.can_redo()
