@@ -36,3 +36,11 @@ test "a click that leaves a field lands, whatever the form then has to say" {
   tab.click("Rich")
   expect tab.texts(css(".grounds [aria-pressed=true]")) == ["Rich"]
 }
+
+test "starting over clears a count that was refused" {
+  tab = open_tab("/")
+  tab.click("Rich")
+  enter(tab, "Trees", "300")
+  tab.click("Start over")
+  expect tab.value("Trees") == "30" and tab.count(css(".complaint")) == 0
+}
