@@ -44,3 +44,27 @@ test "starting over clears a count that was refused" {
   tab.click("Start over")
   expect tab.value("Trees") == "30" and tab.count(css(".complaint")) == 0
 }
+
+test "a refused entry lasts through other changes, but not into another plan" {
+  set_time_limit(120s)
+  way = each("start over", "link")
+  tab = open_tab("/")
+  tab.click("Copy link")
+  link = "/#{(tab.copied() else panic("nothing was copied")).cut('#').1 else ""}"
+
+  for (field, text) in [("Trees", "300"), ("Plot (m²)", "800"), ("Stand (ha)", "")] {
+    enter(tab, field, text)
+    tab.click("Rich")
+    expect tab.value(field) == text and tab.count(css(".complaint")) == 1
+    if way == "link" {
+      tab.visit(link)
+      tab.click("Open it")
+    } else {
+      tab.click("Start over")
+    }
+
+    expect ["Trees", "Plot (m²)", "Stand (ha)"].map(name => tab.value(name))
+      == ["30", "100", "1.00"]
+    expect tab.count(css(".complaint")) == 0
+  }
+}
