@@ -33,7 +33,7 @@ task open_link {
 
   code = @fragment.strip_prefix(prefix) else return
   if read(code) is some(linked) {
-    if await may_replace_plan(linked) { planner.settle(linked) }
+    if await may_replace_plan(linked) { planner.open(linked) }
   } else {
     toasts.show("The plan in that link couldn't be read. It may have been cut short.", kind: :error)
   }

@@ -12,6 +12,9 @@ var history = History<Plan>.new()
 var draft: Plan? = none
 var held: Grab? = none
 
+// Counts the whole plans that have taken the member's place, so that a form can start over too.
+pub var plans_opened = 0
+
 pub live settled = @saved.value
 pub live current = @draft else @settled
 pub live forecast = @current.forecast()
@@ -41,6 +44,11 @@ pub fn settle(take changed: Plan) {
   if changed == @settled { return }
   @history.record(@settled)
   @saved.set(changed)
+}
+
+pub fn open(take other: Plan) {
+  settle(other)
+  @plans_opened += 1
 }
 
 // In the middle of a drag, this takes back only the drag.

@@ -24,7 +24,7 @@ pub view PlotForm() {
   var complaint = ""
 
   task follow_the_plan {
-    restart on @in_use
+    restart on @in_use, planner.plans_opened
 
     (@count, @square_meters, @hectares) = (@in_use.count, @in_use.square_meters, @in_use.hectares)
     @complaint = ""

@@ -49,7 +49,7 @@ pub view Toolbar() {
       class="ghost"
       data-tip="Go back to the example stand"
       disabled={planner.settled == Plan.example()}
-      on.click={planner.settle(Plan.example())}
+      on.click={planner.open(Plan.example())}
     >
       <Icon name={icons.rotate_ccw}/>"Start over"
     </button>
