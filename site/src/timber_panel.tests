@@ -1,5 +1,6 @@
 import test_tabs { BrowserTab, css, open_tab }
-import ./helpers { downloaded_rows, enter, point_to, take_hold }
+import ./helpers { downloaded_rows, enter, open_plan, point_to, take_hold }
+import ./plan { Plan }
 
 with test_tabs
 
@@ -28,6 +29,15 @@ test "in the download, every year adds up, and moving a later cut changes no ear
     expect row.split(',').list()[4..7].sum(cell => cell.to_int() else panic("that's a count"))
       == 3000
   }
+}
+
+test "a height that's halfway between two tenths is the same in the download as on the page" {
+  // The curve is level at both 1.0 and 24.9 m, so it passes 12.95 m at age 30.
+  curve = Plan.example().curve.with_point(1, 10).with_point(2, 249)
+  tab = open_plan(Plan { ..Plan.example(), curve })
+  tab.type("Age shown", "30")
+  expect tab.texts(css(".measures dd"))[0] == "13.0 m"
+  expect downloaded_rows(tab)[30].split(',').list()[1] == "13.0"
 }
 
 test "a heavy cut is flagged in its own year's row" {
