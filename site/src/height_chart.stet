@@ -5,6 +5,7 @@ import ./handle { Handle }
 import ./heights { Ground, HeightCurve, PointIndex, oldest_age, point_ages, shortest, tallest }
 import ./plan { Plan }
 import ./planner
+import ./words { tenths }
 
 const frame = Frame {
   x: Axis.linear(0.0, F64(oldest_age), 5),
@@ -31,12 +32,12 @@ pub view HeightChart() {
       height = @meters[age]
       <Handle
         chart="heights"
-        aria-label="Height at age {age}, {height.to_fixed(1)} m"
+        aria-label="Height at age {age}, {tenths(height)} m"
         spot={frame.spot(F64(age), height)}
         on.move={planner.preview(with_height(index, frame.values(value).1))}
         on.nudge={planner.settle(with_height(index, height + F64(value.up) / 10.0))}
       >
-        <span class="meters">{height.to_fixed(1)}</span>
+        <span class="meters">{tenths(height)}</span>
       </Handle>
     }
   </Chart>

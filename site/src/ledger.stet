@@ -5,6 +5,7 @@ import ./flags { Flags, covers }
 import ./plan { Forecast }
 import ./schedule { Schedule }
 import ./stand { Year }
+import ./words { plain_tenths }
 
 // `cut_index` is a thinning's place in its schedule, and is none for the final harvest.
 pub data Harvest {
@@ -149,8 +150,8 @@ pub fn spreadsheet(rows: [YearRow]) -> Text {
   sheet.write_row(year_headings.map(heading => heading.1))
   for row in rows {
     sheet.write_row([
-      "{row.age}", row.height.to_fixed(1), row.diameter.to_fixed(1), "{row.slenderness}",
-      "{row.standing}", "{row.felled}", "{row.dead}", row.timber.to_fixed(1), row.flags,
+      "{row.age}", plain_tenths(row.height), plain_tenths(row.diameter), "{row.slenderness}",
+      "{row.standing}", "{row.felled}", "{row.dead}", plain_tenths(row.timber), row.flags,
     ])
   }
 

@@ -3,7 +3,7 @@ import icons { Icon }
 import ./flags { Period, felled_percent }
 import ./plan { Forecast }
 import ./planner
-import ./words { ages, listed, trees, whole }
+import ./words { ages, listed, tenths, trees, whole }
 
 live flags = planner.forecast.flags
 
@@ -17,7 +17,7 @@ table Figure | label: Str {
 fn Figure.read(self, forecast: Forecast) -> Text {
   match self {
     :timber => "{whole(forecast.total_timber())} m³"
-    :thickness => "{forecast.final_year().standing.diameter.to_fixed(1)} cm"
+    :thickness => "{tenths(forecast.final_year().standing.diameter)} cm"
     :dead => trees(forecast.final_year().total_dead)
     :slender => forecast.flags.slender.sum(period => period.years()).with_noun("year", "years")
   }

@@ -10,6 +10,9 @@ pub fn tenths(number: F64) -> Text {
   "{(count / 10).with_commas()}.{count % 10}"
 }
 
+// For a spreadsheet, which wants no commas.
+pub fn plain_tenths(number: F64) -> Text { tenths(number).replace(",", "") }
+
 pub fn tick_label(number: F64) -> Text {
   if number >= 100.0 { whole(number) } else { number.round_to(6).without_exponent() }
 }
