@@ -32,6 +32,12 @@ pub fn harvests(schedule: Schedule, forecast: Forecast) -> List<Harvest> {
       and row.is_heavy == forecast.flags.heavy_ages.has(cut.age)
   }
 
+  claim every index, cut in schedule.cuts {
+    spec year = forecast.years[cut.age]
+    identical(result[index].diameter, year.cut.diameter)
+      and identical(result[index].timber, forecast.site.timber(year.cut, year.height))
+  }
+
   // The final harvest takes all the rest, and isn't a thinning to be flagged.
   spec final = result[schedule.cuts.size]
   claim final.cut_index is none and not final.is_heavy
@@ -88,6 +94,19 @@ pub fn year_rows(forecast: Forecast) -> List<YearRow> {
     spec year = forecast.years[age]
     row.standing + row.felled + row.dead
       == year.standing.count + year.total_felled + year.total_dead
+  }
+
+  // Each tree is in its own column, and the timber is that of the trees felled in that year.
+  claim every age, row in result {
+    spec year = forecast.years[age]
+    row.dead == year.total_dead
+      and if year.age < forecast.years[result.size - 1].age {
+        row.felled == year.total_felled
+          and identical(row.timber, forecast.site.timber(year.cut, year.height))
+      } else {
+        row.standing == 0
+          and identical(row.timber, forecast.site.timber(year.standing, year.height))
+      }
   }
 
   // Each row names its own year's flags.

@@ -3,7 +3,7 @@
 import ./aiming { drag_cut, drag_harvest }
 import ./axes { Spot }
 import ./flags { covers }
-import ./ledger { year_rows }
+import ./ledger { harvests, year_rows }
 import ./plan { Forecast, Plan }
 import ./sawtooth { Sawtooth }
 import ./schedule { Cut, Schedule }
@@ -55,6 +55,21 @@ pub proof fn later_cuts_keep_earlier_years(plan: Plan, schedule: Schedule, end: 
       same_year_gives_same_row(before, after, age)
     }
   }
+}
+
+// The same goes for the list of harvests, where each earlier thinning keeps its whole row.
+pub proof fn later_cuts_keep_earlier_harvests(plan: Plan, schedule: Schedule, index: Size) {
+  require index < min(plan.schedule.cuts.size, schedule.cuts.size)
+  require plan.schedule.cuts[..=index] == schedule.cuts[..=index]
+
+  claim if plan.forecast() returns before
+      and plan.with_schedule(schedule).forecast() returns after
+      and harvests(plan.schedule, before) returns old_rows
+      and harvests(schedule, after) returns new_rows {
+    identical(old_rows[index], new_rows[index])
+  }
+
+  later_cuts_keep_earlier_years(plan, schedule, schedule.cuts[index].age + 1)
 }
 
 // Nothing changes before the earlier of where the cut was and where it ends up.
