@@ -40,74 +40,6 @@ fn search(plan: Plan) -> Schedule {
   best
 }
 
-pub proof fn a_suggestion_has_no_heavy_cut(plan: Plan) {
-  claim if suggest(plan) returns schedule
-      and plan.with_schedule(schedule).forecast() returns forecast {
-    every age: Int { not forecast.flags.heavy_ages.has(age) }
-  }
-}
-
-// Asking for a suggestion never brings a flag to a plan that had none.
-pub proof fn a_suggestion_spoils_no_clear_plan(plan: Plan) {
-  claim if plan.forecast() returns before
-      and before.flags.is_clear()
-      and suggest(plan) returns schedule
-      and plan.with_schedule(schedule).forecast() returns after {
-    after.flags.is_clear()
-  }
-
-  if plan.forecast() returns before
-      and before.flags.is_clear()
-      and suggest(plan) returns schedule
-      and plan.with_schedule(schedule).forecast() returns after {
-    a_suggestion_adds_no_trouble(plan)
-    a_suggestion_has_no_heavy_cut(plan)
-    prove flagged_years(before) == 0
-    prove every age in 0..after.years.size {
-      not covers(after.flags.dying, after.years[age].age)
-        and not covers(after.flags.slender, after.years[age].age)
-    }
-
-    prove if after.flags.dying.first() is some(period) {
-      covers(after.flags.dying, after.years[period.first].age)
-    }
-
-    prove if after.flags.slender.first() is some(period) {
-      covers(after.flags.slender, after.years[period.first].age)
-    }
-
-    prove if after.flags.heavy_ages.first() is some(age) { after.flags.heavy_ages.has(age) }
-  }
-}
-
-// Nor does it add to the crowded and slender years, unless that's to be rid of a heavy cut.
-pub proof fn a_suggestion_adds_no_trouble(plan: Plan) {
-  claim if plan.forecast() returns before
-      and before.flags.heavy_ages.is_empty()
-      and suggest(plan) returns schedule
-      and plan.with_schedule(schedule).forecast() returns after {
-    flagged_years(after) <= flagged_years(before)
-  }
-
-  if suggest(plan) returns schedule {
-    troubles_are_flagged(plan)
-    troubles_are_flagged(plan.with_schedule(schedule))
-  }
-}
-
-proof fn troubles_are_flagged(plan: Plan) {
-  claim if plan.forecast() returns forecast
-      and total_troubles(plan.limits, forecast.years) returns total {
-    flagged_years(forecast) == total
-  }
-}
-
-// A year that has both flags counts twice.
-spec fn flagged_years(forecast: Forecast) -> Int {
-  forecast.years.count(year => covers(forecast.flags.dying, year.age))
-    + forecast.years.count(year => covers(forecast.flags.slender, year.age))
-}
-
 fn cost(site: Site, limits: Limits, schedule: Schedule) -> (Int, Int) {
   (total_troubles(limits, grow(site, schedule)), schedule.cuts.size)
 }
@@ -151,4 +83,75 @@ pub fn next_cut_age(plan: Plan) -> Int? {
   taken = schedule.cuts.map(cut => cut.age) + [youngest_cut, schedule.harvest_age]
   if free.first_where(age => is_troubled(plan.limits, years[age + 1])) is some(age) { return age }
   free.max_by(age => taken.map(other => (other - age).abs()).sorted()[0])
+}
+
+// The rest of this file proves that a suggestion does no harm.
+
+pub proof fn a_suggestion_has_no_heavy_cut(plan: Plan) {
+  claim if suggest(plan) returns schedule
+      and plan.with_schedule(schedule).forecast() returns forecast {
+    every age: Int { not forecast.flags.heavy_ages.has(age) }
+  }
+}
+
+// Asking for a suggestion never brings a flag to a plan that had none.
+pub proof fn a_suggestion_spoils_no_clear_plan(plan: Plan) {
+  claim if plan.forecast() returns before
+      and before.flags.is_clear()
+      and suggest(plan) returns schedule
+      and plan.with_schedule(schedule).forecast() returns after {
+    after.flags.is_clear()
+  }
+
+  if plan.forecast() returns before
+      and before.flags.is_clear()
+      and suggest(plan) returns schedule
+      and plan.with_schedule(schedule).forecast() returns after {
+    a_suggestion_adds_no_trouble(plan)
+    a_suggestion_has_no_heavy_cut(plan)
+    prove flagged_years(before) == 0
+    prove every age in 0..after.years.size {
+      not covers(after.flags.dying, after.years[age].age)
+        and not covers(after.flags.slender, after.years[age].age)
+    }
+
+    // If a list of flags weren't empty, its first would mark some year.
+    prove if after.flags.dying.first() is some(period) {
+      covers(after.flags.dying, after.years[period.first].age)
+    }
+
+    prove if after.flags.slender.first() is some(period) {
+      covers(after.flags.slender, after.years[period.first].age)
+    }
+
+    prove if after.flags.heavy_ages.first() is some(age) { after.flags.heavy_ages.has(age) }
+  }
+}
+
+// Nor does it add to the crowded and slender years, unless that's to be rid of a heavy cut.
+pub proof fn a_suggestion_adds_no_trouble(plan: Plan) {
+  claim if plan.forecast() returns before
+      and before.flags.heavy_ages.is_empty()
+      and suggest(plan) returns schedule
+      and plan.with_schedule(schedule).forecast() returns after {
+    flagged_years(after) <= flagged_years(before)
+  }
+
+  if suggest(plan) returns schedule {
+    troubles_are_flagged(plan)
+    troubles_are_flagged(plan.with_schedule(schedule))
+  }
+}
+
+proof fn troubles_are_flagged(plan: Plan) {
+  claim if plan.forecast() returns forecast
+      and total_troubles(plan.limits, forecast.years) returns total {
+    flagged_years(forecast) == total
+  }
+}
+
+// A year that has both flags counts twice.
+spec fn flagged_years(forecast: Forecast) -> Int {
+  forecast.years.count(year => covers(forecast.flags.dying, year.age))
+    + forecast.years.count(year => covers(forecast.flags.slender, year.age))
 }
