@@ -8,6 +8,15 @@ It's written in Stet, whose pages are experimental. This one has only been tried
     stet test           # needs Node 22.15 or later, and Chromium
     stet prove
 
+## Questions for the owner
+
+The spec leaves these open.
+
+1. **Should the page know how old the stand is today?** It doesn't. So in an older stand, "Suggest a plan" replaces thinnings that have already been made, and it or "Add a thinning" may propose one in the past. Undo brings them back, until the page is closed. The alternative is a field for today's age, before which neither button changes anything.
+2. **Should cuts that are close together be judged together?** Each is judged alone, so 30% in two years running fells 51% with no flag at a limit of 35%. The alternative is to apply the share over a span of years.
+3. **Should slenderness be flagged before it's rounded?** At a limit of 80, a ratio of 80.4 shows as 80 and isn't flagged. The alternative is to round it up, as a cut's share is.
+4. **Can the cooperative check the growth numbers against its own stands?** They aren't fitted to any forest, and every flag for crowding or slenderness rests on them.
+
 ## Using it
 
 1. **Enter a plot count:** the trees that were planted in a sample plot, its area, and the stand's. In an older stand, count the stumps and dead trees too, and put its past thinnings on the chart.
@@ -22,22 +31,25 @@ These are **proved** for every plan, of the forecast that the page shows:
 
 - **Standing, felled and dead trees add up to the whole number planted,** in every year and in every yearly row. So do the listed harvests and the dead. That number is the plot count scaled to the stand, to the nearest tree.
 - **A thinning is flagged exactly when it fells more than the chosen share** of the trees then living, and its rows in both tables carry that flag. The share counts trees, and not volume. A cut is rounded down to whole trees, and it's judged by those, so one that's set within the share is never flagged.
-- **Moving a cut never changes earlier years,** which are those before both its old year and its new one. They keep their trees, trunks and flags, and their yearly rows, timber included. Nor does changing a cut's share, adding or removing one, or moving the final harvest. A dragged cut leaves the others' years and shares alone, and can't pass them. That it lands under the pointer is only tested.
+- **Moving a cut never changes earlier years,** which are those before both its old year and its new one. They keep their trees, trunks and flags, and their yearly rows, timber included. Nor does changing a cut's share, adding or removing one, or moving the final harvest. Earlier thinnings keep their rows in the list of harvests too. A dragged cut leaves the others' years and shares alone, and can't pass them. That it lands under the pointer is only tested.
 - The slender periods cover just the years whose ratio of height to thickness is over your limit. That ratio is rounded, and taken before the year's cut. Working it out is only tested.
 - Trees die in just those years when more are standing than the crowding line has room for, and those are the years that are flagged as crowded. Where that line lies, and how many die, are only tested.
 - The last tree is never lost before the final harvest.
-- A suggested plan has no cut that's over the chosen share.
+- A suggested plan has no cut that's flagged as heavy. If yours has none either, the suggestion has no more crowded and slender years in all than yours, so a plan with no flags never gains one. Your thinnings stay if they do better than the search.
+- The timber in a yearly row, or in a thinning's row, is that of the trees felled in that year. Its formula is only tested.
 - The stand that's never thinned differs from yours only in having no thinnings.
 
-The proofs stop at the forecast and the tables' rows. They don't cover which plan a control hands over, or how a view or the CSV writes out the answer. They also take a plan's own rules as given, such as that its cuts are in order. A plan from a link or from the browser's storage is **checked against those as it's read,** and is refused if it breaks one.
+The proofs stop at the forecast and the tables' rows. They don't cover which plan a control hands over, or how a view or the CSV writes out the answer. They also take a plan's own rules as given, such as that its cuts are in order. A plan from a link or from the browser's storage is **checked against those as it's read,** and is refused if it breaks one. The page then says so.
 
 The rest is **only tested**:
 
 - The formulas below, against figures from a separate calculation. Thickening, deaths, thinning and timber are also compared with a plain model on generated plans. On generated input, the height curve never falls, and a thinning neither makes nor loses wood.
 - Everything that the page shows. Its tests read back the figures, flags, tables, lines and pictures. With several heavy cuts, they read each one's knob, stroke, badge, yearly row and CSV row.
 - That the form, the height curve, the knobs and the reset and suggest buttons each change only their own part of a plan.
-- Dragging, with a mouse, a finger or keys. A drag is dropped, and saves nothing, on Escape, a canceled touch or a lost pointer capture. The tests fire that last event themselves, since they can't make the browser lose a capture.
-- Undo, saving, two open tabs, links and the download.
+- Dragging, with a mouse, a finger or keys, even if the page scrolls meanwhile. A drag of a knob, the path, a limit or an assumption is dropped, and saves nothing, on Escape, a canceled touch or a lost pointer capture. The tests fire that last event themselves, since they can't make the browser lose a capture. A double click on the path adds one thinning.
+- That the plan shown is the one that's saved, unless something is being held. The page tests check this after every event. If the browser can't save, a notice says so.
+- That a typed age or share changes no other cut, even if the rows shift before it's finished.
+- Undo, saving, two open tabs, links, and the download, whose figures are rounded as the page's are.
 - That a suggestion clears the flags of ordinary stands. It's a simple search that ignores costs and prices, and it says so when it leaves a flag.
 
 ## The model
