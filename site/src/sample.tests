@@ -2,6 +2,14 @@ import ./plan { Plan }
 import ./schedule { Cut, Percent, Schedule }
 
 test "each fate has its share of the sample, to within two trees" (cuts: List<(u8, Percent)>) {
+  expect_fair_sample(cuts)
+}
+
+test "trees that light cuts have felled aren't drawn as dead" {
+  expect_fair_sample([(9, 2), (41, 43), (42, 3), (58, 15), (59, 7), (60, 2), (80, 3)])
+}
+
+fn expect_fair_sample(cuts: [(u8, Percent)]) {
   var schedule = Schedule(100)
   for (age, percent) in cuts { schedule = schedule.with_cut(Cut { age, percent }) }
 
