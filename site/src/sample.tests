@@ -9,6 +9,14 @@ test "trees that light cuts have felled aren't drawn as dead" {
   expect_fair_sample([(9, 2), (41, 43), (42, 3), (58, 15), (59, 7), (60, 2), (80, 3)])
 }
 
+test "no rounding builds up over a long run of light cuts" {
+  (percent, gap) = (each(1..=4), each(1..=6))
+  var cuts = List<(u8, Percent)>()
+  for age in 5..100 by gap { cuts.push((u8(age), percent)) }
+
+  expect_fair_sample(cuts)
+}
+
 fn expect_fair_sample(cuts: [(u8, Percent)]) {
   var schedule = Schedule(100)
   for (age, percent) in cuts { schedule = schedule.with_cut(Cut { age, percent }) }
