@@ -14,14 +14,13 @@ pub fn sample(years: [Year], planted: Int) -> List<SampleTree> {
 
   var trees = List<SampleTree>()
   for year in years {
-    // However few trees are left, the picture keeps one.
-    standing = max(1, scaled(year.standing.count, planted))
-    while trees.size < sample_size - standing {
-      stumps = trees.count(tree => tree.fate is :felled)
-      is_felled =
-        year.is_thinned() and (stumps < scaled(year.total_felled, planted) or year.total_dead == 0)
-      fate: Fate = if is_felled { :felled } else { :dead }
-      trees.push(SampleTree { fate, height: year.height, diameter: year.before_cut.diameter })
+    // Each fate goes by its own total, so that no rounding builds up from year to year.
+    for (fate, total) in [(Fate.dead, year.total_dead), (Fate.felled, year.total_felled)] {
+      due = scaled(total, planted) - trees.count(tree => tree.fate == fate)
+      lost = SampleTree { fate, height: year.height, diameter: year.before_cut.diameter }
+
+      // However few trees are left, the picture keeps one.
+      trees += List.filled(min(due, sample_size - 1 - trees.size), lost)
     }
   }
 
