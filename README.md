@@ -10,12 +10,8 @@ It's written in Stet, whose pages are experimental. This one has only been tried
 
 ## Questions for the owner
 
-The spec leaves these open.
-
-1. **Should the page know how old the stand is today?** It doesn't. So in an older stand, "Suggest a plan" replaces thinnings that have already been made, and it or "Add a thinning" may propose one in the past. Undo brings them back, until the page is closed. The alternative is a field for today's age, before which neither button changes anything.
-2. **Should cuts that are close together be judged together?** Each is judged alone, so 30% in two years running fells 51% with no flag at a limit of 35%. The alternative is to apply the share over a span of years.
-3. **Should slenderness be flagged before it's rounded?** At a limit of 80, a ratio of 80.4 shows as 80 and isn't flagged. The alternative is to round it up, as a cut's share is.
-4. **Can the cooperative check the growth numbers against its own stands?** They aren't fitted to any forest, and every flag for crowding or slenderness rests on them.
+1. **Should "Suggest a plan" keep a thinning of yours that comes under three years after a done one?** It does, but only if your plan does better than the search. Otherwise a plan with no flags could gain one. The alternative is to enforce the gap, and accept a worse plan.
+2. **Should the crowding check count the trees that die in today's year?** It names that year as crowded, but gives the same deaths as "Lost to crowding", which are those after it. The two would only differ with an age and no measurement.
 
 ## Using it
 
@@ -25,7 +21,20 @@ The spec leaves these open.
 
 The arrow keys move a knob too, by five steps with Shift. Delete removes a thinning, Escape takes back a drag, and Ctrl+Z undoes. You can also type the cuts in the timber table, have a plan suggested, play through the years, download them as CSV, or copy a link for another member.
 
+## The stand today
+
+With no age, none of this applies.
+
+- **Entries.** The age is a whole number from 5 to 100. One that's past the final harvest moves the harvest to it, and the harvest can never come before today. The measurement is the living trees in the same plot, from 1 to its planted count, and their average thickness, from 1 to 100 cm to a tenth. Those two go together, and need an age. A bad or incomplete entry leaves the plan alone, and the page says why. So does a planted count under the living one.
+- **The measurement** replaces the model's trees in today's year, before that year's cut, and changes no earlier year. Its count is scaled as the planted one is. If that's more than the earlier thinnings leave, the number they leave is used, and a warning gives both. Every planted tree that's neither living nor felled is then dead, so the dead can be fewer than the year before. That year is crowded exactly when the living trees are over the line, but no more die in it. It's marked "Measured" among the flags of the yearly table and the download. An age alone changes no year.
+- **Thinnings before today are done,** and one in today's year is still to come. You can add, correct and remove done ones by hand. Only a typed age carries a thinning across today. Drags and keys stop at it, and so do the arrows of an age's field.
+- **"Suggest a plan" and "Add a thinning"** never add, change or remove a done thinning. A suggestion leaves at least three years after the last done one, and its promises and its message cover only today onward.
+- **Figures.** The main timber figure is what's still to come. "Lost to crowding" counts deaths after today's year. "Slender for" and the checks for crowding and slenderness count from today's year on. Past years keep their flags in the tables and charts, and the check for heavy cuts still names done ones. "Never thinned" becomes "No more thinning", which keeps the done thinnings and the measurement.
+- The stand's panel goes to today's year when the age changes, and when a plan is opened.
+
 ## Its rules
+
+The owner has settled that the heavy flag judges each thinning alone, by trees, that slenderness is judged as the whole number shown, that cuts can't pass each other, and that the growth numbers stay, with the page's caution.
 
 These are **proved** for every plan, of the forecast that the page shows:
 
