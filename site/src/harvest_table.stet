@@ -44,11 +44,10 @@ view Cell(row: Harvest, field: Str) {
         " " <span class="heavy-badge">"Heavy"</span>
       }
     }
-    ("age", none) => <input
-      type="number"
-      aria-label="{name(row)} age"
-      value={row.age}
-      on.change={set_harvest_age(value)}
+    ("age", none) => <WholeField
+      label="{name(row)} age"
+      number={row.age}
+      on.enter={set_harvest_age(value)}
     />
     ("age", some(_)) => <CutField
       label="{name(row)} age"
@@ -92,8 +91,18 @@ view CutField(label: Str, age: Int, number: Int, on.enter: Entry) {
 
   // A handler on the field itself would put its old value back at each key.
   <span on.input={@typed_for = age}>
-    <input type="number" aria-label={label} value={number} on.change={finish(value)}/>
+    <WholeField label={label} number={number} on.enter={finish(value)}/>
   </span>
+}
+
+// It reads any number, since a field for an Int would drop a fraction before its handler ran.
+view WholeField(label: Str, number: Int, on.enter: Int) {
+  fn finish(typed: F64) {
+    if typed != typed.round() { return toasts.show("{label} has to be a whole number.") }
+    on.enter(typed.to_int_clamped())
+  }
+
+  <input type="number" step="any" aria-label={label} value={F64(number)} on.change={finish(value)}/>
 }
 
 // The next thinning moves up into this row, where the rest of a double click would remove it too.

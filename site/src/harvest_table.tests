@@ -88,6 +88,19 @@ test "an entry that's out of range goes to the nearest that's allowed, with a re
   expect tab.is_visible("The final harvest can be from age 49 to 100.")
 }
 
+test "an age or a share that isn't whole changes nothing, and the page says why" {
+  (field, text, kept) = each(
+    ("Thinning 2 age", "25.5", "22"),
+    ("Thinning 2 share", "35.5", "30"),
+    ("Final harvest age", "65.5", "60"),
+  )
+  tab = open_tab("/")
+  tab.type(field, text)
+  tab.press(each("tab", "enter"))
+  expect tab.count(css(".toast")) == 1 and tab.is_visible("{field} has to be a whole number.")
+  expect tab.value(field) == kept and saved_plan(tab) is none
+}
+
 test "with every thinning removed, only the final harvest is left" {
   tab = open_tab("/")
   tab.click("Remove thinning 2")
