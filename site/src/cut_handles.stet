@@ -1,6 +1,5 @@
 // What can be taken hold of on the sawtooth chart: each thinning, and the final harvest.
 import ./aiming { drag_cut, drag_harvest }
-import ./axes { Spot }
 import ./handle { Handle, Nudge }
 import ./planner
 import ./sawtooth { Sawtooth }
@@ -29,7 +28,7 @@ view CutHandle(saw: Sawtooth, index: Size, cut: Cut) {
     id="cut-{index}"
     class="cut"
     class.heavy={@is_heavy}
-    class.near-left={saw.spot(year.standing).x < 15.0}
+    class.near-left={saw.is_near_left(year)}
     aria-label="Thinning at age {cut.age}, {cut.percent}%"
     aria-describedby="sawtooth-keys"
     spot={saw.spot(year.standing)}
@@ -41,13 +40,12 @@ view CutHandle(saw: Sawtooth, index: Size, cut: Cut) {
   </Handle>
 }
 
-// It sits near the floor of the chart, clear of a thinning that's made just before it.
 view HarvestHandle(saw: Sawtooth) {
   <Handle
     chart="sawtooth"
     class="harvest"
     aria-label="Final harvest at age {@timetable.harvest_age}"
-    spot={Spot { ..saw.spot(planner.forecast.final_year().standing), y: 95.0 }}
+    spot={saw.harvest_spot(planner.forecast.final_year())}
     on.move={planner.preview_schedule(drag_harvest(saw, @timetable, value))}
     on.nudge={planner.reschedule(@timetable.with_harvest_at(@timetable.harvest_age + value.right))}
   >

@@ -3,6 +3,7 @@ import ./aiming { drag_cut, free_age_near }
 import ./axes { Spot, points }
 import ./chart { Chart, Pin }
 import ./cut_handles { CutHandles }
+import ./decades { decades }
 import ./grab { is_repeat, spot_under }
 import ./planner
 import ./sawtooth { Sawtooth, frame_for }
@@ -113,13 +114,10 @@ view PathGrip() {
   />
 }
 
-// Time runs along the path, so every tenth year is marked on it, unless a knob would be in the way.
 view Decades() {
-  for age in 10..@years.size - 1 by 10 {
-    if not @years[age - 3..=age + 1].any(year => year.is_thinned()) {
-      <Pin class="decade wide-only" spot={@saw.spot(@years[age].standing)}>
-        <span>"{age} yr"</span>
-      </Pin>
-    }
+  for decade in decades(@saw, @years, planner.current.schedule.cuts.map(cut => cut.age)) {
+    <Pin class="decade wide-only" spot={decade.spot}>
+      if decade.has_label { <span>"{decade.age} yr"</span> }
+    </Pin>
   }
 }
