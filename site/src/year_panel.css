@@ -2,6 +2,20 @@ h2 { font-variant-numeric: lining-nums tabular-nums }
 
 .halves { display: grid; grid-template-columns: repeat(auto-fit, minmax(15rem, 1fr)); align-items: center; gap: 0 1.5rem }
 
+/* It lies over the picture, so that it doesn't move the slider that brings it. */
+.scene { position: relative }
+
+.moment {
+  position: absolute;
+  top: 0.9rem;
+  right: 0.4rem;
+  padding: 0.1rem 0.6rem;
+  border-radius: 1rem;
+  background: var(--foreground);
+  color: var(--card);
+  font-size: 0.78rem;
+}
+
 .player { display: flex; align-items: center; gap: 0.7rem; margin: 0.6rem 0 0.8rem }
 .player input { flex: 1; min-width: 0 }
 

@@ -12,7 +12,11 @@ live site = planner.forecast.site
 pub view YearPanel() {
   <h2>"The stand at age {viewing.age}"</h2>
   <div class="halves">
-    <div><Grove/><Player/></div>
+    <div class="scene">
+      if viewing.is_at_end { <strong class="moment">"Eve of the harvest"</strong> }
+      <Grove/>
+      <Player/>
+    </div>
     <div><Tally/><Measures/><Rings/></div>
   </div>
 }

@@ -41,6 +41,15 @@ test "the year that's shown is never after the final harvest" {
   expect tab.is_visible("The stand at age 60") and tab.value("Age shown") == "60"
 }
 
+test "the final year, and no other, is said to be the eve of the harvest" {
+  tab = open_tab("/")
+  tab.type("Age shown", "59")
+  expect tab.texts(css(".moment")).is_empty()
+  tab.type("Age shown", "60")
+  expect tab.texts(css(".moment")) == ["Eve of the harvest"]
+    and tab.is_visible("This is the eve of the final harvest.")
+}
+
 test "the picture has a tree, a stump or a dead trunk for each hundredth of the stand" {
   tab = open_tab("/")
   tab.type("Age shown", "15")
