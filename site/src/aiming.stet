@@ -3,6 +3,7 @@
 import ./axes { Spot }
 import ./growth { Trees }
 import ./heights { oldest_age }
+import ./plan { Plan }
 import ./sawtooth { Sawtooth }
 import ./schedule { Cut, Schedule, heaviest_cut, lightest_cut }
 import ./stand { Year, grow }
@@ -23,11 +24,12 @@ pub fn drag_cut(saw: Sawtooth, schedule: Schedule, index: Size, to: Spot) -> Sch
   schedule.with_cut_moved(index, nearest else panic("a cut can always stay in its own year"))
 }
 
-pub fn drag_harvest(saw: Sawtooth, schedule: Schedule, to: Spot) -> Schedule {
-  claim result.cuts == schedule.cuts
+pub fn drag_harvest(saw: Sawtooth, plan: Plan, to: Spot) -> Schedule {
+  claim result.cuts == plan.schedule.cuts and result.harvest_age >= plan.age_today()
 
-  years = grow(saw.site, schedule.with_harvest_at(oldest_age))
-  schedule.with_harvest_at(nearest_age(saw, years, to) else panic("a stand always has some years"))
+  years = grow(saw.site, plan.schedule.with_harvest_at(oldest_age))
+  age = nearest_age(saw, years[plan.age_today()..], to) else panic("today is one of the years")
+  plan.with_harvest_at(age).schedule
 }
 
 // Returns none if every year already has a cut.

@@ -9,6 +9,7 @@ import ./sawtooth_panel { SawtoothPanel }
 import ./sliders { AssumptionSliders, LimitSliders }
 import ./timber_panel { TimberPanel }
 import ./timelines { Timelines }
+import ./today_form { TodayForm }
 import ./toolbar { Toolbar }
 import ./year_panel { YearPanel }
 
@@ -65,6 +66,10 @@ view Setup() {
         "Count every tree that was planted in a sample plot, with stumps and dead ones."
       </p>
       <PlotForm/>
+    </section>
+    <section class="panel">
+      <h2>"The stand today"</h2>
+      <TodayForm/>
     </section>
     <section class="panel heights">
       <h2>"Height growth"</h2>

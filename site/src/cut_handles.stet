@@ -46,8 +46,8 @@ view HarvestHandle(saw: Sawtooth) {
     class="harvest"
     aria-label="Final harvest at age {@timetable.harvest_age}"
     spot={saw.harvest_spot(planner.forecast.final_year())}
-    on.move={planner.preview_schedule(drag_harvest(saw, @timetable, value))}
-    on.nudge={planner.reschedule(@timetable.with_harvest_at(@timetable.harvest_age + value.right))}
+    on.move={planner.preview_schedule(drag_harvest(saw, planner.current, value))}
+    on.nudge={planner.settle(planner.current.with_harvest_at(@timetable.harvest_age + value.right))}
   >
     <span class="tag">"Final harvest " <strong>"{@timetable.harvest_age} yr"</strong></span>
   </Handle>

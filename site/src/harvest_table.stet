@@ -121,8 +121,8 @@ fn set_age(entry: Entry) {
 }
 
 fn set_harvest_age(wanted: Int) {
-  first = @timetable.earliest_harvest()
-  planner.reschedule(@timetable.with_harvest_at(wanted))
+  first = planner.current.earliest_harvest()
+  planner.settle(planner.current.with_harvest_at(wanted))
   if not first <= wanted <= oldest_age {
     toasts.show("The final harvest can be from age {first} to {oldest_age}.")
   }

@@ -8,6 +8,7 @@ import ./heights { Decimeters, HeightCurve, PointIndex }
 import ./plan { Plan }
 import ./plot { Hectares, Survey }
 import ./schedule { Cut, Percent, Schedule }
+import ./today { Today }
 
 pub type Count = Int where 5 <= it <= 120
 pub type Age = Int where 5 <= it <= 100
@@ -21,6 +22,7 @@ pub data Entries {
   harvest_age: Age,
   assumptions: Assumptions,
   limits: Limits,
+  today: Today?,
 }
 
 pub fn Entries.plan(self) -> Plan {
@@ -34,7 +36,7 @@ pub fn Entries.plan(self) -> Plan {
     schedule: schedule.with_harvest_at(@harvest_age),
     assumptions: @assumptions,
     limits: @limits,
-  }
+  }.with_today(@today)
 }
 
 // Opens the page with this plan saved in the browser.
@@ -52,6 +54,8 @@ pub fn example_with(cuts: [(Int, Percent)]) -> Plan {
 
   Plan.example().with_schedule(schedule)
 }
+
+pub fn aged(plan: Plan, age: Age) -> Plan { plan.with_today(Today { age }) }
 
 // A plan in which nothing is as it is in the example, and no two cuts are alike.
 pub fn own_plan() -> Plan {
@@ -135,4 +139,10 @@ pub fn downloaded_rows(tab: BrowserTab) -> List<Text> {
   file = tab.downloads().last() else panic("nothing was downloaded")
   text = file.text().replace("\"", "")
   text.lines()[1..].map(row => Text(row))
+}
+
+// Copies a link to the plan, and returns its address within the site.
+pub fn copied_link(tab: BrowserTab) -> Text {
+  tab.click("Copy link")
+  "/#{(tab.copied() else panic("nothing was copied")).cut('#').1 else ""}"
 }

@@ -42,6 +42,7 @@ proof fn same_year_gives_same_row(a: Forecast, b: Forecast, age: Int) {
 
 // Whatever a new schedule does from `end` on, the years before that stay as they were.
 pub proof fn later_cuts_keep_earlier_years(plan: Plan, schedule: Schedule, end: Int) {
+  require plan.age_today() <= schedule.harvest_age
   require end <= min(plan.schedule.harvest_age, schedule.harvest_age)
   require every age in 0..end { plan.schedule.percent_at(age) == schedule.percent_at(age) }
 
@@ -59,6 +60,7 @@ pub proof fn later_cuts_keep_earlier_years(plan: Plan, schedule: Schedule, end: 
 
 // The same goes for the list of harvests, where each earlier thinning keeps its whole row.
 pub proof fn later_cuts_keep_earlier_harvests(plan: Plan, schedule: Schedule, index: Size) {
+  require plan.age_today() <= schedule.harvest_age
   require index < min(plan.schedule.cuts.size, schedule.cuts.size)
   require plan.schedule.cuts[..=index] == schedule.cuts[..=index]
 
@@ -126,7 +128,7 @@ pub proof fn removing_a_cut_keeps_earlier_years(plan: Plan, index: Size) {
 }
 
 pub proof fn moving_the_harvest_keeps_earlier_years(plan: Plan, wanted: Int) {
-  spec moved = plan.schedule.with_harvest_at(wanted)
+  spec moved = plan.with_harvest_at(wanted).schedule
   spec end = min(plan.schedule.harvest_age, moved.harvest_age)
   claim is_same_before(plan, plan.with_schedule(moved), end)
 
@@ -134,7 +136,7 @@ pub proof fn moving_the_harvest_keeps_earlier_years(plan: Plan, wanted: Int) {
 }
 
 pub proof fn dragging_the_harvest_keeps_earlier_years(plan: Plan, saw: Sawtooth, to: Spot) {
-  spec moved = drag_harvest(saw, plan.schedule, to)
+  spec moved = drag_harvest(saw, plan, to)
   spec end = min(plan.schedule.harvest_age, moved.harvest_age)
   claim is_same_before(plan, plan.with_schedule(moved), end)
 

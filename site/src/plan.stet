@@ -2,10 +2,11 @@
 import json { Json }
 import ./flags { Flags, Limits, a_heavy_cut_was_set_too_high, covers }
 import ./growth { Assumptions, Site }
-import ./heights { HeightCurve }
+import ./heights { HeightCurve, oldest_age }
 import ./plot { Plot, Survey, planted }
 import ./schedule { Cut, Schedule }
 import ./stand { Year, grow }
+import ./today { Today }
 
 const usual_percent = 25
 
@@ -15,7 +16,10 @@ pub data Plan {
   schedule: Schedule,
   assumptions: Assumptions = Assumptions {},
   limits: Limits = Limits {},
+  today: Today? = none,
 }
+  // The final harvest never comes before today.
+  where (today?.age else 0) <= schedule.harvest_age
 
 pub Plan is Json
 
@@ -31,7 +35,35 @@ pub fn Plan.example() -> Plan {
   }
 }
 
-pub fn Plan.with_schedule(self, schedule: Schedule) -> Plan { Plan { ..self, schedule } }
+// With no age, everything is still to come, as it is on the day of planting.
+pub fn Plan.age_today(self) -> Int { @today?.age else 0 }
+
+// An age that's past the final harvest takes the harvest along.
+pub fn Plan.with_today(self, today: Today?) -> Plan {
+  claim identical(result, Plan { ..self, today, schedule: result.schedule })
+  claim result.schedule.cuts == @schedule.cuts
+  claim result.schedule.harvest_age == max(@schedule.harvest_age, result.age_today())
+
+  harvest_age = max(@schedule.harvest_age, today?.age else 0)
+  Plan { ..self, today, schedule: @schedule.with_harvest_at(harvest_age) }
+}
+
+pub fn Plan.with_schedule(self, schedule: Schedule) -> Plan {
+  require @age_today() <= schedule.harvest_age
+
+  Plan { ..self, schedule }
+}
+
+pub fn Plan.earliest_harvest(self) -> Int { max(@schedule.earliest_harvest(), @age_today()) }
+
+// Moves the final harvest as near to the wanted age as the last cut and today allow.
+pub fn Plan.with_harvest_at(self, wanted: Int) -> Plan {
+  claim never panics
+  claim result.schedule.cuts == @schedule.cuts
+  claim result.schedule.harvest_age == wanted.clamp(@earliest_harvest(), oldest_age)
+
+  @with_schedule(@schedule.with_harvest_at(max(wanted, @age_today())))
+}
 
 // Adds a thinning of an ordinary weight, or a lighter one if that would be flagged.
 pub fn Plan.with_usual_cut(self, age: Int) -> Plan {

@@ -1,6 +1,6 @@
 import math
 import ./flags { Period }
-import ./helpers { Entries }
+import ./helpers { Entries, aged }
 
 test "the example's late third thinning costs trees, and leaves the rest slender for a time" {
   forecast = Plan.example().forecast()
@@ -100,7 +100,9 @@ test "a plan that breaks any of its rules isn't read" {
     (`"harvest_age":60`, `"harvest_age":101`),
     (`"die_off":10`, `"die_off":101`),
     (`"share":35`, `"share":100`),
+    (`"today":{"age":30`, `"today":{"age":4`),
+    (`"today":{"age":30`, `"today":{"age":61`),
   )
-  saved = json.encode(Plan.example())
+  saved = json.encode(aged(Plan.example(), 30))
   expect saved.contains(good) and json.try_decode<Plan>(saved.replace(good, bad)) is none
 }

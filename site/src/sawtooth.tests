@@ -22,7 +22,7 @@ test "a knob that's dragged to where it already is changes nothing" (entries: En
     expect moved.forecast().final_year() == forecast.final_year()
   }
 
-  expect drag_harvest(saw, plan.schedule, saw.spot(forecast.final_year().standing)) == plan.schedule
+  expect drag_harvest(saw, plan, saw.spot(forecast.final_year().standing)) == plan.schedule
 }
 
 test "a drag can fell one tree of three, though 33% of them is none" {

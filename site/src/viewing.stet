@@ -1,7 +1,8 @@
 // The year that's being looked at.
 import ./planner
 
-var chosen_age = 45
+live age_today = planner.settled.today?.age
+var chosen_age: Int = @age_today else 45
 pub var is_playing = false
 
 pub live age = @chosen_age.clamp(0, planner.current.schedule.harvest_age)
@@ -16,6 +17,12 @@ pub fn show(wanted: Int) {
 pub fn play_or_pause() {
   if @is_at_end and not @is_playing { @chosen_age = 0 }
   @is_playing = not @is_playing
+}
+
+task show_today {
+  restart on @age_today, planner.plans_opened
+
+  show(@age_today else return)
 }
 
 task play {
