@@ -8,20 +8,24 @@ import ./sawtooth { Sawtooth }
 import ./schedule { Cut, Schedule, heaviest_cut, lightest_cut }
 import ./stand { Year, grow }
 
-pub fn drag_cut(saw: Sawtooth, schedule: Schedule, index: Size, to: Spot) -> Schedule {
-  require index < schedule.cuts.size
+pub fn drag_cut(saw: Sawtooth, plan: Plan, index: Size, to: Spot) -> Schedule {
+  require index < plan.schedule.cuts.size
 
   // Wherever the pointer goes, the other cuts and the final harvest stay as they were.
-  claim result.cuts.size == schedule.cuts.size and result.harvest_age == schedule.harvest_age
-  claim every other, cut in schedule.cuts { other == index or result.cuts[other] == cut }
+  spec before = plan.schedule
+  claim result.cuts.size == before.cuts.size and result.harvest_age == before.harvest_age
+  claim every other, cut in before.cuts { other == index or result.cuts[other] == cut }
+
+  // Nor does the cut cross today.
+  claim (result.cuts[index].age < plan.age_today()) == (before.cuts[index].age < plan.age_today())
 
   (diameter, density) = saw.frame.values(to)
-  (first, last) = schedule.room_for(index)
-  uncut = grow(saw.site, schedule.without_cut(index))
+  (first, last) = plan.room_to_slide(index)
+  uncut = grow(saw.site, plan.schedule.without_cut(index))
   choices = uncut[first..=last].map(year => cut_leaving(saw, year, density))
   nearest =
     choices.min_by(cut => distance(diameter_left(saw, uncut[cut.age].standing, cut), diameter))
-  schedule.with_cut_moved(index, nearest else panic("a cut can always stay in its own year"))
+  plan.slide_cut(index, nearest else panic("a cut can always stay in its own year"))
 }
 
 pub fn drag_harvest(saw: Sawtooth, plan: Plan, to: Spot) -> Schedule {

@@ -18,7 +18,7 @@ view CutHandle(saw: Sawtooth, index: Size, cut: Cut) {
   // Up on the chart is more trees, and so a lighter cut.
   fn nudge(by: Nudge) {
     percent = (cut.percent - by.up).clamp(lightest_cut, heaviest_cut)
-    planner.reschedule(@timetable.with_cut_moved(index, Cut { age: cut.age + by.right, percent }))
+    planner.reschedule(planner.current.slide_cut(index, Cut { age: cut.age + by.right, percent }))
   }
 
   year = planner.forecast.years.get(cut.age) else return
@@ -32,7 +32,7 @@ view CutHandle(saw: Sawtooth, index: Size, cut: Cut) {
     aria-label="Thinning at age {cut.age}, {cut.percent}%"
     aria-describedby="sawtooth-keys"
     spot={saw.spot(year.standing)}
-    on.move={planner.preview_schedule(drag_cut(saw, @timetable, index, value))}
+    on.move={planner.preview_schedule(drag_cut(saw, planner.current, index, value))}
     on.nudge={nudge(value)}
     on.remove={planner.reschedule(@timetable.without_cut(index))}
   >

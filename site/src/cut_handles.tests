@@ -1,5 +1,9 @@
 import test_tabs { css, open_tab, wait }
-import ./helpers { cuts_shown, drawn, example_cuts, on_sawtooth, point_to, take_hold, tap_at }
+import ./helpers {
+  aged, cuts_shown, drawn, example_cuts, example_with, on_sawtooth, open_plan, point_to, take_hold,
+  tap_at,
+}
+import ./plan { Plan }
 
 with test_tabs
 
@@ -176,4 +180,37 @@ test "the axes hold still during a drag, and make room once it's over" {
   expect tab.texts(css("#sawtooth .y-tick"))[0] == "400"
   tab.pointer_up()
   expect tab.texts(css("#sawtooth .y-tick"))[0] == "200"
+}
+
+test "the arrow keys stop a cut at today, from either side" {
+  tab = open_plan(aged(example_with([(22, 30), (48, 30)]), 30))
+  for _ in 0..3 { tab.press_in(css("#cut-0"), "shift+right") }
+
+  tab.press("right")
+  expect tab.value("Thinning 1 age") == "29"
+
+  other = open_plan(aged(example_with([(22, 30), (32, 40)]), 30))
+  for key in ["shift+left", "left"] { other.press_in(css("#cut-1"), key) }
+
+  expect other.value("Thinning 2 age") == "30"
+}
+
+test "a drag stops a cut at today, from either side" {
+  (knob, x, field, age) =
+    each(("#cut-1", 95.0, "Thinning 2 age", "29"), ("#cut-2", 5.0, "Thinning 3 age", "30"))
+  tab = open_plan(aged(Plan.example(), 30))
+  take_hold(tab, css(knob))
+  point_to(tab, "#sawtooth", (x, 60.0))
+  tab.pointer_up()
+  expect tab.value(field) == age
+}
+
+test "a press on the path before today adds a done cut, which that drag can't take past today" {
+  tab = open_plan(aged(Plan.example(), 14))
+  point_to(tab, "#sawtooth", on_sawtooth(10.34, 3000.0))
+  tab.pointer_down()
+  expect tab.value("Thinning 1 age") == "10"
+  point_to(tab, "#sawtooth", (90.0, 20.0))
+  tab.pointer_up()
+  expect tab.value("Thinning 1 age") == "13"
 }

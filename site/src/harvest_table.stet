@@ -37,6 +37,9 @@ fn name(row: Harvest) -> Text {
 }
 
 view Cell(row: Harvest, field: Str) {
+  today: Int? = planner.current.today?.age
+  is_done = planner.current.is_done(row.age)
+
   match (field, row.cut_index) {
     ("name", _) => {
       {name(row)}
@@ -53,6 +56,9 @@ view Cell(row: Harvest, field: Str) {
       label="{name(row)} age"
       age={row.age}
       number={row.age}
+      // The field's arrows stop at these, but a typed age can still go past them.
+      min={if is_done { none } else { today }}
+      max={if is_done { today.map(age => age - 1) } else { none }}
       on.enter={set_age(value)}
     />
     ("percent", some(_)) => <CutField
@@ -81,7 +87,14 @@ data Entry { index: Size, wanted: Int }
 
 // A tap on the path, or another tab, can give this row to a different cut before an entry is
 // finished. So the entry goes to the cut that it was typed for, if that's still there.
-view CutField(label: Str, age: Int, number: Int, on.enter: Entry) {
+view CutField(
+  label: Str,
+  age: Int,
+  number: Int,
+  min: Int? = none,
+  max: Int? = none,
+  on.enter: Entry,
+) {
   var typed_for = age
 
   fn finish(wanted: Int) {
@@ -91,18 +104,25 @@ view CutField(label: Str, age: Int, number: Int, on.enter: Entry) {
 
   // A handler on the field itself would put its old value back at each key.
   <span on.input={@typed_for = age}>
-    <WholeField label={label} number={number} on.enter={finish(value)}/>
+    <WholeField label={label} number={number} min={min} max={max} on.enter={finish(value)}/>
   </span>
 }
 
 // It reads any number, since a field for an Int would drop a fraction before its handler ran.
-view WholeField(label: Str, number: Int, on.enter: Int) {
+view WholeField(label: Str, number: Int, on.enter: Int, ...input) {
   fn finish(typed: F64) {
     if typed != typed.round() { return toasts.show("{label} has to be a whole number.") }
     on.enter(typed.to_int_clamped())
   }
 
-  <input type="number" step="any" aria-label={label} value={F64(number)} on.change={finish(value)}/>
+  <input
+    type="number"
+    step="any"
+    aria-label={label}
+    value={F64(number)}
+    on.change={finish(value)}
+    ...
+  />
 }
 
 // The next thinning moves up into this row, where the rest of a double click would remove it too.

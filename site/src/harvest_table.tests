@@ -1,7 +1,7 @@
 import json
 import test_tabs { BrowserTab, css, open_tab }
 import ./helpers {
-  cuts_shown, enter, example_cuts, example_with, on_sawtooth, open_plan, own_plan, saved_plan,
+  aged, cuts_shown, enter, example_cuts, example_with, on_sawtooth, open_plan, own_plan, saved_plan,
   tap_at,
 }
 
@@ -114,4 +114,18 @@ test "a double click removes one thinning, and not the next that takes its row" 
   tab = open_tab("/")
   tab.double_click("Remove thinning 1")
   expect cuts_shown(tab) == ["22 yr −30%", "48 yr −30%"]
+}
+
+test "a typed age carries a cut across today, and its field's arrow keys don't" {
+  tab = open_plan(aged(example_with([(16, 30), (28, 30), (48, 30)]), 30))
+  for _ in 0..3 { tab.press_in("Thinning 2 age", "up") }
+
+  expect tab.value("Thinning 2 age") == "29"
+  enter(tab, "Thinning 2 age", "31")
+  expect saved_plan(tab)?.schedule.cuts[1].age == 31
+  for _ in 0..3 { tab.press_in("Thinning 2 age", "down") }
+
+  expect saved_plan(tab)?.schedule.cuts[1].age == 30
+  enter(tab, "Thinning 2 age", "20")
+  expect saved_plan(tab)?.schedule.cuts[1].age == 20 and tab.count(css(".toast")) == 0
 }

@@ -90,11 +90,11 @@ pub proof fn dragging_a_cut_keeps_earlier_years(plan: Plan, saw: Sawtooth, index
   require index < plan.schedule.cuts.size
 
   spec from = plan.schedule.cuts[index].age
-  claim if drag_cut(saw, plan.schedule, index, to) returns moved {
+  claim if drag_cut(saw, plan, index, to) returns moved {
     is_same_before(plan, plan.with_schedule(moved), min(from, moved.cuts[index].age))
   }
 
-  if drag_cut(saw, plan.schedule, index, to) returns moved {
+  if drag_cut(saw, plan, index, to) returns moved {
     later_cuts_keep_earlier_years(plan, moved, min(from, moved.cuts[index].age))
   }
 }

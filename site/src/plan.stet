@@ -54,6 +54,37 @@ pub fn Plan.with_schedule(self, schedule: Schedule) -> Plan {
   Plan { ..self, schedule }
 }
 
+// A thinning in today's year is still to come.
+pub fn Plan.is_done(self, age: Int) -> Bool { age < @age_today() }
+
+// Returns the first and last ages that a drag or a key can take a cut to.
+pub fn Plan.room_to_slide(self, index: Size) -> (Int, Int) {
+  require index < @schedule.cuts.size
+
+  // Those are all the ages between its neighbors that are on its own side of today.
+  spec room = @schedule.room_for(index)
+  claim every age: Int {
+    (result.0 <= age <= result.1)
+      == (room.0 <= age <= room.1 and @is_done(age) == @is_done(@schedule.cuts[index].age))
+  }
+
+  (first, last) = @schedule.room_for(index)
+  if @is_done(@schedule.cuts[index].age) { return (first, min(last, @age_today() - 1)) }
+  (max(first, @age_today()), last)
+}
+
+// Moves a cut as near to the wanted age as its neighbors and today allow.
+pub fn Plan.slide_cut(self, index: Size, wanted: Cut) -> Schedule {
+  require index < @schedule.cuts.size
+
+  spec room = @room_to_slide(index)
+  claim result == @schedule.with_cut_moved(index, Cut { ..wanted, age: wanted.age.clamp(room.0, room.1) })
+  claim (result.cuts[index].age < @age_today()) == (@schedule.cuts[index].age < @age_today())
+
+  (first, last) = @room_to_slide(index)
+  @schedule.with_cut_moved(index, Cut { ..wanted, age: wanted.age.clamp(first, last) })
+}
+
 pub fn Plan.earliest_harvest(self) -> Int { max(@schedule.earliest_harvest(), @age_today()) }
 
 // Moves the final harvest as near to the wanted age as the last cut and today allow.

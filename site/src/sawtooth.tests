@@ -18,7 +18,7 @@ test "a knob that's dragged to where it already is changes nothing" (entries: En
   saw = Sawtooth { frame: frame_for(forecast), site: forecast.site }
   for index, cut in plan.schedule.cuts {
     year = forecast.years[cut.age]
-    moved = Plan { ..plan, schedule: drag_cut(saw, plan.schedule, index, saw.spot(year.standing)) }
+    moved = Plan { ..plan, schedule: drag_cut(saw, plan, index, saw.spot(year.standing)) }
     expect moved.forecast().final_year() == forecast.final_year()
   }
 
@@ -29,9 +29,10 @@ test "a drag can fell one tree of three, though 33% of them is none" {
   plot = Survey { count: 5, square_meters: 100, hectares: 0.01 }
   schedule =
     Schedule(30).with_cut(Cut { age: 10, percent: 40 }).with_cut(Cut { age: 20, percent: 34 })
-  forecast = Plan { ..Plan.example(), plot, schedule }.forecast()
+  plan = Plan { ..Plan.example(), plot, schedule }
+  forecast = plan.forecast()
   saw = Sawtooth { frame: frame_for(forecast), site: forecast.site }
-  expect drag_cut(saw, schedule, 1, saw.spot(forecast.years[20].standing)) == schedule
+  expect drag_cut(saw, plan, 1, saw.spot(forecast.years[20].standing)) == schedule
 }
 
 test "any plan reads back as it was saved" (entries: Entries) {

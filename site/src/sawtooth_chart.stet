@@ -90,7 +90,7 @@ view PathGrip() {
   fn move(event: PointerEvent) {
     pointer = spot_under(event, "sawtooth")
     if planner.follow(event, pointer) is some(spot) {
-      planner.preview_schedule(drag_cut(@saw, planner.current.schedule, @added, spot))
+      planner.preview_schedule(drag_cut(@saw, planner.current, @added, spot))
     } else if not planner.is_dragging {
       @offered_age = free_age_near(@saw, planner.current.schedule, pointer)
     }
