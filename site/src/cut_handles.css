@@ -1,3 +1,4 @@
+.done { --knob: var(--done); --knob-inset: 0.56rem }
 .heavy { --knob: var(--heavy) }
 .harvest { --knob: var(--felled); --knob-radius: 4px; cursor: ew-resize }
 
@@ -16,5 +17,6 @@
 }
 
 .near-left .tag { right: auto; left: 1.45rem }
+.done .tag { border-style: dashed; color: var(--done) }
 .heavy .tag { background: var(--heavy); color: var(--card) }
 .harvest .tag { top: 0.38rem; right: 2rem }

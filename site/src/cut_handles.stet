@@ -14,6 +14,7 @@ pub view CutHandles(saw: Sawtooth) {
 
 view CutHandle(saw: Sawtooth, index: Size, cut: Cut) {
   live is_heavy = planner.forecast.flags.heavy_ages.has(cut.age)
+  live is_done = planner.current.is_done(cut.age)
 
   // Up on the chart is more trees, and so a lighter cut.
   fn nudge(by: Nudge) {
@@ -28,15 +29,19 @@ view CutHandle(saw: Sawtooth, index: Size, cut: Cut) {
     id="cut-{index}"
     class="cut"
     class.heavy={@is_heavy}
-    class.near-left={saw.is_near_left(year)}
-    aria-label="Thinning at age {cut.age}, {cut.percent}%"
+    class.done={@is_done}
+    class.near-left={saw.is_near_left(year, @is_done)}
+    aria-label="Thinning at age {cut.age}, {cut.percent}%{if @is_done { ", done" } else { "" }}"
     aria-describedby="sawtooth-keys"
     spot={saw.spot(year.standing)}
     on.move={planner.preview_schedule(drag_cut(saw, planner.current, index, value))}
     on.nudge={nudge(value)}
     on.remove={planner.reschedule(@timetable.without_cut(index))}
   >
-    <span class="tag">"{cut.age} yr " <strong>"−{cut.percent}%"</strong></span>
+    <span class="tag">
+      "{cut.age} yr " <strong>"−{cut.percent}%"</strong>
+      if @is_done { " done" }
+    </span>
   </Handle>
 }
 

@@ -1,5 +1,6 @@
 // Time runs along the sawtooth's path, so every tenth year is marked on it.
 import ./axes { Spot }
+import ./plan { Plan }
 import ./sawtooth { Sawtooth }
 import ./stand { Year }
 
@@ -15,8 +16,7 @@ data Patch { left: F64, right: F64, top: F64, bottom: F64 }
 data Reach { left: F64 = 0.0, right: F64 = 0.0, up: F64 = 0.0, down: F64 = 0.0 }
 
 const decade_label = Reach { left: 1.2, right: 0.8, down: 1.5 }
-const cut_tag = Reach { left: 5.8, down: 1.8 }
-const turned_cut_tag = Reach { right: 5.8, down: 1.8 }
+const today_label = Reach { left: 0.6, right: 3.6, up: 1.8 }
 const harvest_tag = Reach { left: 9.5, right: 0.6, up: 0.7, down: 0.7 }
 
 fn Reach.from(self, spot: Spot) -> Patch {
@@ -35,9 +35,12 @@ fn Patch.overlaps(self, other: Patch) -> Bool {
 pub data Decade { key age: Int, spot: Spot, has_label: Bool }
 
 // A mark is left out if a knob would be in the way, and its label if another label would be.
-pub fn decades(saw: Sawtooth, years: [Year], cut_ages: [Int]) -> List<Decade> {
-  var taken = cut_ages.map(age => tag_of(saw, years[age]))
+pub fn decades(saw: Sawtooth, plan: Plan, years: [Year]) -> List<Decade> {
+  var taken = plan.schedule.cuts.map(cut => tag_of(saw, years[cut.age], plan.is_done(cut.age)))
   taken.push(harvest_tag.from(saw.harvest_spot(years[years.size - 1])))
+  if plan.today is some(today) {
+    taken.push(today_label.from(saw.spot(years[today.age].before_cut)))
+  }
 
   var marks = List<Decade>()
   for age in 10..years.size - 1 by 10 {
@@ -52,7 +55,13 @@ pub fn decades(saw: Sawtooth, years: [Year], cut_ages: [Int]) -> List<Decade> {
   marks
 }
 
-fn tag_of(saw: Sawtooth, year: Year) -> Patch {
-  reach = if saw.is_near_left(year) { turned_cut_tag } else { cut_tag }
+fn tag_of(saw: Sawtooth, year: Year, is_done: Bool) -> Patch {
+  length = if is_done { 7.8 } else { 5.8 }
+  reach = if saw.is_near_left(year, is_done) {
+    Reach { right: length, down: 1.8 }
+  } else {
+    Reach { left: length, down: 1.8 }
+  }
+
   reach.from(saw.spot(year.standing))
 }

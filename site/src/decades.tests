@@ -1,6 +1,6 @@
 import test_tabs { BrowserTab, css, open_tab }
 import ./heights { Ground, HeightCurve }
-import ./helpers { example_with, open_plan }
+import ./helpers { aged, example_with, open_plan }
 import ./plan { Plan }
 import ./plot { Survey }
 import ./schedule { Schedule }
@@ -12,7 +12,7 @@ fn expect_labels_apart(tab: BrowserTab) {
   for width in [780, 930, 1220, 1600] {
     tab.resize(width, 700)
     labels = tab.bounding_boxes(css(".decade span"))
-    tags = tab.bounding_boxes(css("#sawtooth .tag"))
+    tags = tab.bounding_boxes(css("#sawtooth :is(.tag, .today span)"))
     for i, label in labels {
       expect not (labels[..i] + tags).any(other => other.overlaps(label))
     }
@@ -43,4 +43,10 @@ test "a decade keeps its mark, but gives way to the tag of a light thinning" {
   tab = open_plan(example_with([(13, 2), (16, 30), (22, 30)]))
   expect tab.count(css(".decade")) == 5 and not tab.is_visible("10 yr")
   expect_labels_apart(tab)
+}
+
+test "a decade's label gives way to today's, and to the longer tags of done thinnings" {
+  set_time_limit(120s)
+  plan = example_with([(16, 30), (24, 3)]).with_harvest_at(100)
+  expect_labels_apart(open_plan(aged(plan, each(30, 44, 90))))
 }

@@ -1,10 +1,12 @@
 input { width: 4.6rem; height: 1.9rem; min-height: 0; padding-block: 0; text-align: right }
 .total { margin: 0.6rem 0 0; text-align: right }
 
-.heavy-badge {
+.heavy-badge, .done-badge {
   padding: 0.05rem 0.45rem;
   border-radius: 1rem;
   background: var(--heavy);
   color: var(--card);
   font-size: 0.72rem;
 }
+
+.done-badge { background: var(--done) }

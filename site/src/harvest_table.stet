@@ -12,7 +12,7 @@ live timetable = planner.current.schedule
 
 pub view HarvestTable() {
   live columns = [
-    column("name", "Cut", width: 150, has_data: false),
+    column("name", "Cut", width: 200, has_data: false),
     column("age", "Age", sortable: false),
     column("percent", "Share (%)", sortable: false),
     column("trees", "Trees felled", sortable: false),
@@ -43,6 +43,9 @@ view Cell(row: Harvest, field: Str) {
   match (field, row.cut_index) {
     ("name", _) => {
       {name(row)}
+      if is_done {
+        " " <span class="done-badge">"Done"</span>
+      }
       if row.is_heavy {
         " " <span class="heavy-badge">"Heavy"</span>
       }

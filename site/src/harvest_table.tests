@@ -129,3 +129,12 @@ test "a typed age carries a cut across today, and its field's arrow keys don't" 
   enter(tab, "Thinning 2 age", "20")
   expect saved_plan(tab)?.schedule.cuts[1].age == 20 and tab.count(css(".toast")) == 0
 }
+
+test "thinnings before today are marked as done, and can be corrected and removed" {
+  tab = open_plan(aged(example_with([(16, 30), (29, 30), (30, 30)]), 30))
+  enter(tab, "Thinning 1 share", "40")
+  expect cells(tab, 1)
+    == ["Thinning 1 Done Heavy", "Thinning 2 Done", "Thinning 3", "Final harvest"]
+  tab.click("Remove thinning 1")
+  expect cells(tab, 1) == ["Thinning 1 Done", "Thinning 2", "Final harvest"]
+}

@@ -21,6 +21,26 @@
 
 .decade span { position: absolute; top: 0.55rem; right: -0.5rem; font-size: 0.68rem }
 
+.today {
+  width: 1.15rem;
+  height: 1.15rem;
+  translate: -50% -50%;
+  border: 2px solid var(--today);
+  border-radius: 50%;
+}
+
+.today span {
+  position: absolute;
+  bottom: 0.95rem;
+  left: 0.7rem;
+  padding: 0 0.4rem;
+  border-radius: 1rem 1rem 1rem 0;
+  background: var(--today);
+  color: var(--card);
+  font-size: 0.72rem;
+  font-weight: 600;
+}
+
 #sawtooth { outline: none }
 #sawtooth-keys { margin: 0.4rem 0 0; font-size: 0.75rem }
 .grip { stroke: transparent; stroke-width: 26; cursor: copy }

@@ -36,6 +36,9 @@ pub view SawtoothChart() {
       "Trees die above the line"
     </Pin>
     <Decades/>
+    if planner.current.today is some(today) {
+      <Pin class="today" spot={@saw.spot(@years[today.age].before_cut)}><span>"Today"</span></Pin>
+    }
     <Pin class="now" spot={@saw.spot(viewing.year.standing)}/>
     if @offered_age is some(age) and @years.get(age) is some(year) {
       <Pin class="offer" spot={@saw.spot(year.standing)}><span>"Thin at {age}"</span></Pin>
@@ -115,7 +118,7 @@ view PathGrip() {
 }
 
 view Decades() {
-  for decade in decades(@saw, @years, planner.current.schedule.cuts.map(cut => cut.age)) {
+  for decade in decades(@saw, planner.current, @years) {
     <Pin class="decade wide-only" spot={decade.spot}>
       if decade.has_label { <span>"{decade.age} yr"</span> }
     </Pin>

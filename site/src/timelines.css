@@ -8,6 +8,9 @@ figcaption strong { margin-right: 0.3rem; color: var(--foreground) }
 #timeline-slenderness { --tone: var(--slender); --wash: 0.25 }
 .over { fill: var(--tone); opacity: var(--wash) }
 .limit { stroke: var(--tone); stroke-width: 1.5 }
+.today { position: absolute; inset-block: 0; border-left: 1.5px solid var(--today); pointer-events: none }
+
+.today span { position: absolute; top: -0.4rem; translate: -50%; background: var(--card); color: var(--today); font-size: 0.68rem; font-weight: 600; line-height: 1.1 }
 
 @media (width < 44rem) {
   .timelines { grid-template-columns: 1fr }

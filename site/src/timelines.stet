@@ -70,6 +70,11 @@ view Timeline(measure: Measure) {
         <polyline class="unthinned-line" points={line(@frame, @unthinned)}/>
         <polyline class="plan-line" points={line(@frame, @planned)}/>
       }
+      if planner.current.today is some(today) {
+        <span class="today" style.left="{@frame.x.percent(F64(today.age))}%">
+          <span>"Today"</span>
+        </span>
+      }
       <Pin class="now" spot={@frame.spot(F64(viewing.age), @now)}/>
     </Chart>
   </figure>

@@ -1,5 +1,5 @@
 import test_tabs { css, open_tab }
-import ./helpers { drawn, number, open_plan, own_plan, point_to }
+import ./helpers { aged, drawn, number, open_plan, own_plan, point_to }
 
 with test_tabs
 
@@ -66,4 +66,13 @@ test "a press with Control, which opens a menu on a Mac, doesn't start picking y
   tab.key_up("ctrl")
   point_to(tab, "#timeline-timber", (90.0, 50.0))
   expect tab.is_visible("The stand at age 45")
+}
+
+test "each timeline marks today" {
+  tab = open_plan(aged(own_plan(), 20))
+  expect tab.texts(css(".timelines .today")) == ["Today", "Today", "Today", "Today"]
+  for name in ["crowding", "thickness", "slenderness", "timber"] {
+    tick = tab.bounding_box(css("#timeline-{name} .x-tick", text: "20"))
+    expect tab.bounding_box(css("#timeline-{name} .today")).x.is_near(tick.x, 1.0)
+  }
 }
