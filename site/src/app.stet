@@ -29,7 +29,9 @@ view Page() {
       <section class="panel decades">
         <h2>"Over the decades"</h2>
         <p class="hint">
-          "The dashed line is the same stand, never thinned. Click a chart to look at that year."
+          "The dashed line is the same stand, "
+          if planner.has_age { "with no more thinning. " } else { "never thinned. " }
+          "Click a chart to look at that year."
         </p>
         <Timelines/>
       </section>

@@ -53,10 +53,11 @@ pub fn Period.years(self) -> Int { @last - @first + 1 }
 
 pub data Flags { heavy_ages: List<Int>, slender: List<Period>, dying: List<Period> }
 
-pub fn Flags.new(years: [Year], limits: Limits) -> Flags {
-  claim every age, year in years { result.heavy_ages.has(age) == limits.is_too_heavy(year) }
-  claim every age, year in years { covers(result.slender, age) == limits.is_too_slender(year) }
-  claim every age, year in years { covers(result.dying, age) == (year.died > 0) }
+// Years before `from` raise no flags.
+pub fn Flags.new(years: [Year], limits: Limits, from: Int = 0) -> Flags {
+  claim every age, year in years { result.heavy_ages.has(age) == (year.age >= from and limits.is_too_heavy(year)) }
+  claim every age, year in years { covers(result.slender, age) == (year.age >= from and limits.is_too_slender(year)) }
+  claim every age, year in years { covers(result.dying, age) == (year.age >= from and year.died > 0) }
   claim is_tidy(result.slender, years.size) and is_tidy(result.dying, years.size)
 
   // The heavy cuts are listed in order, once each, and nothing else is.
@@ -65,13 +66,13 @@ pub fn Flags.new(years: [Year], limits: Limits) -> Flags {
 
   var heavy_ages = List<Int>()
   for age, year in years {
-    if limits.is_too_heavy(year) { heavy_ages.push(age) }
+    if year.age >= from and limits.is_too_heavy(year) { heavy_ages.push(age) }
   }
 
   Flags {
     heavy_ages,
-    slender: periods(years.map(year => limits.is_too_slender(year))),
-    dying: periods(years.map(year => year.died > 0)),
+    slender: periods(years.map(year => year.age >= from and limits.is_too_slender(year))),
+    dying: periods(years.map(year => year.age >= from and year.died > 0)),
   }
 }
 

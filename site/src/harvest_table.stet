@@ -26,6 +26,12 @@ pub view HarvestTable() {
   <data_table.Table id="harvests" table={@table} label="Harvests">
     view cell(row, field) { <Cell row={row} field={field}/> }
   </data_table.Table>
+  if planner.has_age {
+    <p class="total">
+      <strong>"{tenths(planner.forecast.timber_to_come())} m³"</strong>" to come, and "
+      <strong>"{tenths(planner.forecast.timber_harvested())} m³"</strong>" already harvested"
+    </p>
+  }
   <p class="total">
     "{trees(@rows.sum(row => row.trees))} felled in all, for "
     <strong>"{tenths(planner.forecast.total_timber())} m³"</strong>

@@ -5,7 +5,8 @@ import ./plan { Forecast }
 import ./planner
 import ./words { ages, listed, tenths, trees, whole }
 
-live flags = planner.forecast.flags
+live ahead = planner.forecast.flags_ahead
+live from_today: Text = if planner.has_age { " from today on" } else { "" }
 
 table Figure | label: Str {
   timber     | "Timber in all"
@@ -16,10 +17,11 @@ table Figure | label: Str {
 
 fn Figure.read(self, forecast: Forecast) -> Text {
   match self {
-    :timber => "{whole(forecast.total_timber())} m³"
+    :timber => "{whole(forecast.timber_to_come())} m³"
     :thickness => "{tenths(forecast.final_year().standing.diameter)} cm"
-    :dead => trees(forecast.final_year().total_dead)
-    :slender => forecast.flags.slender.sum(period => period.years()).with_noun("year", "years")
+    :dead => trees(forecast.deaths_ahead())
+    :slender =>
+      forecast.flags_ahead.slender.sum(period => period.years()).with_noun("year", "years")
   }
 }
 
@@ -27,9 +29,14 @@ pub view Figures() {
   <dl class="figures">
     for figure in Figure.all {
       <div class="panel">
-        <dt>{figure.label}</dt>
+        <dt>
+          if figure is :timber and planner.has_age { "Timber to come" } else { {figure.label} }
+        </dt>
         <dd class="amount">{figure.read(planner.forecast)}</dd>
-        <dd class="compared">"{figure.read(planner.unthinned)} if never thinned"</dd>
+        <dd class="compared">
+          other = figure.read(planner.unthinned)
+          if planner.has_age { "No more thinning: {other}" } else { "{other} if never thinned" }
+        </dd>
       </div>
     }
   </dl>
@@ -45,30 +52,40 @@ pub view Checks() {
 }
 
 view CrowdingCheck() {
-  if @flags.dying.is_empty() {
-    <Check title="Under the line">"No tree dies of crowding."</Check>
+  deaths = planner.forecast.deaths_ahead()
+
+  if @ahead.dying.is_empty() {
+    <Check title="Under the line">"No tree dies of crowding{@from_today}."</Check>
   } else {
-    <Check class="dying" icon={icons.triangle_alert} title="Too crowded at {ages(@flags.dying)}">
-      "Crowding kills {trees(planner.forecast.final_year().total_dead)}."
+    <Check class="dying" icon={icons.triangle_alert} title="Too crowded at {ages(@ahead.dying)}">
+      if not planner.has_age {
+        "Crowding kills {trees(deaths)}."
+      } else if deaths == 0 {
+        "No tree dies of it after this year."
+      } else {
+        "Crowding kills {trees(deaths)} after this year."
+      }
     </Check>
   }
 }
 
 view SlendernessCheck() {
-  shape = "Up to {planner.forecast.worst_slenderness()} times as tall as they're thick"
+  shape =
+    "Up to {planner.forecast.worst_slenderness_ahead()} times as tall as they're thick{@from_today}"
 
-  if @flags.slender.is_empty() {
+  if @ahead.slender.is_empty() {
     <Check title="Sturdy trunks">"{shape}, within your limit."</Check>
   } else {
-    <Check class="slender" icon={icons.wind} title="Slender at {ages(@flags.slender)}">
+    <Check class="slender" icon={icons.wind} title="Slender at {ages(@ahead.slender)}">
       "{shape}, trunks may snap in snow or wind."
     </Check>
   }
 }
 
+// This one names done thinnings too.
 view ShareCheck() {
   limit = planner.current.limits.share
-  heavy = @flags.heavy_ages
+  heavy = planner.forecast.flags.heavy_ages
 
   if heavy.is_empty() {
     <Check title="No heavy cut">"No thinning fells more than {limit}% of the trees."</Check>

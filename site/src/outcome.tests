@@ -1,6 +1,7 @@
 import test_tabs { BrowserTab, css, open_tab }
 import ./helpers {
-  downloaded_rows, drawn, enter, example_with, open_plan, own_plan, point_to, take_hold,
+  aged, downloaded_rows, drawn, enter, example_with, figures, open_plan, own_plan, point_to,
+  take_hold,
 }
 import ./plan { Plan }
 import ./plot { Survey }
@@ -116,4 +117,51 @@ test "a second cut is marked as soon as it's dragged over the limit" {
   tab.press("escape")
   tab.pointer_up()
   expect_heavy(tab, [16])
+}
+
+test "once there's an age, the figures are for what's to come, beside those of no more thinning" {
+  tab = open_tab("/")
+  expect tab.is_visible("Timber in all") and tab.screen().lower_ascii().contains("never thinned")
+  enter(tab, "Age today", "30")
+  expect tab.is_visible("Timber to come")
+  expect figures(tab) == ["677 m³", "30.4 cm", "218 trees", "9 years"]
+  expect tab.texts(css(".compared")) == [
+    "No more thinning: 604 m³",
+    "No more thinning: 28.3 cm",
+    "No more thinning: 382 trees",
+    "No more thinning: 19 years",
+  ]
+
+  expect tab.texts(css(".total")) == [
+    "676.6 m³ to come, and 84.4 m³ already harvested",
+    "2,782 trees felled in all, for 761.0 m³",
+  ]
+
+  expect tab.is_visible("Crowding kills 218 trees after this year.")
+  expect not tab.screen().lower_ascii().contains("never thinned")
+  expect tab.texts(css(".key-unthinned")) == ["No more thinning"]
+  expect tab.texts(css(".logs figcaption")) == ["Your plan 21.7 cm", "No more thinning 21.7 cm"]
+}
+
+test "today's own flags and thinning count as still to come, but its deaths don't" {
+  tab = open_plan(aged(Plan.example(), 48))
+  expect figures(tab) == ["677 m³", "30.4 cm", "0 trees", "3 years"]
+  expect tab.texts(css(".checks strong"))
+    == ["Too crowded at age 48", "Slender at ages 48 and 59–60", "No heavy cut"]
+  expect tab.is_visible("No tree dies of it after this year.")
+}
+
+test "past years keep their flags in the tables and charts, and a done cut is still named as heavy" {
+  tab = open_plan(aged(Plan.example(), 49))
+  enter(tab, "Heaviest thinning", "25")
+  expect figures(tab) == ["560 m³", "30.4 cm", "0 trees", "2 years"]
+  expect tab.texts(css(".checks strong"))
+    == ["Under the line", "Slender at ages 59–60", "Too heavy at ages 16, 22 and 48"]
+  expect tab.texts(css(".checks p > span"))[..2] == [
+    "No tree dies of crowding from today on.",
+    "Up to 81 times as tall as they're thick from today on, trunks may snap in snow or wind.",
+  ]
+
+  expect [".dying-line", ".slender-line", ".over"].map(mark => tab.count(css(mark))) == [1, 2, 3]
+  expect downloaded_rows(tab)[48].ends_with("Crowded, Slender, Heavy cut")
 }

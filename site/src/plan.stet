@@ -4,7 +4,7 @@ import ./flags { Flags, Limits, a_heavy_cut_was_set_too_high, covers }
 import ./growth { Assumptions, Site }
 import ./heights { HeightCurve, oldest_age }
 import ./plot { Plot, Survey, planted }
-import ./schedule { Cut, Schedule }
+import ./schedule { Cut, Schedule, has_same_cuts_before }
 import ./stand { Year, grow }
 import ./today { Today }
 
@@ -78,7 +78,8 @@ pub fn Plan.slide_cut(self, index: Size, wanted: Cut) -> Schedule {
   require index < @schedule.cuts.size
 
   spec room = @room_to_slide(index)
-  claim result == @schedule.with_cut_moved(index, Cut { ..wanted, age: wanted.age.clamp(room.0, room.1) })
+  claim result
+    == @schedule.with_cut_moved(index, Cut { ..wanted, age: wanted.age.clamp(room.0, room.1) })
   claim (result.cuts[index].age < @age_today()) == (@schedule.cuts[index].age < @age_today())
 
   (first, last) = @room_to_slide(index)
@@ -115,7 +116,14 @@ pub fn Plan.site(self) -> Site {
   }
 }
 
-pub data Forecast { site: Site, years: List<Year>, flags: Flags }
+// `flags` covers every year, and `flags_ahead` those from today's on.
+pub data Forecast {
+  site: Site,
+  years: List<Year>,
+  flags: Flags,
+  age_today: Int,
+  flags_ahead: Flags,
+}
 
 pub fn Plan.forecast(self) -> Forecast {
   claim never panics
@@ -147,6 +155,17 @@ pub fn Plan.forecast(self) -> Forecast {
     covers(result.flags.dying, age) == (result.years[age - 1].standing.count > room)
   }
 
+  // The flags ahead are the same ones, without those of past years.
+  claim result.age_today == @age_today()
+  claim identical(result.flags_ahead, Flags(result.years, @limits, from: @age_today()))
+  claim every age in 0..result.years.size {
+    spec (all, ahead) = (result.flags, result.flags_ahead)
+    spec is_ahead = age >= @age_today()
+    covers(ahead.dying, age) == (is_ahead and covers(all.dying, age))
+      and covers(ahead.slender, age) == (is_ahead and covers(all.slender, age))
+      and ahead.heavy_ages.has(age) == (is_ahead and all.heavy_ages.has(age))
+  }
+
   // There's always something left for the final harvest.
   claim every year in result.years { year.standing.count > 0 }
 
@@ -157,15 +176,19 @@ pub fn Plan.forecast(self) -> Forecast {
     a_heavy_cut_was_set_too_high(@limits, years[age], @schedule.percent_at(age))
   }
 
-  Forecast { site, years, flags }
+  flags_ahead = Flags(years, @limits, from: @age_today())
+  Forecast { site, years, flags, age_today: @age_today(), flags_ahead }
 }
 
-// The same plan with no thinnings, to compare it with.
+// The same plan with no more thinnings than those that are done, to compare it with.
 pub fn Plan.unthinned(self) -> Plan {
-  claim result.schedule.cuts.is_empty() and result.schedule.harvest_age == @schedule.harvest_age
+  claim result.schedule.harvest_age == @schedule.harvest_age
+  claim has_same_cuts_before(@schedule, result.schedule, @age_today())
+  claim every cut in result.schedule.cuts { cut.age < @age_today() }
+  claim if @today is none { result.schedule.cuts.is_empty() }
   claim identical(result, Plan { ..self, schedule: result.schedule })
 
-  @with_schedule(Schedule(@schedule.harvest_age))
+  @with_schedule(@schedule.before(@age_today()))
 }
 
 pub fn Forecast.final_year(self) -> Year {
@@ -174,9 +197,12 @@ pub fn Forecast.final_year(self) -> Year {
   @years[@years.size - 1]
 }
 
-pub fn Forecast.worst_slenderness(self) -> Int {
-  ratios = @years.map(year => year.before_cut.slenderness(year.height))
-  ratios.max() else panic("a stand always has some years")
+// The trees that die after today's year.
+pub fn Forecast.deaths_ahead(self) -> Int { @years[@age_today + 1..].sum(year => year.died) }
+
+pub fn Forecast.worst_slenderness_ahead(self) -> Int {
+  ratios = @years[@age_today..].map(year => year.before_cut.slenderness(year.height))
+  ratios.max() else panic("today is one of the years")
 }
 
 pub fn Forecast.cut_timber(self, year: Year) -> F64 { @site.timber(year.cut, year.height) }
@@ -185,6 +211,12 @@ pub fn Forecast.standing_timber(self, year: Year) -> F64 {
   @site.timber(year.standing, year.height)
 }
 
-pub fn Forecast.total_timber(self) -> F64 {
-  @years.sum(year => @cut_timber(year)) + @standing_timber(@final_year())
+pub fn Forecast.timber_harvested(self) -> F64 {
+  @years[..@age_today].sum(year => @cut_timber(year))
 }
+
+pub fn Forecast.timber_to_come(self) -> F64 {
+  @years[@age_today..].sum(year => @cut_timber(year)) + @standing_timber(@final_year())
+}
+
+pub fn Forecast.total_timber(self) -> F64 { @timber_harvested() + @timber_to_come() }

@@ -19,6 +19,8 @@ pub live settled = @saved.value
 pub live current = @draft else @settled
 pub live forecast = @current.forecast()
 pub live unthinned = @current.unthinned().forecast()
+pub live has_age = @current.today is not none
+pub live unthinned_name: Text = if @has_age { "No more thinning" } else { "Never thinned" }
 pub live is_unreadable = @saved.is_unreadable
 pub live is_dragging = @held is not none
 pub live can_undo = @history.can_undo()

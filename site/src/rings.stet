@@ -15,7 +15,7 @@ live widest = max(
 pub view Rings() {
   <div class="logs">
     <LogEnd years={planner.forecast.years} name="Your plan"/>
-    <LogEnd years={planner.unthinned.years} name="Never thinned"/>
+    <LogEnd years={planner.unthinned.years} name={planner.unthinned_name}/>
   </div>
 }
 

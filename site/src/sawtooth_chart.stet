@@ -47,7 +47,7 @@ pub view SawtoothChart() {
   </Chart>
   <ul class="legend">
     <li class="key-plan">"Your plan"</li>
-    <li class="key-unthinned">"Never thinned"</li>
+    <li class="key-unthinned">{planner.unthinned_name}</li>
     <li class="key-dying">"Trees dying"</li>
     <li class="key-slender">"Slender trunks"</li>
     <li class="key-heavy">"Heavy cut"</li>

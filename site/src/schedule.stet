@@ -73,6 +73,19 @@ pub fn Schedule.without_cut(self, index: Size) -> Schedule {
   Schedule { ..self, cuts }
 }
 
+// Drops the cuts from this age on.
+pub fn Schedule.before(self, end: Int) -> Schedule {
+  claim result.harvest_age == @harvest_age and has_same_cuts_before(self, result, end)
+  claim every cut in result.cuts { cut.age < end }
+
+  Schedule { ..self, cuts: @cuts[..@cuts.find_where(cut => cut.age >= end) else @cuts.size] }
+}
+
+// No cut before `end` has been added, changed or removed.
+pub spec fn has_same_cuts_before(a: Schedule, b: Schedule, end: Int) -> Bool {
+  every age in 0..end { a.percent_at(age) == b.percent_at(age) }
+}
+
 // Returns the first and last ages that a cut can move to without reaching its neighbors.
 pub fn Schedule.room_for(self, index: Size) -> (Int, Int) {
   require index < @cuts.size
