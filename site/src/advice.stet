@@ -1,8 +1,9 @@
-// Proposes thinnings. It only looks to clear a plan's flags, and knows nothing of costs or prices.
+// Proposes thinnings from today on. It only looks to clear a plan's flags, and knows nothing of
+// costs or prices.
 import ./flags { Limits, covers }
 import ./growth { Site }
 import ./plan { Forecast, Plan }
-import ./schedule { Cut, Percent, Schedule, youngest_cut }
+import ./schedule { Cut, Percent, Schedule, has_same_cuts_before, youngest_cut }
 import ./stand { Year, grow }
 
 // Nobody would bring a crew back sooner than this.
@@ -12,53 +13,74 @@ const lightest_worthwhile = 5
 // Trunks that are slender with this much room are so by nature, and more felling wouldn't help.
 const roomy = 0.5
 
-// The search is a simple one, so a member may have done better by hand. Then their schedule stays.
+// The search is a simple one, so a member may have done better by hand. Then their schedule stays,
+// even if it thins too soon after a done cut, since otherwise asking would make it worse.
 pub fn suggest(plan: Plan) -> Schedule {
   claim result.harvest_age == plan.schedule.harvest_age
+  claim has_same_cuts_before(plan.schedule, result, plan.age_today())
+
+  // Any other suggestion leaves at least three years after every done thinning.
+  claim result == plan.schedule or every done in plan.schedule.cuts {
+    every cut in result.cuts {
+      if done.age < plan.age_today() <= cut.age { cut.age >= done.age + 3 }
+    }
+  }
 
   found = search(plan)
   own = plan.forecast()
-  is_own_better = own.flags.heavy_ages.is_empty()
-    and total_troubles(plan.limits, own.years)
-      < total_troubles(plan.limits, plan.with_schedule(found).forecast().years)
+  is_own_better = own.flags_ahead.heavy_ages.is_empty()
+    and troubles_ahead(plan, own.years)
+      < troubles_ahead(plan, plan.with_schedule(found).forecast().years)
   if is_own_better { plan.schedule } else { found }
+}
+
+fn earliest_suggestion(plan: Plan) -> Int {
+  last_done = plan.unthinned().schedule.cuts.last() else return max(youngest_cut, plan.age_today())
+  max(last_done.age + fewest_years_apart, plan.age_today())
+}
+
+// Whether a thinning that's to come is closer to a done one than the search would put it.
+pub fn thins_too_soon(plan: Plan) -> Bool {
+  plan.schedule.cuts.any(cut => plan.age_today() <= cut.age < earliest_suggestion(plan))
 }
 
 // Returns the schedule with the fewest troubled years, then the fewest cuts, and then the lightest,
 // among those whose cuts are all of one weight and are each made at the last moment.
 fn search(plan: Plan) -> Schedule {
   claim result.harvest_age == plan.schedule.harvest_age
-  claim every cut in result.cuts { cut.percent <= plan.limits.share }
+  claim has_same_cuts_before(plan.schedule, result, plan.age_today())
+  claim every cut in result.cuts {
+    cut.age < plan.age_today()
+      or (cut.age >= earliest_suggestion(plan) and cut.percent <= plan.limits.share)
+  }
 
   site = plan.site()
-  var best = Schedule(plan.schedule.harvest_age)
+  var best = plan.unthinned().schedule
   for percent in lightest_worthwhile..=plan.limits.share {
-    candidate = thin_as_needed(site, plan.limits, Schedule(best.harvest_age), percent)
-    if cost(site, plan.limits, candidate) < cost(site, plan.limits, best) { best = candidate }
+    candidate = thin_as_needed(plan, site, percent)
+    if cost(plan, site, candidate) < cost(plan, site, best) { best = candidate }
   }
 
   best
 }
 
-fn cost(site: Site, limits: Limits, schedule: Schedule) -> (Int, Int) {
-  (total_troubles(limits, grow(site, schedule)), schedule.cuts.size)
+fn cost(plan: Plan, site: Site, schedule: Schedule) -> (Int, Int) {
+  (troubles_ahead(plan, grow(site, schedule)), schedule.cuts.size)
 }
 
-fn total_troubles(limits: Limits, years: [Year]) -> Int {
-  years.count(year => year.died > 0) + years.count(year => limits.is_too_slender(year))
+fn troubles_ahead(plan: Plan, years: [Year]) -> Int {
+  today = plan.age_today()
+  years.count(year => year.age >= today and year.died > 0)
+    + years.count(year => year.age >= today and plan.limits.is_too_slender(year))
 }
 
 fn is_troubled(limits: Limits, year: Year) -> Bool { year.died > 0 or limits.is_too_slender(year) }
 
-fn thin_as_needed(
-  site: Site,
-  limits: Limits,
-  take schedule: Schedule,
-  percent: Percent,
-) -> Schedule {
-  var years = grow(site, schedule), next_allowed = youngest_cut
+fn thin_as_needed(plan: Plan, site: Site, percent: Percent) -> Schedule {
+  var schedule = plan.unthinned().schedule
+  var years = grow(site, schedule), next_allowed = earliest_suggestion(plan)
   for age in youngest_cut..schedule.harvest_age {
-    if age >= next_allowed and needs_room(site, limits, years[age + 1]) {
+    if age >= next_allowed and needs_room(site, plan.limits, years[age + 1]) {
       schedule = schedule.with_cut(Cut { age, percent })
       years = grow(site, schedule)
       next_allowed = age + fewest_years_apart
@@ -75,63 +97,76 @@ fn needs_room(site: Site, limits: Limits, year: Year) -> Bool {
 // Returns a good year for one more thinning. That's just before the first trouble, or else as far
 // as can be from the other cuts.
 pub fn next_cut_age(plan: Plan) -> Int? {
-  claim if result is some(age) { plan.schedule.is_free(age) }
+  claim if result is some(age) { plan.schedule.is_free(age) and age >= plan.age_today() }
+  claim if result is none {
+    every age in plan.age_today()..plan.schedule.harvest_age { not plan.schedule.is_free(age) }
+  }
 
   schedule = plan.schedule
   years = grow(plan.site(), schedule)
-  free = years.map(year => year.age).filter(age => schedule.is_free(age))
+  free = years.map(year => year.age).filter(age => schedule.is_free(age) and not plan.is_done(age))
   taken = schedule.cuts.map(cut => cut.age) + [youngest_cut, schedule.harvest_age]
   if free.first_where(age => is_troubled(plan.limits, years[age + 1])) is some(age) { return age }
   free.max_by(age => taken.map(other => (other - age).abs()).sorted()[0])
 }
 
-// The rest of this file proves that a suggestion does no harm.
+// The rest of this file proves that advice does no harm.
+
+pub proof fn an_added_cut_leaves_done_ones_alone(plan: Plan) {
+  claim if next_cut_age(plan) returns found
+      and found is some(age)
+      and plan.with_usual_cut(age) returns added {
+    has_same_cuts_before(plan.schedule, added.schedule, plan.age_today())
+  }
+}
 
 pub proof fn a_suggestion_has_no_heavy_cut(plan: Plan) {
   claim if suggest(plan) returns schedule
       and plan.with_schedule(schedule).forecast() returns forecast {
-    every age: Int { not forecast.flags.heavy_ages.has(age) }
+    every age: Int { not forecast.flags_ahead.heavy_ages.has(age) }
   }
 }
 
-// Asking for a suggestion never brings a flag to a plan that had none.
+// Asking for a suggestion never brings a flag to a plan that had none from today on.
 pub proof fn a_suggestion_spoils_no_clear_plan(plan: Plan) {
   claim if plan.forecast() returns before
-      and before.flags.is_clear()
+      and before.flags_ahead.is_clear()
       and suggest(plan) returns schedule
       and plan.with_schedule(schedule).forecast() returns after {
-    after.flags.is_clear()
+    after.flags_ahead.is_clear()
   }
 
   if plan.forecast() returns before
-      and before.flags.is_clear()
+      and before.flags_ahead.is_clear()
       and suggest(plan) returns schedule
       and plan.with_schedule(schedule).forecast() returns after {
     a_suggestion_adds_no_trouble(plan)
     a_suggestion_has_no_heavy_cut(plan)
     prove flagged_years(before) == 0
     prove every age in 0..after.years.size {
-      not covers(after.flags.dying, after.years[age].age)
-        and not covers(after.flags.slender, after.years[age].age)
+      not covers(after.flags_ahead.dying, after.years[age].age)
+        and not covers(after.flags_ahead.slender, after.years[age].age)
     }
 
     // If a list of flags weren't empty, its first would mark some year.
-    prove if after.flags.dying.first() is some(period) {
-      covers(after.flags.dying, after.years[period.first].age)
+    prove if after.flags_ahead.dying.first() is some(period) {
+      covers(after.flags_ahead.dying, after.years[period.first].age)
     }
 
-    prove if after.flags.slender.first() is some(period) {
-      covers(after.flags.slender, after.years[period.first].age)
+    prove if after.flags_ahead.slender.first() is some(period) {
+      covers(after.flags_ahead.slender, after.years[period.first].age)
     }
 
-    prove if after.flags.heavy_ages.first() is some(age) { after.flags.heavy_ages.has(age) }
+    prove if after.flags_ahead.heavy_ages.first() is some(age) {
+      after.flags_ahead.heavy_ages.has(age)
+    }
   }
 }
 
 // Nor does it add to the crowded and slender years, unless that's to be rid of a heavy cut.
 pub proof fn a_suggestion_adds_no_trouble(plan: Plan) {
   claim if plan.forecast() returns before
-      and before.flags.heavy_ages.is_empty()
+      and before.flags_ahead.heavy_ages.is_empty()
       and suggest(plan) returns schedule
       and plan.with_schedule(schedule).forecast() returns after {
     flagged_years(after) <= flagged_years(before)
@@ -144,14 +179,13 @@ pub proof fn a_suggestion_adds_no_trouble(plan: Plan) {
 }
 
 proof fn troubles_are_flagged(plan: Plan) {
-  claim if plan.forecast() returns forecast
-      and total_troubles(plan.limits, forecast.years) returns total {
+  claim if plan.forecast() returns forecast and troubles_ahead(plan, forecast.years) returns total {
     flagged_years(forecast) == total
   }
 }
 
 // A year that has both flags counts twice.
 spec fn flagged_years(forecast: Forecast) -> Int {
-  forecast.years.count(year => covers(forecast.flags.dying, year.age))
-    + forecast.years.count(year => covers(forecast.flags.slender, year.age))
+  forecast.years.count(year => covers(forecast.flags_ahead.dying, year.age))
+    + forecast.years.count(year => covers(forecast.flags_ahead.slender, year.age))
 }

@@ -1,5 +1,6 @@
 import ./growth { Assumptions }
 import ./heights { Ground, HeightCurve }
+import ./helpers { Entries, aged, example_with }
 import ./plot { Survey }
 
 test "a suggestion clears every flag of an ordinary stand" {
@@ -34,4 +35,32 @@ test "another thinning goes just before the first trouble, if any year is free" 
   for age in 0..60 { plan = plan.with_usual_cut(age) }
 
   expect next_cut_age(plan) is none
+}
+
+test "a suggestion keeps the done thinnings, and waits for today and for three years after them" {
+  (today, first) = each((30, 30), (23, 25))
+  cuts = suggest(aged(Plan.example(), today)).cuts
+  expect cuts[..2] == Plan.example().schedule.cuts[..2] and cuts[2].age >= first
+}
+
+test "in a stand that's already crowded, a suggestion thins as soon as it may" {
+  (today, first) = each((41, 43), (42, 43), (43, 43), (44, 44))
+  cuts = suggest(aged(example_with([(40, 5)]), today)).cuts
+  expect cuts[0] == Cut { age: 40, percent: 5 } and cuts[1].age == first
+}
+
+test "with no trouble ahead, another thinning still goes no earlier than today" {
+  plot = Survey { count: 5, square_meters: 100, hectares: 1 }
+  expect next_cut_age(aged(Plan { ..example_with([]), plot }, 55)) == 55
+}
+
+test "neither kind of advice touches a done thinning" (entries: Entries) {
+  plan = entries.plan()
+  var advised: List<Schedule> = [suggest(plan)]
+  if next_cut_age(plan) is some(age) { advised.push(plan.with_usual_cut(age).schedule) }
+  today = entries.today?.age else 0
+  for schedule in advised {
+    expect schedule.cuts.filter(cut => cut.age < today)
+      == plan.schedule.cuts.filter(cut => cut.age < today)
+  }
 }

@@ -6,7 +6,6 @@ import ./planner
 import ./words { ages, listed, tenths, trees, whole }
 
 live ahead = planner.forecast.flags_ahead
-live from_today: Text = if planner.has_age { " from today on" } else { "" }
 
 table Figure | label: Str {
   timber     | "Timber in all"
@@ -55,7 +54,7 @@ view CrowdingCheck() {
   deaths = planner.forecast.deaths_ahead()
 
   if @ahead.dying.is_empty() {
-    <Check title="Under the line">"No tree dies of crowding{@from_today}."</Check>
+    <Check title="Under the line">"No tree dies of crowding{planner.from_today}."</Check>
   } else {
     <Check class="dying" icon={icons.triangle_alert} title="Too crowded at {ages(@ahead.dying)}">
       if not planner.has_age {
@@ -70,8 +69,7 @@ view CrowdingCheck() {
 }
 
 view SlendernessCheck() {
-  shape =
-    "Up to {planner.forecast.worst_slenderness_ahead()} times as tall as they're thick{@from_today}"
+  shape = "Up to {planner.forecast.worst_slenderness_ahead()} times as tall as they're thick{planner.from_today}"
 
   if @ahead.slender.is_empty() {
     <Check title="Sturdy trunks">"{shape}, within your limit."</Check>

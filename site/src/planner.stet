@@ -21,6 +21,7 @@ pub live forecast = @current.forecast()
 pub live unthinned = @current.unthinned().forecast()
 pub live has_age = @current.today is not none
 pub live unthinned_name: Text = if @has_age { "No more thinning" } else { "Never thinned" }
+pub live from_today: Text = if @has_age { " from today on" } else { "" }
 pub live is_unreadable = @saved.is_unreadable
 pub live is_dragging = @held is not none
 pub live can_undo = @history.can_undo()

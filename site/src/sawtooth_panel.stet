@@ -21,18 +21,35 @@ pub view SawtoothPanel() {
 }
 
 fn add_cut() {
-  age = advice.next_cut_age(planner.current)
-    else return toasts.show("Every year already has a thinning.")
+  age = advice.next_cut_age(planner.current) else return toasts.show(why_no_cut_fits())
   planner.settle(planner.current.with_usual_cut(age))
+}
+
+fn why_no_cut_fits() -> Text {
+  if planner.current.age_today() == planner.current.schedule.harvest_age {
+    return "The final harvest is this year, so no year is left for a thinning."
+  }
+
+  "Every year{planner.from_today} already has a thinning."
 }
 
 fn suggest() {
   planner.reschedule(advice.suggest(planner.current))
-  if planner.forecast.flags.is_clear() {
-    toasts.show("This plan raises no flags.", kind: :success)
+  if planner.forecast.flags_ahead.is_clear() {
+    toasts.show("This plan raises no flags{planner.from_today}.", kind: :success)
+  } else if planner.has_age {
+    toasts.show(
+      "This is the nearest plan that was found. Your limits may be too tight, or it may be too late, to clear every flag from today on."
+    )
   } else {
     toasts.show(
       "This is the nearest plan that was found. Your limits may be too tight to clear every flag."
+    )
+  }
+
+  if advice.thins_too_soon(planner.current) {
+    toasts.show(
+      "Your own thinnings did better than the search, so they stay. The next is under three years after the last done one."
     )
   }
 }

@@ -1,7 +1,9 @@
 import test_tabs { css, open_tab }
 import ./flags { Limits }
 import ./heights { HeightCurve }
-import ./helpers { cuts_shown, enter, example_cuts, example_with, figures, open_plan, saved_plan }
+import ./helpers {
+  aged, cuts_shown, enter, example_cuts, example_with, figures, open_plan, saved_plan,
+}
 import ./plan { Plan }
 import ./plot { Survey }
 
@@ -46,4 +48,47 @@ test "an added thinning comes before the trouble, and keeps within the chosen sh
   enter(tab, "Heaviest thinning", "20")
   tab.click("Add a thinning")
   expect cuts_shown(tab) == ["16 yr −30%", "22 yr −30%", "30 yr −20%", "48 yr −30%"]
+}
+
+test "a suggestion's message covers only today onward, though a done thinning is heavy" {
+  tab = open_plan(aged(example_with([(16, 40), (22, 30)]), 23))
+  tab.click("Suggest a plan")
+  expect cuts_shown(tab)[..2] == ["16 yr −40% done", "22 yr −30% done"]
+  expect tab.texts(css(".checks strong"))
+    == ["Under the line", "Sturdy trunks", "Too heavy at age 16"]
+  expect tab.count(css(".toast")) == 1
+    and tab.is_visible("This plan raises no flags from today on.")
+}
+
+test "a member's plan with no flags ahead stays though it thins too soon, and the page says so" {
+  // The light thinning at 15 leaves the stand crowded at 17, before the search may thin again.
+  own = aged(example_with([(15, 1), (16, 35), (22, 35), (33, 35), (50, 35)]), 16)
+  expect own.forecast().flags_ahead.is_clear()
+  tab = open_plan(own)
+  tab.click("Suggest a plan")
+  expect saved_plan(tab) == own and tab.is_visible("This plan raises no flags from today on.")
+  expect tab.count(css(".toast", showing: "under three years after the last done one")) == 1
+}
+
+test "an added thinning comes no earlier than today, though there was trouble before" {
+  tab = open_plan(aged(Plan.example(), 40))
+  tab.click("Add a thinning")
+  expect cuts_shown(tab) == ["16 yr −30% done", "22 yr −30% done", "40 yr −25%", "48 yr −30%"]
+}
+
+test "with the harvest this year, neither button adds a thinning, and the page says why" {
+  plan = aged(Plan.example(), 70)
+  tab = open_plan(plan)
+  tab.click("Add a thinning")
+  expect tab.is_visible("The final harvest is this year, so no year is left for a thinning.")
+  tab.click("Suggest a plan")
+  expect saved_plan(tab) == plan and tab.count(css(".toast", showing: "it may be too late")) == 1
+}
+
+test "when only past years are free, no thinning is added, and the page says why" {
+  plan = aged(example_with([(59, 20)]), 59)
+  tab = open_plan(plan)
+  tab.click("Add a thinning")
+  expect saved_plan(tab) == plan
+    and tab.is_visible("Every year from today on already has a thinning.")
 }
