@@ -70,11 +70,13 @@ fn cost(plan: Plan, site: Site, schedule: Schedule) -> (Int, Int) {
 
 fn troubles_ahead(plan: Plan, years: [Year]) -> Int {
   today = plan.age_today()
-  years.count(year => year.age >= today and year.died > 0)
+  years.count(year => year.age >= today and year.is_crowded)
     + years.count(year => year.age >= today and plan.limits.is_too_slender(year))
 }
 
-fn is_troubled(limits: Limits, year: Year) -> Bool { year.died > 0 or limits.is_too_slender(year) }
+fn is_troubled(limits: Limits, year: Year) -> Bool {
+  year.is_crowded or limits.is_too_slender(year)
+}
 
 fn thin_as_needed(plan: Plan, site: Site, percent: Percent) -> Schedule {
   var schedule = plan.unthinned().schedule
@@ -91,7 +93,7 @@ fn thin_as_needed(plan: Plan, site: Site, percent: Percent) -> Schedule {
 }
 
 fn needs_room(site: Site, limits: Limits, year: Year) -> Bool {
-  year.died > 0 or (limits.is_too_slender(year) and site.crowding(year.before_cut) > roomy)
+  year.is_crowded or (limits.is_too_slender(year) and site.crowding(year.before_cut) > roomy)
 }
 
 // Returns a good year for one more thinning. That's just before the first trouble, or else as far

@@ -58,7 +58,7 @@ test "neither kind of advice touches a done thinning" (entries: Entries) {
   plan = entries.plan()
   var advised: List<Schedule> = [suggest(plan)]
   if next_cut_age(plan) is some(age) { advised.push(plan.with_usual_cut(age).schedule) }
-  today = entries.today?.age else 0
+  today = plan.today?.age else 0
   for schedule in advised {
     expect schedule.cuts.filter(cut => cut.age < today)
       == plan.schedule.cuts.filter(cut => cut.age < today)

@@ -51,13 +51,23 @@ pub fn Period.has(self, age: Int) -> Bool { @first <= age <= @last }
 
 pub fn Period.years(self) -> Int { @last - @first + 1 }
 
+// `dying` has the crowded years. A measured one may be among them, though no tree dies in it.
 pub data Flags { heavy_ages: List<Int>, slender: List<Period>, dying: List<Period> }
 
 // Years before `from` raise no flags.
 pub fn Flags.new(years: [Year], limits: Limits, from: Int = 0) -> Flags {
-  claim every age, year in years { result.heavy_ages.has(age) == (year.age >= from and limits.is_too_heavy(year)) }
-  claim every age, year in years { covers(result.slender, age) == (year.age >= from and limits.is_too_slender(year)) }
-  claim every age, year in years { covers(result.dying, age) == (year.age >= from and year.died > 0) }
+  claim every age, year in years {
+    result.heavy_ages.has(age) == (year.age >= from and limits.is_too_heavy(year))
+  }
+
+  claim every age, year in years {
+    covers(result.slender, age) == (year.age >= from and limits.is_too_slender(year))
+  }
+
+  claim every age, year in years {
+    covers(result.dying, age) == (year.age >= from and year.is_crowded)
+  }
+
   claim is_tidy(result.slender, years.size) and is_tidy(result.dying, years.size)
 
   // The heavy cuts are listed in order, once each, and nothing else is.
@@ -72,7 +82,7 @@ pub fn Flags.new(years: [Year], limits: Limits, from: Int = 0) -> Flags {
   Flags {
     heavy_ages,
     slender: periods(years.map(year => year.age >= from and limits.is_too_slender(year))),
-    dying: periods(years.map(year => year.age >= from and year.died > 0)),
+    dying: periods(years.map(year => year.age >= from and year.is_crowded)),
   }
 }
 

@@ -4,6 +4,8 @@ fn year_of(felled: Size, left: Size, height: F64 = 16.0) -> Year {
   Year {
     age: 30,
     height,
+    is_measured: false,
+    is_crowded: false,
     died: 0,
     before_cut: Trees { count: felled + left, diameter: 20.0 },
     cut: Trees { count: felled, diameter: 17.0 },

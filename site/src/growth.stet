@@ -32,11 +32,19 @@ pub data Assumptions {
 pub Assumptions is Json
 
 // Everything that growth depends on, apart from the thinnings.
-pub data Site { planted: Size, hectares: F64, heights: List<F64>, assumptions: Assumptions }
+pub data Site { planted: Size, hectares: F64, heights: List<F64>, assumptions: Assumptions, measured: Measured? = none }
   where heights.size == oldest_age + 1
 
 // Some trees, with the diameter of the one whose cross section is average.
 pub data Trees { count: Size, diameter: F64 }
+
+// The living trees that were found at some age, in the whole stand.
+pub data Measured { age: Int, trees: Trees } where age > 0 and trees.count > 0
+
+pub fn Site.measured_at(self, age: Int) -> Trees? {
+  measured = try @measured
+  if measured.age == age { measured.trees } else { none }
+}
 
 pub fn Site.per_hectare(self, count: Int) -> F64 { F64(count) / @hectares }
 

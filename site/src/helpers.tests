@@ -8,9 +8,10 @@ import ./heights { Decimeters, HeightCurve, PointIndex }
 import ./plan { Plan }
 import ./plot { Hectares, Survey }
 import ./schedule { Cut, Percent, Schedule }
-import ./today { Today }
+import ./today { Centimeters, Measurement, Today }
 
 pub type Count = Int where 5 <= it <= 120
+pub type Living = Int where 1 <= it <= 120
 pub type Age = Int where 5 <= it <= 100
 
 // What someone could enter on the page.
@@ -22,7 +23,7 @@ pub data Entries {
   harvest_age: Age,
   assumptions: Assumptions,
   limits: Limits,
-  today: Today?,
+  today: (Age, (Living, Centimeters)?)?,
 }
 
 pub fn Entries.plan(self) -> Plan {
@@ -30,13 +31,18 @@ pub fn Entries.plan(self) -> Plan {
   for (index, height) in @heights { curve = curve.with_point(index, height) }
   for (age, percent) in @cuts { schedule = schedule.with_cut(Cut { age, percent }) }
 
+  today = @today.map(((age, found)) => Today {
+    age,
+    measurement: found.map(((living, thickness)) => Measurement { living: min(living, @count), thickness }),
+  })
+
   Plan {
     plot: Survey { count: @count, square_meters: 100, hectares: @hectares },
     curve,
     schedule: schedule.with_harvest_at(@harvest_age),
     assumptions: @assumptions,
     limits: @limits,
-  }.with_today(@today)
+  }.with_today(today)
 }
 
 // Opens the page with this plan saved in the browser.
@@ -56,6 +62,10 @@ pub fn example_with(cuts: [(Int, Percent)]) -> Plan {
 }
 
 pub fn aged(plan: Plan, age: Age) -> Plan { plan.with_today(Today { age }) }
+
+pub fn measured(plan: Plan, age: Age, living: Living, thickness: Centimeters) -> Plan {
+  plan.with_today(Today { age, measurement: Measurement { living, thickness } })
+}
 
 // A plan in which nothing is as it is in the example, and no two cuts are alike.
 pub fn own_plan() -> Plan {

@@ -111,7 +111,7 @@ pub fn year_rows(forecast: Forecast) -> List<YearRow> {
 
   // Each row names its own year's flags.
   claim every age, row in result {
-    row.flags == flag_names(forecast.flags, forecast.years[age].age).join(", ")
+    row.flags == flag_names(forecast.flags, forecast.years[age]).join(", ")
   }
 
   forecast.years.map(year => year_row(forecast, year))
@@ -127,7 +127,7 @@ fn year_row(forecast: Forecast, year: Year) -> YearRow {
     felled: year.total_felled,
     dead: year.total_dead,
     timber: forecast.cut_timber(year),
-    flags: flag_names(forecast.flags, year.age).join(", "),
+    flags: flag_names(forecast.flags, year).join(", "),
   }
 
   if year.age < forecast.final_year().age { return row }
@@ -139,15 +139,17 @@ fn year_row(forecast: Forecast, year: Year) -> YearRow {
   }
 }
 
-fn flag_names(flags: Flags, age: Int) -> List<Text> {
-  claim result.has("Crowded") == covers(flags.dying, age)
-  claim result.has("Slender") == covers(flags.slender, age)
-  claim result.has("Heavy cut") == flags.heavy_ages.has(age)
+fn flag_names(flags: Flags, year: Year) -> List<Text> {
+  claim result.has("Measured") == year.is_measured
+  claim result.has("Crowded") == covers(flags.dying, year.age)
+  claim result.has("Slender") == covers(flags.slender, year.age)
+  claim result.has("Heavy cut") == flags.heavy_ages.has(year.age)
 
   var names = List<Text>()
-  if flags.dying.any(period => period.has(age)) { names.push("Crowded") }
-  if flags.slender.any(period => period.has(age)) { names.push("Slender") }
-  if flags.heavy_ages.has(age) { names.push("Heavy cut") }
+  if year.is_measured { names.push("Measured") }
+  if flags.dying.any(period => period.has(year.age)) { names.push("Crowded") }
+  if flags.slender.any(period => period.has(year.age)) { names.push("Slender") }
+  if flags.heavy_ages.has(year.age) { names.push("Heavy cut") }
   names
 }
 

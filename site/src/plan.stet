@@ -1,12 +1,12 @@
 // A plan is all that someone has entered, and its forecast is all that follows from that.
 import json { Json }
 import ./flags { Flags, Limits, a_heavy_cut_was_set_too_high, covers }
-import ./growth { Assumptions, Site }
+import ./growth { Assumptions, Measured, Site, Trees }
 import ./heights { HeightCurve, oldest_age }
-import ./plot { Plot, Survey, planted }
+import ./plot { Plot, Survey, planted, scaled_up }
 import ./schedule { Cut, Schedule, has_same_cuts_before }
 import ./stand { Year, grow }
-import ./today { Today }
+import ./today { Today, living_count }
 
 const usual_percent = 25
 
@@ -18,8 +18,8 @@ pub data Plan {
   limits: Limits = Limits {},
   today: Today? = none,
 }
-  // The final harvest never comes before today.
-  where (today?.age else 0) <= schedule.harvest_age
+  // The final harvest never comes before today, and no more trees live than were planted.
+  where (today?.age else 0) <= schedule.harvest_age and living_count(today) <= plot.count
 
 pub Plan is Json
 
@@ -40,6 +40,8 @@ pub fn Plan.age_today(self) -> Int { @today?.age else 0 }
 
 // An age that's past the final harvest takes the harvest along.
 pub fn Plan.with_today(self, today: Today?) -> Plan {
+  require living_count(today) <= @plot.count
+
   claim identical(result, Plan { ..self, today, schedule: result.schedule })
   claim result.schedule.cuts == @schedule.cuts
   claim result.schedule.harvest_age == max(@schedule.harvest_age, result.age_today())
@@ -113,7 +115,19 @@ pub fn Plan.site(self) -> Site {
     hectares: @plot.stand_area(),
     heights: @curve.by_age(),
     assumptions: @assumptions,
+    measured: @measured(),
   }
+}
+
+fn Plan.measured(self) -> Measured? {
+  today = try @today
+  found = try today.measurement
+  trees = Trees {
+    count: scaled_up(@plot, found.living),
+    diameter: F64(found.thickness.units) / 10.0,
+  }
+
+  Measured { age: today.age, trees }
 }
 
 // `flags` covers every year, and `flags_ahead` those from today's on.
@@ -136,7 +150,7 @@ pub fn Plan.forecast(self) -> Forecast {
 
   // Nobody loses more than their chosen share of a year's living trees to the saw without a flag.
   claim every age in 1..result.years.size {
-    spec living = result.years[age - 1].standing.count - result.years[age].died
+    spec living = result.entering(age) - result.years[age].died
     result.flags.heavy_ages.has(age)
       == (result.years[age].standing.count * 100 < living * (100 - @limits.share))
   }
@@ -152,7 +166,7 @@ pub fn Plan.forecast(self) -> Forecast {
 
   claim every age in 1..result.years.size {
     spec room = result.site.room_at(result.years[age].before_cut.diameter)
-    covers(result.flags.dying, age) == (result.years[age - 1].standing.count > room)
+    covers(result.flags.dying, age) == (result.entering(age) > room)
   }
 
   // The flags ahead are the same ones, without those of past years.
@@ -180,6 +194,14 @@ pub fn Plan.forecast(self) -> Forecast {
   Forecast { site, years, flags, age_today: @age_today(), flags_ahead }
 }
 
+// The living trees that a year starts with: those that were measured, or else last year's.
+spec fn Forecast.entering(self, age: Int) -> Int {
+  require 0 < age < @years.size
+
+  found = @site.measured_at(age) else return @years[age - 1].standing.count
+  min(found.count, @site.planted - @years[age - 1].total_felled)
+}
+
 // The same plan with no more thinnings than those that are done, to compare it with.
 pub fn Plan.unthinned(self) -> Plan {
   claim result.schedule.harvest_age == @schedule.harvest_age
@@ -195,6 +217,16 @@ pub fn Forecast.final_year(self) -> Year {
   claim identical(some(result), @years.last())
 
   @years[@years.size - 1]
+}
+
+// A measurement can find thinner trunks or more trees than the model had, so these two needn't be
+// those of the final year.
+pub fn Forecast.thickest(self) -> F64 {
+  @years.map(year => year.standing.diameter).max() else panic("a stand always has some years")
+}
+
+pub fn Forecast.fewest(self) -> Int {
+  @years.map(year => year.standing.count).min() else panic("a stand always has some years")
 }
 
 // The trees that die after today's year.

@@ -1,6 +1,6 @@
 import math
 import ./flags { Period }
-import ./helpers { Entries, aged }
+import ./helpers { Entries, example_with, measured }
 
 test "the example's late third thinning costs trees, and leaves the rest slender for a time" {
   forecast = Plan.example().forecast()
@@ -12,6 +12,13 @@ test "the example's late third thinning costs trees, and leaves the rest slender
 
   expect forecast.total_timber().is_near(761.0, 0.01)
   expect Plan.example().unthinned().forecast().total_timber().is_near(579.89, 0.01)
+}
+
+test "a measured year is crowded only when it's over the line, and no tree dies in it" {
+  // At 25 cm, the line has room for 1,200.
+  (living, is_crowded) = each((12, false), (13, true))
+  year = measured(example_with([]), 40, living, 25.0).forecast().years[40]
+  expect (year.is_crowded, year.died, year.standing.count) == (is_crowded, 0, living * 100)
 }
 
 // The model below is written from README.md, and must share no formula with the code.
@@ -61,25 +68,40 @@ test "any plan's trees, trunks and timber follow the formulas" (entries: Entries
 
   // A generated plot is a hundredth of a hectare.
   var stand = ModelStand { count: entries.count * entries.hectares.units, diameter: 0.5 }
-  var timber = 0.0
+  var timber = 0.0, to_come = 0.0, unfelled = stand.count, lost = 0
+  today = plan.today?.age else 0
   for age in 1..=plan.schedule.harvest_age {
     year = forecast.years[age]
-    grown = stand.grown(plan, heights[age] - heights[age - 1])
+    var grown = stand.grown(plan, heights[age] - heights[age - 1])
+    var died = stand.count - grown.count
+    if plan.today is some(entered) and age == today and entered.measurement is some(found) {
+      grown = ModelStand {
+        count: min(found.living * entries.hectares.units, unfelled),
+        diameter: F64(found.thickness.units) * 0.1,
+      }
+
+      died = 0
+    }
+
     percent = plan.schedule.cuts.first_where(cut => cut.age == age)?.percent else 0
     (felled, left) = grown.thinned(plan, percent)
-    expect (year.died, year.cut.count, year.standing.count)
-      == (stand.count - grown.count, felled.count, left.count)
+    expect (year.died, year.cut.count, year.standing.count) == (died, felled.count, left.count)
+    expect year.total_dead == unfelled - grown.count
     expect is_close(year.before_cut.diameter, grown.diameter)
       and is_close(year.standing.diameter, left.diameter)
     expect is_close(forecast.cut_timber(year), felled.timber(plan, heights[age]))
     expect F64(year.before_cut.slenderness(year.height))
       .is_near(100.0 * heights[age] / grown.diameter, 0.5 + 1e-9)
     timber += felled.timber(plan, heights[age])
+    if age >= today { to_come += felled.timber(plan, heights[age]) }
+    if age > today { lost += died }
+    unfelled -= felled.count
     stand = left
   }
 
-  timber += stand.timber(plan, heights[plan.schedule.harvest_age])
-  expect is_close(forecast.total_timber(), timber)
+  final = stand.timber(plan, heights[plan.schedule.harvest_age])
+  expect is_close(forecast.total_timber(), timber + final)
+  expect is_close(forecast.timber_to_come(), to_come + final) and forecast.deaths_ahead() == lost
 }
 
 // The proofs rely on these rules, and a saved plan or a link can hold anything.
@@ -102,7 +124,14 @@ test "a plan that breaks any of its rules isn't read" {
     (`"share":35`, `"share":100`),
     (`"today":{"age":30`, `"today":{"age":4`),
     (`"today":{"age":30`, `"today":{"age":61`),
+    (`"today":{"age":30,`, `"today":{`),
+    (`"living":13`, `"living":0`),
+    (`"living":13`, `"living":31`),
+    (`"living":13,`, ""),
+    (`"thickness":22.0`, `"thickness":0.9`),
+    (`"thickness":22.0`, `"thickness":22.05`),
+    (`"thickness":22.0`, `"thickness":100.1`),
   )
-  saved = json.encode(aged(Plan.example(), 30))
+  saved = json.encode(measured(Plan.example(), 30, 13, 22.0))
   expect saved.contains(good) and json.try_decode<Plan>(saved.replace(good, bad)) is none
 }

@@ -31,14 +31,16 @@ pub fn Survey.problem(self) -> Problem? {
 
 pub type Plot = Survey where it.problem() is none
 
-// Scales the count up to the whole stand.
-pub fn planted(plot: Plot) -> Int {
+pub fn planted(plot: Plot) -> Int { scaled_up(plot, plot.count) }
+
+// Scales a count in the plot up to the whole stand.
+pub fn scaled_up(plot: Plot, count: PlotCount) -> Int {
   // It's the nearest whole number of trees, and there are always some.
-  spec error = result * plot.square_meters - plot.count * plot.hectares.units * 100
+  spec error = result * plot.square_meters - count * plot.hectares.units * 100
   claim -plot.square_meters <= 2 * error <= plot.square_meters
   claim result >= 1
 
-  (2 * plot.count * plot.stand_square_meters() + plot.square_meters) / (2 * plot.square_meters)
+  (2 * count * plot.stand_square_meters() + plot.square_meters) / (2 * plot.square_meters)
 }
 
 pub fn Survey.stand_area(self) -> F64 { F64(@hectares.units) / 100.0 }

@@ -13,12 +13,14 @@ const usual_stoutness = 1.25
 // The axes leave room for any usual plan on this site, so that they seldom change after a drag.
 pub fn frame_for(forecast: Forecast) -> Frame {
   site = forecast.site
-  last = forecast.final_year().standing
-  thickest = max(site.heights[oldest_age] * usual_stoutness, last.diameter * 1.04)
-  x = Axis.linear(forecast.years[youngest_cut].before_cut.diameter, thickest, 9)
+  var thinnest = forecast.years[youngest_cut].before_cut.diameter
+  if site.measured is some(found) { thinnest = min(thinnest, found.trees.diameter * 0.96) }
+  thickest = max(site.heights[oldest_age] * usual_stoutness, forecast.thickest() * 1.04)
+  x = Axis.linear(thinnest, thickest, 9)
   planted = site.per_hectare(site.planted)
   usual_fewest = min(site.line_at(x.high) * 0.75, planted * 0.4)
-  Frame { x, y: Axis.log(min(usual_fewest, site.per_hectare(last.count) * 0.7), planted * 1.25) }
+  fewest = site.per_hectare(forecast.fewest())
+  Frame { x, y: Axis.log(min(usual_fewest, fewest * 0.7), planted * 1.25) }
 }
 
 pub data Sawtooth { frame: Frame, site: Site }

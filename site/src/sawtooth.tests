@@ -1,6 +1,6 @@
 import json
 import ./aiming { drag_cut, drag_harvest }
-import ./helpers { Entries }
+import ./helpers { Entries, example_with, measured }
 import ./plan { Plan }
 import ./plot { Survey }
 import ./schedule { Cut, Schedule }
@@ -10,6 +10,13 @@ test "any plan's path is on the chart, from the first year that can be cut" (ent
   saw = Sawtooth { frame: frame_for(forecast), site: forecast.site }
   expect saw.path(forecast.years[youngest_cut..]).all(spot => spot.is_inside())
   expect 2 <= saw.frame.x.ticks.size <= 12 and 2 <= saw.frame.y.ticks.size <= 12
+}
+
+test "the path stays on the chart, however far a measurement is from the model" {
+  plan = measured(example_with([]), each(5, 6, 60, 100), each(1, 30), each(1.0, 100.0))
+  forecast = plan.forecast()
+  saw = Sawtooth { frame: frame_for(forecast), site: forecast.site }
+  expect saw.path(forecast.years[youngest_cut..]).all(spot => spot.is_inside())
 }
 
 test "a knob that's dragged to where it already is changes nothing" (entries: Entries) {

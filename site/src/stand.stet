@@ -1,5 +1,6 @@
 // Grows a stand a year at a time. Each year its trees grow, crowding may kill some, and then any
-// thinning is made. Trees are counted in whole numbers, so that none is lost to rounding.
+// thinning is made. In a year that was measured, the trees that were found take the place of the
+// first two steps. Trees are counted in whole numbers, so that none is lost to rounding.
 import ./growth { Site, Trees }
 import ./heights { oldest_age }
 import ./schedule { Schedule, heaviest_cut }
@@ -9,6 +10,8 @@ const seedling_diameter = 0.5
 pub data Year {
   age: Int,
   height: F64,
+  is_measured: Bool,
+  is_crowded: Bool,
   died: Size,
   before_cut: Trees,
   cut: Trees,
@@ -37,24 +40,16 @@ pub fn grow(site: Site, schedule: Schedule) -> List<Year> {
   }
 
   claim result[0].standing.count == site.planted and result[0].died == 0
+  claim not result[0].is_crowded and not result[0].is_measured
 
-  // Each year starts with the trees that the last one left, and its losses go to the right totals.
+  // Each year starts as it should, and its cut goes to the right total.
   claim every age in 1..result.size {
-    spec last = result[age - 1]
-    spec year = result[age]
-    last.standing.count - year.died == year.before_cut.count
-      and year.total_dead == last.total_dead + year.died
-      and year.total_felled == last.total_felled + year.cut.count
+    follows(site, result[age - 1], result[age])
+      and result[age].total_felled == result[age - 1].total_felled + result[age].cut.count
   }
 
   claim every year in result {
     year.before_cut.count == year.cut.count + year.standing.count
-  }
-
-  // Trees die in just those years when the stand has grown over the crowding line.
-  claim every age in 1..result.size {
-    (result[age].died > 0)
-      == (result[age - 1].standing.count > site.room_at(result[age].before_cut.diameter))
   }
 
   claim if site.planted > 0 {
@@ -76,11 +71,33 @@ pub fn grow(site: Site, schedule: Schedule) -> List<Year> {
   years
 }
 
+// How a year stands before its cut, given the year before.
+spec fn follows(site: Site, last: Year, year: Year) -> Bool {
+  room = site.room_at(year.before_cut.diameter)
+  if site.measured_at(year.age) is some(found) {
+    // It has the trees that were found, or all that the thinnings left, and none of them dies.
+    return year.is_measured
+      and year.before_cut.count == min(found.count, site.planted - last.total_felled)
+      and identical(year.before_cut.diameter, found.diameter)
+      and year.is_crowded == (year.before_cut.count > room)
+      and year.died == 0
+  }
+
+  // It has the trees that the last one left, and some die exactly when they're over the line.
+  not year.is_measured
+    and year.before_cut.count == last.standing.count - year.died
+    and year.total_dead == last.total_dead + year.died
+    and year.is_crowded == (last.standing.count > room)
+    and year.is_crowded == (year.died > 0)
+}
+
 fn planting(site: Site) -> Year {
   seedlings = Trees { count: site.planted, diameter: seedling_diameter }
   Year {
     age: 0,
     height: site.heights[0],
+    is_measured: false,
+    is_crowded: false,
     died: 0,
     before_cut: seedlings,
     cut: Trees { ..seedlings, count: 0 },
@@ -97,13 +114,11 @@ fn next_year(site: Site, last: Year, percent: Int) -> Year {
   claim never panics
   claim result.age == last.age + 1 and result.counted() == last.counted()
 
-  // Each tree that's lost goes to the right total, and none comes back.
-  claim result.total_dead == last.total_dead + result.died
+  claim follows(site, last, result)
+
+  // Each tree that's felled goes to the right total, and none comes back.
   claim result.total_felled == last.total_felled + result.cut.count
   claim result.before_cut.count == result.cut.count + result.standing.count
-
-  // Trees die in just those years when the stand has grown over the crowding line.
-  claim (result.died > 0) == (last.standing.count > site.room_at(result.before_cut.diameter))
 
   // A thinning fells as many whole trees as it can without going over its share.
   claim 0 <= result.before_cut.count * percent - result.cut.count * 100 < 100
@@ -113,22 +128,31 @@ fn next_year(site: Site, last: Year, percent: Int) -> Year {
 
   age = last.age + 1
   height = site.heights[age]
-  diameter = site.thickened(last.standing, height - last.height)
-  surplus = max(0, last.standing.count - site.room_at(diameter))
-  died = (surplus * site.assumptions.die_off).ceil_div(100)
-  before_cut = Trees { count: last.standing.count - died, diameter }
+  measured = site.measured_at(age)
+  unfelled = site.planted - last.total_felled
+  grown = if measured is some(found) {
+    Trees { ..found, count: min(found.count, unfelled) }
+  } else {
+    Trees { ..last.standing, diameter: site.thickened(last.standing, height - last.height) }
+  }
+
+  surplus = max(0, grown.count - site.room_at(grown.diameter))
+  died = if measured is none { (surplus * site.assumptions.die_off).ceil_div(100) } else { 0 }
+  before_cut = Trees { ..grown, count: grown.count - died }
   felled = before_cut.count * percent / 100
   (felled_diameter, left_diameter) = site.split_diameters(before_cut, felled)
 
   Year {
     age,
     height,
+    is_measured: measured is not none,
+    is_crowded: surplus > 0,
     died,
     before_cut,
     cut: Trees { count: felled, diameter: felled_diameter },
     standing: Trees { count: before_cut.count - felled, diameter: left_diameter },
     total_felled: last.total_felled + felled,
-    total_dead: last.total_dead + died,
+    total_dead: unfelled - before_cut.count,
   }
 }
 
