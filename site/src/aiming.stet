@@ -38,7 +38,17 @@ pub fn drag_harvest(saw: Sawtooth, plan: Plan, to: Spot) -> Schedule {
 
 // Returns none if every year already has a cut.
 pub fn free_age_near(saw: Sawtooth, schedule: Schedule, spot: Spot) -> Int? {
-  nearest_age(saw, grow(saw.site, schedule).filter(year => schedule.is_free(year.age)), spot)
+  years = grow(saw.site, schedule)
+  free = years.filter(year => schedule.is_free(year.age))
+  measured = saw.site.measured else return nearest_age(saw, free, spot)
+
+  // The path can double back at a measurement, and then passes some thicknesses twice.
+  before = nearest_age(saw, free.filter(year => year.age < measured.age), spot)
+  since = nearest_age(saw, free.filter(year => year.age >= measured.age), spot)
+  [before, since].filter_map(age => age).min_by(age => {
+    there = saw.spot(years[age].standing)
+    (there.x - spot.x).hypot(there.y - spot.y)
+  })
 }
 
 fn nearest_age(saw: Sawtooth, years: [Year], spot: Spot) -> Int? {

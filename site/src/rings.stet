@@ -6,11 +6,8 @@ import ./words { tenths }
 
 const years_per_ring = 5
 
-// Both logs are drawn to one scale, at which the thicker one just fits by the final harvest.
-live widest = max(
-  planner.forecast.final_year().standing.diameter,
-  planner.unthinned.final_year().standing.diameter,
-)
+// Both logs are drawn to one scale, at which the thicker one just fits at its thickest.
+live widest = max(planner.forecast.thickest(), planner.unthinned.thickest())
 
 pub view Rings() {
   <div class="logs">
@@ -30,7 +27,8 @@ view LogEnd(years: [Year], name: Str) {
     >
       <circle class="bark" r={radius(now)}/>
       for age in years_per_ring..now.age by years_per_ring {
-        <circle class="ring" r={radius(years[age])}/>
+        // A measurement can find a trunk thinner than the model had it in earlier years.
+        if radius(years[age]) < radius(now) { <circle class="ring" r={radius(years[age])}/> }
       }
     </svg>
     <figcaption>"{name} "<strong>"{tenths(now.standing.diameter)} cm"</strong></figcaption>

@@ -1,3 +1,4 @@
+import ./helpers { example_with, measured }
 import ./plan { Plan }
 import ./schedule { Cut, Percent, Schedule }
 
@@ -17,11 +18,20 @@ test "no rounding builds up over a long run of light cuts" {
   expect_fair_sample(cuts)
 }
 
+test "the sample follows a measurement, whether it finds more dead trees or fewer" {
+  plan = example_with([(30, 10), (40, 20), (55, 30)]).with_harvest_at(100)
+  expect_fair_to(measured(plan, each(40, 60), each(1, 10, 25, 30), 18.0))
+}
+
 fn expect_fair_sample(cuts: [(u8, Percent)]) {
   var schedule = Schedule(100)
   for (age, percent) in cuts { schedule = schedule.with_cut(Cut { age, percent }) }
 
-  years = Plan { ..Plan.example(), schedule }.forecast().years
+  expect_fair_to(Plan { ..Plan.example(), schedule })
+}
+
+fn expect_fair_to(plan: Plan) {
+  years = plan.forecast().years
   for age in 0..=100 by 10 {
     trees = sample(years[..=age], 3000)
     year = years[age]

@@ -1,5 +1,5 @@
 import json
-import ./aiming { drag_cut, drag_harvest }
+import ./aiming { drag_cut, drag_harvest, free_age_near }
 import ./helpers { Entries, example_with, measured }
 import ./plan { Plan }
 import ./plot { Survey }
@@ -30,6 +30,15 @@ test "a knob that's dragged to where it already is changes nothing" (entries: En
   }
 
   expect drag_harvest(saw, plan, saw.spot(forecast.final_year().standing)) == plan.schedule
+}
+
+test "where the path doubles back at a measurement, a press goes to the part that it's on" {
+  plan = measured(Plan.example(), 30, 10, 12.0)
+  forecast = plan.forecast()
+  saw = Sawtooth { frame: frame_for(forecast), site: forecast.site }
+  for year in forecast.years.filter(year => plan.schedule.is_free(year.age)) {
+    expect free_age_near(saw, plan.schedule, saw.spot(year.standing)) == year.age
+  }
 }
 
 test "a drag can fell one tree of three, though 33% of them is none" {

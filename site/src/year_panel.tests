@@ -1,5 +1,5 @@
 import test_tabs { css, open_tab, wait }
-import ./helpers { enter, number }
+import ./helpers { enter, example_with, measured, number, open_plan }
 
 with test_tabs
 
@@ -80,4 +80,21 @@ test "the picture's trees are drawn to its ruler" {
 
 fn second_argument(transform: Str) -> F64 {
   number((transform.cut(' ').1 else "").replace(")", ""))
+}
+
+test "the picture and the tally follow a measurement that finds fewer dead than the model had" {
+  tab = open_plan(measured(example_with([]), 40, 25, 18.0))
+  expect tab.texts(css(".tally b")) == ["2,500", "0", "500", "3,000"]
+  expect [".crown", ".snag"].map(kind => tab.count(css(kind))) == [83, 17]
+  tab.type("Age shown", "39")
+  expect [".crown", ".snag"].map(kind => tab.count(css(kind))) == [68, 32]
+}
+
+test "a log fits its picture, and its rings fit the log, when it's measured far thinner" {
+  // The model's trunks are 5.0 cm thick at age 5, 10.3 cm at 10, and over 23 cm at 59.
+  tab = open_plan(measured(example_with([]), 60, 10, 8.0))
+  expect tab.count(css(".logs figure:first-child .ring")) == 1
+  tab.type("Age shown", "59")
+  expect number(tab.attribute(css(".logs figure:first-child .bark"), "r") else "")
+    .is_near(50.0, 1e-9)
 }
