@@ -32,8 +32,13 @@ pub data Assumptions {
 pub Assumptions is Json
 
 // Everything that growth depends on, apart from the thinnings.
-pub data Site { planted: Size, hectares: F64, heights: List<F64>, assumptions: Assumptions, measured: Measured? = none }
-  where heights.size == oldest_age + 1
+pub data Site {
+  planted: Size,
+  hectares: F64,
+  heights: List<F64>,
+  assumptions: Assumptions,
+  measured: Measured? = none,
+} where heights.size == oldest_age + 1
 
 // Some trees, with the diameter of the one whose cross section is average.
 pub data Trees { count: Size, diameter: F64 }

@@ -33,7 +33,10 @@ pub fn Entries.plan(self) -> Plan {
 
   today = @today.map(((age, found)) => Today {
     age,
-    measurement: found.map(((living, thickness)) => Measurement { living: min(living, @count), thickness }),
+    measurement: found.map(((living, thickness)) => Measurement {
+      living: min(living, @count),
+      thickness,
+    }),
   })
 
   Plan {

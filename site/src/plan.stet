@@ -229,6 +229,16 @@ pub fn Forecast.fewest(self) -> Int {
   @years.map(year => year.standing.count).min() else panic("a stand always has some years")
 }
 
+// A measured count that's more than the earlier thinnings leave.
+pub data Overcount { counted: Int, left: Int }
+
+pub fn Forecast.overcount(self) -> Overcount? {
+  measured = try @site.measured
+  left = @site.planted - @years[measured.age - 1].total_felled
+  if measured.trees.count <= left { return none }
+  Overcount { counted: measured.trees.count, left }
+}
+
 // The trees that die after today's year.
 pub fn Forecast.deaths_ahead(self) -> Int { @years[@age_today + 1..].sum(year => year.died) }
 

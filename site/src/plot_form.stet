@@ -3,6 +3,7 @@
 import ./plan { Plan }
 import ./planner
 import ./plot { Hectares, Plot, PlotArea, PlotCount, Problem, Survey, densest, sparsest }
+import ./today { living_count }
 import ./words { trees, whole }
 
 fn explain(problem: Problem) -> Text {
@@ -15,37 +16,53 @@ fn explain(problem: Problem) -> Text {
   }
 }
 
-pub view PlotForm() {
-  live in_use = planner.current.plot
-  live site = planner.forecast.site
-  var count: PlotCount? = @in_use.count
-  var square_meters: PlotArea? = @in_use.square_meters
-  var hectares: Hectares? = @in_use.hectares
-  var complaint = ""
+live in_use = planner.current.plot
+live site = planner.forecast.site
+var count: PlotCount? = @in_use.count
+var square_meters: PlotArea? = @in_use.square_meters
+var hectares: Hectares? = @in_use.hectares
+var complaint = ""
 
-  task follow_the_plan {
-    restart on @in_use, planner.plans_opened
+task follow_the_plan {
+  restart on @in_use, planner.plans_opened
 
-    (@count, @square_meters, @hectares) = (@in_use.count, @in_use.square_meters, @in_use.hectares)
-    @complaint = ""
+  (@count, @square_meters, @hectares) = (@in_use.count, @in_use.square_meters, @in_use.hectares)
+  @complaint = ""
+}
+
+// Puts the entries in the plan, or else returns what's wrong with them.
+fn submit() -> Text? {
+  survey = Survey {
+    count: @count else return "Count a whole number of trees, from 1 to 5,000.",
+    square_meters: @square_meters
+      else return "Give the plot in whole square meters, from 10 to 10,000.",
+    hectares: @hectares
+      else return "Give the stand in hectares, from 0.01 to 1,000, to two decimals.",
   }
 
-  // Puts the entries in the plan, or else returns what's wrong with them.
-  fn submit() -> Text? {
-    survey = Survey {
-      count: @count else return "Count a whole number of trees, from 1 to 5,000.",
-      square_meters: @square_meters
-        else return "Give the plot in whole square meters, from 10 to 10,000.",
-      hectares: @hectares
-        else return "Give the stand in hectares, from 0.01 to 1,000, to two decimals.",
+  if survey.problem() is some(problem) { return explain(problem) }
+  living = living_count(planner.current.today)
+  if survey.count < living {
+    return "That's fewer than the {living} that are living in the plot today."
+  }
+
+  planner.settle(Plan { ..planner.current, plot: survey })
+  none
+}
+
+// A count that was refused may fit a new measurement.
+pub fn retry() {
+  if not @complaint.is_empty() { @complaint = submit() else "" }
+}
+
+pub view PlotForm(on.enter) {
+  <form
+    class="plot-fields"
+    on.change={
+      @complaint = submit() else ""
+      on.enter()
     }
-
-    if survey.problem() is some(problem) { return explain(problem) }
-    planner.settle(Plan { ..planner.current, plot: survey })
-    none
-  }
-
-  <form class="plot-fields" on.change={@complaint = submit() else ""}>
+  >
     <label>"Trees" <input inputmode="numeric" value={edit @count}/></label>
     <label>"Plot (m²)" <input inputmode="numeric" value={edit @square_meters}/></label>
     <label>"Stand (ha)" <input inputmode="decimal" value={edit @hectares}/></label>

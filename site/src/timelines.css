@@ -12,6 +12,11 @@ figcaption strong { margin-right: 0.3rem; color: var(--foreground) }
 
 .today span { position: absolute; top: -0.4rem; translate: -50%; background: var(--card); color: var(--today); font-size: 0.68rem; font-weight: 600; line-height: 1.1 }
 
+/* Here the charts share their row with the foot of the forms, and fill it. */
+@media (width >= 76rem) {
+  .timelines { --chart-height: 13rem }
+}
+
 @media (width < 44rem) {
   .timelines { grid-template-columns: 1fr }
 }
