@@ -79,9 +79,18 @@ fn is_troubled(limits: Limits, year: Year) -> Bool {
 }
 
 fn thin_as_needed(plan: Plan, site: Site, percent: Percent) -> Schedule {
+  claim result.harvest_age == plan.schedule.harvest_age
+  claim has_same_cuts_before(plan.schedule, result, plan.age_today())
+  claim every cut in result.cuts {
+    cut.age < plan.age_today() or (cut.age >= earliest_suggestion(plan) and cut.percent == percent)
+  }
+
   var schedule = plan.unthinned().schedule
   var years = grow(site, schedule), next_allowed = earliest_suggestion(plan)
   for age in youngest_cut..schedule.harvest_age {
+    invariant next_allowed >= earliest_suggestion(plan)
+    invariant has_same_cuts_before(plan.schedule, schedule, plan.age_today())
+
     if age >= next_allowed and needs_room(site, plan.limits, years[age + 1]) {
       schedule = schedule.with_cut(Cut { age, percent })
       years = grow(site, schedule)

@@ -56,6 +56,7 @@ pub fn Schedule.is_free(self, age: Int) -> Bool {
 pub fn Schedule.with_cut(take self, cut: Cut) -> Schedule {
   claim result.harvest_age == @harvest_age
   claim if @is_free(cut.age) { is_permutation(result.cuts, @cuts + [cut]) } else { result == self }
+  claim has_same_cuts_before(self, result, cut.age)
 
   if not @is_free(cut.age) { return self }
   @cuts.insert(@cuts.find_where(other => other.age > cut.age) else @cuts.size, cut)

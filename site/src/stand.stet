@@ -180,3 +180,20 @@ pub proof fn same_cuts_give_same_past(site: Site, a: Schedule, b: Schedule, end:
 
   claim is_same_before(site, a, b, end)
 }
+
+// Nor does a measurement reach back in time.
+pub proof fn a_measurement_keeps_the_past(
+  a: Site,
+  b: Site,
+  schedule: Schedule,
+  other: Schedule,
+  end: Int,
+) {
+  require identical(b, Site { ..a, measured: b.measured }) and schedule.cuts == other.cuts
+  require end <= min(schedule.harvest_age, other.harvest_age) + 1
+  require every age in 0..end { a.measured_at(age) is none and b.measured_at(age) is none }
+
+  claim every age in 0..end {
+    identical(grow(a, schedule).get(age), grow(b, other).get(age))
+  }
+}
