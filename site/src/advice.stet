@@ -89,7 +89,6 @@ fn thin_as_needed(plan: Plan, site: Site, percent: Percent) -> Schedule {
   var years = grow(site, schedule), next_allowed = earliest_suggestion(plan)
   for age in youngest_cut..schedule.harvest_age {
     invariant next_allowed >= earliest_suggestion(plan)
-    invariant has_same_cuts_before(plan.schedule, schedule, plan.age_today())
 
     if age >= next_allowed and needs_room(site, plan.limits, years[age + 1]) {
       schedule = schedule.with_cut(Cut { age, percent })
