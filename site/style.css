@@ -71,8 +71,8 @@ main {
     grid-template:
       "setup figures" auto
       "setup sawtooth" auto
-      "setup year" 1fr
-      "decades decades" auto
+      "setup year" auto
+      "setup decades" 1fr
       "timber timber" auto
       / 18rem minmax(0, 1fr);
   }

@@ -1,6 +1,6 @@
 import json
 import test_tabs { css, open_tab }
-import ./helpers { enter, number }
+import ./helpers { enter, measured, number, open_plan }
 import ./plan { Plan }
 import ./schedule { Cut, Schedule }
 
@@ -8,6 +8,14 @@ with test_tabs
 
 test "the page fits a phone, a tablet and a laptop" {
   tab = open_tab("/")
+  for width in [320, 390, 768, 1024, 1280] {
+    tab.resize(width, 800)
+    expect not tab.overflows_horizontally(css("html"))
+  }
+}
+
+test "the page still fits with today at the charts' right edge" {
+  tab = open_plan(measured(Plan.example(), 60, 7, 96.0))
   for width in [320, 390, 768, 1024, 1280] {
     tab.resize(width, 800)
     expect not tab.overflows_horizontally(css("html"))

@@ -16,7 +16,7 @@ data Patch { left: F64, right: F64, top: F64, bottom: F64 }
 data Reach { left: F64 = 0.0, right: F64 = 0.0, up: F64 = 0.0, down: F64 = 0.0 }
 
 const decade_label = Reach { left: 1.2, right: 0.8, down: 1.5 }
-const today_label = Reach { left: 0.6, right: 3.6, up: 1.8 }
+const today_label = Reach { left: 1.6, right: 1.6, up: 2.0 }
 const harvest_tag = Reach { left: 9.5, right: 0.6, up: 0.7, down: 0.7 }
 
 fn Reach.from(self, spot: Spot) -> Patch {

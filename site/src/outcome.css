@@ -4,6 +4,7 @@ dt, dd { margin: 0 }
 dt { color: var(--foreground); font-size: 0.8rem; font-weight: 600 }
 .amount { white-space: nowrap; font: 600 clamp(1.2rem, 1.9vw, 1.6rem) / 1.25 var(--font-heading); font-variant-numeric: lining-nums tabular-nums }
 .compared { color: var(--muted-foreground); font-size: 0.75rem }
+.compared span { white-space: nowrap }
 
 .checks { display: grid; grid-template-columns: repeat(3, 1fr); gap: 0.4rem; margin: 0.7rem 0 0; padding: 0; font-size: 0.78rem }
 .checks p { margin: 0; line-height: 1.35 }

@@ -34,7 +34,11 @@ pub view Figures() {
         <dd class="amount">{figure.read(planner.forecast)}</dd>
         <dd class="compared">
           other = figure.read(planner.unthinned)
-          if planner.has_age { "No more thinning: {other}" } else { "{other} if never thinned" }
+          if planner.has_age {
+            "No more thinning: " <span>{other}</span>
+          } else {
+            "{other} if never thinned"
+          }
         </dd>
       </div>
     }

@@ -31,10 +31,11 @@
 
 .today span {
   position: absolute;
-  bottom: 0.95rem;
-  left: 0.7rem;
+  bottom: 1.15rem;
+  left: 50%;
   padding: 0 0.4rem;
-  border-radius: 1rem 1rem 1rem 0;
+  translate: -50%;
+  border-radius: 1rem;
   background: var(--today);
   color: var(--card);
   font-size: 0.72rem;
