@@ -2,7 +2,9 @@ import json
 import test_tabs { css, open_tab }
 import ./helpers { enter, measured, number, open_plan }
 import ./plan { Plan }
+import ./plot { Survey }
 import ./schedule { Cut, Schedule }
+import ./today { Tenths }
 
 with test_tabs
 
@@ -46,4 +48,19 @@ test "the smallest and the largest stands are drawn, with the heaviest cut in ev
   counts = tab.texts(css(".tally b"))
   expect counts[0] == "1" and counts[3] == planted
   expect tab.count(css(".cut")) == 95 and tab.count(css(".crown")) == crowns
+}
+
+test "the largest stand is drawn and advised on, with a measurement at either extreme" {
+  set_time_limit(120s)
+  (age, living, thickness, standing) =
+    each((5, 120, Tenths.units(1000), "2,400,000"), (100, 1, Tenths.units(10), "1"))
+  var schedule = Schedule(100)
+  for year in 0..100 { schedule = schedule.with_cut(Cut { age: year, percent: 80 }) }
+
+  plot = Survey { count: 120, square_meters: 100, hectares: 1000 }
+  tab = open_plan(measured(Plan { ..Plan.example(), plot, schedule }, age, living, thickness))
+  counts = tab.texts(css(".tally b"))
+  expect counts[0] == standing and counts[3] == "12,000,000"
+  tab.click("Suggest a plan")
+  expect tab.count(css(".cut.done")) == age - 5 and tab.count(css(".cut.heavy:not(.done)")) == 0
 }

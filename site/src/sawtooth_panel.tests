@@ -2,7 +2,7 @@ import test_tabs { css, open_tab }
 import ./flags { Limits }
 import ./heights { HeightCurve }
 import ./helpers {
-  aged, cuts_shown, enter, example_cuts, example_with, figures, open_plan, saved_plan,
+  aged, cuts_shown, enter, example_cuts, example_with, figures, measured, open_plan, saved_plan,
 }
 import ./plan { Plan }
 import ./plot { Survey }
@@ -91,4 +91,22 @@ test "when only past years are free, no thinning is added, and the page says why
   tab.click("Add a thinning")
   expect saved_plan(tab) == plan
     and tab.is_visible("Every year from today on already has a thinning.")
+}
+
+test "a heavy thinning in today's year is still to come, so a suggestion replaces it" {
+  tab = open_plan(measured(example_with([(16, 30), (22, 30), (30, 40), (48, 30)]), 30, 13, 22.0))
+  tab.press_in("Thinning at age 30, 40%", "left")
+  expect tab.texts(css(".cut.heavy .tag")) == ["30 yr −40%"]
+  tab.click("Suggest a plan")
+  expect cuts_shown(tab)[..2] == ["16 yr −30% done", "22 yr −30% done"]
+  expect tab.count(css(".cut.heavy")) == 0 and tab.is_visible("1,300 trees living")
+}
+
+test "a suggestion keeps a measurement, and the flag of a heavy thinning that's done" {
+  plot = Survey { count: 90, square_meters: 300, hectares: 2.5 }
+  tab = open_plan(measured(Plan { ..example_with([(16, 40), (22, 30)]), plot }, 23, 31, 17.5))
+  tab.click("Suggest a plan")
+  expect tab.texts(css(".cut.heavy .tag")) == ["16 yr −40% done"]
+    and tab.is_visible("Too heavy at age 16")
+  expect tab.texts(css(".tally b")) == ["2,583", "4,350", "567", "7,500"]
 }
