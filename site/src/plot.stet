@@ -31,11 +31,17 @@ pub fn Survey.problem(self) -> Problem? {
 
 pub type Plot = Survey where it.problem() is none
 
-pub fn planted(plot: Plot) -> Int { scaled_up(plot, plot.count) }
+pub fn planted(plot: Plot) -> Int {
+  // It's the nearest whole number of trees, and there are always some.
+  spec error = result * plot.square_meters - plot.count * plot.hectares.units * 100
+  claim -plot.square_meters <= 2 * error <= plot.square_meters
+  claim result >= 1
+
+  scaled_up(plot, plot.count)
+}
 
 // Scales a count in the plot up to the whole stand.
 pub fn scaled_up(plot: Plot, count: PlotCount) -> Int {
-  // It's the nearest whole number of trees, and there are always some.
   spec error = result * plot.square_meters - count * plot.hectares.units * 100
   claim -plot.square_meters <= 2 * error <= plot.square_meters
   claim result >= 1

@@ -2,7 +2,7 @@
 // alone. Nothing here runs.
 import ./flags { covers }
 import ./ledger { year_rows }
-import ./plan { Forecast, Overcount, Plan }
+import ./plan { Forecast, Plan }
 import ./plot { planted, scaled_up }
 import ./stand { a_measurement_keeps_the_past }
 import ./today { Today, living_count }
