@@ -16,8 +16,9 @@ It's written in Stet, whose pages are experimental. This one has only been tried
 ## Using it
 
 1. **Enter a plot count:** the trees that were planted in a sample plot, its area, and the stand's. In an older stand, count the stumps and dead trees too, and put its past thinnings on the chart.
-2. **Shape the height curve** by dragging its points, or start from poor, average or rich ground.
-3. **Drag the sawtooth** to keep it under the red line, where crowding starts killing trees. A knob goes sideways for the year, and down for a heavier cut. Click the path to add a thinning. The square knob is the final harvest.
+2. **Enter the stand today:** its age and, if you can, the living trees in that plot and their average thickness.
+3. **Shape the height curve** by dragging its points, or start from poor, average or rich ground.
+4. **Drag the sawtooth** to keep it under the red line, where crowding starts killing trees. A knob goes sideways for the year, and down for a heavier cut. Click the path to add a thinning. The square knob is the final harvest.
 
 The arrow keys move a knob too, by five steps with Shift. Delete removes a thinning, Escape takes back a drag, and Ctrl+Z undoes. You can also type the cuts in the timber table, have a plan suggested, play through the years, download them as CSV, or copy a link for another member.
 
@@ -25,7 +26,7 @@ The arrow keys move a knob too, by five steps with Shift. Delete removes a thinn
 
 With no age, none of this applies.
 
-- **Entries.** The age is a whole number from 5 to 100. One that's past the final harvest moves the harvest to it, and the harvest can never come before today. The measurement is the living trees in the same plot, from 1 to its planted count, and their average thickness, from 1 to 100 cm to a tenth. Those two go together, and need an age. A bad or incomplete entry leaves the plan alone, and the page says why. So does a planted count under the living one.
+- **Entries.** The age is a whole number from 5 to 100. One that's past the final harvest moves the harvest to it, and the harvest can never come before today. The measurement is the living trees in the same plot, from 1 to its planted count, and their average thickness, from 1 to 100 cm to a tenth. Those two go together, and need an age. A bad or incomplete entry leaves the plan alone, and the page says why. So does a planted count under the living one. A count that was refused stays in its field, and is taken once you change the other count to fit it.
 - **The measurement** replaces the model's trees in today's year, before that year's cut, and changes no earlier year. Its count is scaled as the planted one is. If that's more than the earlier thinnings leave, the number they leave is used, and a warning gives both. Every planted tree that's neither living nor felled is then dead, so the dead can be fewer than the year before. That year is crowded exactly when the living trees are over the line, but no more die in it. It's marked "Measured" among the flags of the yearly table and the download. An age alone changes no year.
 - **Thinnings before today are done,** and one in today's year is still to come. You can add, correct and remove done ones by hand. Only a typed age carries a thinning across today. Drags and keys stop at it, and so do the arrows of an age's field.
 - **"Suggest a plan" and "Add a thinning"** never add, change or remove a done thinning. A suggestion leaves at least three years after the last done one, and its promises and its message cover only today onward.
@@ -34,31 +35,38 @@ With no age, none of this applies.
 
 ## Its rules
 
-The owner has settled that the heavy flag judges each thinning alone, by trees, that slenderness is judged as the whole number shown, that cuts can't pass each other, and that the growth numbers stay, with the page's caution.
+The owner has settled these: the heavy flag judges each thinning alone, by trees. Slenderness is judged as the whole number shown. Cuts can't pass each other. The growth numbers stay, with the page's caution.
 
 These are **proved** for every plan, of the forecast that the page shows:
 
-- **Standing, felled and dead trees add up to the whole number planted,** in every year and in every yearly row. So do the listed harvests and the dead. That number is the plot count scaled to the stand, to the nearest tree.
+- **Standing, felled and dead trees add up to the whole number planted,** in every year and in every yearly row, and none is ever negative. So do the listed harvests and the dead. That number is the plot count scaled to the stand, to the nearest tree.
 - **A thinning is flagged exactly when it fells more than the chosen share** of the trees then living, and its rows in both tables carry that flag. The share counts trees, and not volume. A cut is rounded down to whole trees, and it's judged by those, so one that's set within the share is never flagged.
 - **Moving a cut never changes earlier years,** which are those before both its old year and its new one. They keep their trees, trunks and flags, and their yearly rows, timber included. Nor does changing a cut's share, adding or removing one, or moving the final harvest. Earlier thinnings keep their rows in the list of harvests too. A dragged cut leaves the others' years and shares alone, and can't pass them. That it lands under the pointer is only tested.
+- **Today's year starts from your measurement,** whatever the curve, the assumptions and the thinnings are. If it starts with fewer trees, those are all that the earlier thinnings left, and the forecast gives both numbers for the warning. No other year is marked as measured.
+- **Entering a measurement changes no earlier year's trees, trunks or flags,** and entering an age alone changes no year's.
+- **Neither button adds, changes or removes a thinning before today.** "Add a thinning" finds a year whenever one is free from today on. A suggestion leaves at least three years after every done thinning, unless it's your own plan, unchanged.
+- A drag, or an arrow key on a knob, takes no cut across today, and never brings the final harvest before it.
 - The slender periods cover just the years whose ratio of height to thickness is over your limit. That ratio is rounded, and taken before the year's cut. Working it out is only tested.
-- Trees die in just those years when more are standing than the crowding line has room for, and those are the years that are flagged as crowded. Where that line lies, and how many die, are only tested.
+- Trees die in just those years when more are standing than the crowding line has room for, and those are the years that are flagged as crowded. A measured year is flagged in the same way, but none die in it. Where that line lies, and how many die, are only tested.
 - The last tree is never lost before the final harvest.
-- A suggested plan has no cut that's flagged as heavy. If yours has none either, the suggestion has no more crowded and slender years in all than yours, so a plan with no flags never gains one. Your thinnings stay if they do better than the search.
+- From today on, a suggested plan has no cut that's flagged as heavy. If yours has none either, the suggestion has no more crowded and slender years in all than yours, so a plan with no flags never gains one. Your thinnings stay if they do better than the search.
 - The timber in a yearly row, or in a thinning's row, is that of the trees felled in that year. Its formula is only tested.
-- The stand that's never thinned differs from yours only in having no thinnings.
+- The flags that are counted from today on are just those of today's year and later.
+- The stand that yours is compared with differs from it only in having no thinnings but the done ones.
 
-The proofs stop at the forecast and the tables' rows. They don't cover which plan a control hands over, or how a view or the CSV writes out the answer. They also take a plan's own rules as given, such as that its cuts are in order. A plan from a link or from the browser's storage is **checked against those as it's read,** and is refused if it breaks one. The page then says so.
+The proofs stop at the forecast and the tables' rows. They don't cover which plan a control hands over, or how a view or the CSV writes out the answer. They also take a plan's own rules as given, such as that its cuts are in order, that its harvest isn't before today, and that no more trees live than were planted. A plan from a link or from the browser's storage is **checked against those as it's read,** and is refused if it breaks one. The page then says so.
 
 The rest is **only tested**:
 
-- The formulas below, against figures from a separate calculation. Thickening, deaths, thinning and timber are also compared with a plain model on generated plans. On generated input, the height curve never falls, and a thinning neither makes nor loses wood.
+- The formulas below, against figures from a separate calculation. Thickening, deaths, thinning, a measurement, the timber to come and the trees lost after today are also compared with a plain model on generated plans. On generated input, the height curve never falls, and a thinning neither makes nor loses wood.
 - Everything that the page shows. Its tests read back the figures, flags, tables, lines and pictures. With several heavy cuts, they read each one's knob, stroke, badge, yearly row and CSV row.
-- That the form, the height curve, the knobs and the reset and suggest buttons each change only their own part of a plan.
+- Which entries the forms refuse, and that the arrows of an age's field stop at today.
+- That no decade's label overlaps another label on the sawtooth, at the usual text size. One that would is left out, and its dot stays.
+- That the forms, the height curve, the knobs and the reset and suggest buttons each change only their own part of a plan, except that an age can move the harvest.
 - Dragging, with a mouse, a finger or keys, even if the page scrolls meanwhile. A drag of a knob, the path, a limit or an assumption is dropped, and saves nothing, on Escape, a canceled touch or a lost pointer capture. The tests fire that last event themselves, since they can't make the browser lose a capture. A double click on the path adds one thinning.
 - That the plan shown is the one that's saved, unless something is being held. The page tests check this after every event. If the browser can't save, a notice says so.
 - That a typed age or share changes no other cut, even if the rows shift before it's finished.
-- Undo, saving, two open tabs, links, and the download, whose figures are rounded as the page's are.
+- Undo, saving, two open tabs, links, plans that were saved before there was an age, and the download, whose figures are rounded as the page's are.
 - That a suggestion clears the flags of ordinary stands. It's a simple search that ignores costs and prices, and it says so when it leaves a flag.
 
 ## The model
@@ -70,6 +78,8 @@ It follows the stand's average tree. **Its numbers are plausible for planted ced
 3. **10%** of any trees over the line die, rounded up.
 4. A thinning of a share s takes the thinner trees, of diameter D × (1 − (1 − **0.8**)(1 − s)). The rest keep the remaining cross section, so their average rises at once. That's why the teeth slant.
 
+In a measured year, the measurement takes the place of steps 2 and 3.
+
 Timber is cross section × height × 0.48 × **75%**. The model covers 500 to 12,000 trees per hectare, thinnings of up to 80% from age 5, and a final harvest from age 20 to 100.
 
 ## The code
@@ -78,9 +88,9 @@ It's all in site/src. A file's tests and styles are beside it.
 
 | Part | Files |
 |-|-|
-| The rules, with no vars or views | plot, heights, schedule, growth, stand, flags, plan, dials, advice |
-| What's drawn, as plain values | axes, sawtooth, aiming, grab, measures, ledger, sample, words |
-| Proofs alone, which nothing imports | past, totals |
+| The rules, with no vars or views | plot, today, heights, schedule, growth, stand, flags, plan, dials, advice |
+| What's drawn, as plain values | axes, sawtooth, decades, aiming, grab, measures, ledger, sample, words |
+| Proofs alone, which nothing imports | past, present, totals |
 | The state | planner, viewing, links |
 | The views | app, and the rest |
 

@@ -1,7 +1,6 @@
 // Proves what an age and a measurement do to the forecast that the page shows, and what they leave
 // alone. Nothing here runs.
 import ./flags { covers }
-import ./ledger { year_rows }
 import ./plan { Forecast, Plan }
 import ./plot { planted, scaled_up }
 import ./stand { a_measurement_keeps_the_past }
