@@ -10,8 +10,7 @@ It's written in Stet, whose pages are experimental. This one has only been tried
 
 ## Questions for the owner
 
-1. **Should "Suggest a plan" keep a thinning of yours that comes under three years after a done one?** It does, but only if your plan does better than the search. Otherwise a plan with no flags could gain one. The alternative is to enforce the gap, and accept a worse plan.
-2. **Should the crowding check count the trees that die in today's year?** It names that year as crowded, but gives the same deaths as "Lost to crowding", which are those after it. The two would only differ with an age and no measurement.
+1. **Should the first of two close thinnings be marked in the tables too?** The check names both, and the sawtooth ties them together, but only the later one is marked. Otherwise, moving a thinning from 22 to 17 would put "Close cuts" in the row for 16, and your brief says that moving a later cut never changes earlier years. The alternative is to mark both, and make this flag an exception to that rule.
 
 ## Using it
 
@@ -30,12 +29,19 @@ With no age, none of this applies.
 - **The measurement** replaces the model's trees in today's year, before that year's cut, and changes no earlier year. Its count is scaled as the planted one is. If that's more than the earlier thinnings leave, the number they leave is used, and a warning gives both. Every planted tree that's neither living nor felled is then dead, so the dead can be fewer than the year before. That year is crowded exactly when the living trees are over the line, but no more die in it. It's marked "Measured" among the flags of the yearly table and the download. An age alone changes no year.
 - **Thinnings before today are done,** and one in today's year is still to come. You can add, correct and remove done ones by hand. Only a typed age carries a thinning across today. Drags and keys stop at it, and so do the arrows of an age's field.
 - **"Suggest a plan" and "Add a thinning"** never add, change or remove a done thinning. A suggestion leaves at least three years after the last done one, and its promises and its message cover only today onward.
-- **Figures.** The main timber figure is what's still to come. "Lost to crowding" counts deaths after today's year. "Slender for" and the checks for crowding and slenderness count from today's year on. Past years keep their flags in the tables and charts, and the check for heavy cuts still names done ones. "Never thinned" becomes "No more thinning", which keeps the done thinnings and the measurement.
+- **Figures.** The main timber figure is what's still to come. "Lost to crowding" counts deaths after today's year. "Slender for" and the checks for crowding and slenderness count from today's year on. Past years keep their flags in the tables and charts, and the checks for heavy and close cuts still name done ones. "Never thinned" becomes "No more thinning", which keeps the done thinnings and the measurement.
 - The stand's panel goes to today's year when the age changes, and when a plan is opened.
+
+## Thinnings that are too close
+
+- **Two thinnings are too close when they're fewer than three years apart,** whatever their shares, even if one fells no tree, and whether or not they're done. The final harvest isn't a thinning. You can still put them close by hand, and the warning changes no trees, trunks or timber.
+- **The fourth check** names every age that's involved, and a dotted line ties each pair on the sawtooth. The later of each pair is marked on its knob, in the harvests, and as "Close cuts" in the yearly table and the download.
+- **"Add a thinning"** takes a year that's too close to another thinning only if every free year from today on is.
+- **"Suggest a plan"** never leaves a thinning to come that's too close to another, even a done one, and even if yours had fewer crowded and slender years. Two done ones stay, with their warning, and don't count as a flag from today on.
 
 ## Its rules
 
-The owner has settled these: the heavy flag judges each thinning alone, by trees. Slenderness is judged as the whole number shown. Cuts can't pass each other. The growth numbers stay, with the page's caution.
+The owner has settled these: the heavy flag judges each thinning alone, by trees. Slenderness is judged as the whole number shown. Cuts can't pass each other. The growth numbers stay, with the page's caution. The crowding check gives the same deaths as "Lost to crowding", though it names today's year if that's crowded.
 
 These are **proved** for every plan, of the forecast that the page shows:
 
