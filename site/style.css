@@ -16,6 +16,7 @@
   --dying: light-dark(#bb3e2b, #f48b78);
   --slender: light-dark(#f2b319, #d9a21e);
   --heavy: light-dark(#8039b3, #cb9af2);
+  --too-close: light-dark(#007d94, #4fd6ea);
   --today: light-dark(#1f62a8, #86b9f0);
   --done: light-dark(#666a70, #a4a9b0);
   --unthinned: light-dark(#857f73, #9b968b);

@@ -3,11 +3,9 @@
 import ./flags { Limits, covers }
 import ./growth { Site }
 import ./plan { Forecast, Plan }
-import ./schedule { Cut, Percent, Schedule, has_same_cuts_before, youngest_cut }
+import ./schedule { Cut, Percent, Schedule, fewest_years_apart, has_same_cuts_before, youngest_cut }
 import ./stand { Year, grow }
 
-// Nobody would bring a crew back sooner than this.
-const fewest_years_apart = 3
 const lightest_worthwhile = 5
 
 // Trunks that are slender with this much room are so by nature, and more felling wouldn't help.

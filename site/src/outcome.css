@@ -6,7 +6,7 @@ dt { color: var(--foreground); font-size: 0.8rem; font-weight: 600 }
 .compared { color: var(--muted-foreground); font-size: 0.75rem }
 .compared span { white-space: nowrap }
 
-.checks { display: grid; grid-template-columns: repeat(3, 1fr); gap: 0.4rem; margin: 0.7rem 0 0; padding: 0; font-size: 0.78rem }
+.checks { display: grid; grid-template-columns: repeat(2, 1fr); gap: 0.4rem; margin: 0.7rem 0 0; padding: 0; font-size: 0.78rem }
 .checks p { margin: 0; line-height: 1.35 }
 .checks strong { display: block; font-size: 0.82rem }
 .checks :global(svg) { flex: none; margin-top: 0.1rem; color: color-mix(in srgb, var(--tone) 80%, var(--foreground)) }
@@ -15,7 +15,7 @@ li {
   --tone: var(--standing);
   display: flex;
   gap: 0.4rem;
-  min-height: 6.6rem;
+  min-height: 4.4rem;
   margin: 0;
   padding: 0.5rem 0.6rem;
   border-radius: var(--radius);
@@ -23,6 +23,7 @@ li {
 }
 
 .heavy { --tone: var(--heavy) }
+.too-close { --tone: var(--too-close) }
 .dying { --tone: var(--dying) }
 .slender { --tone: var(--slender) }
 

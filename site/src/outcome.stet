@@ -3,6 +3,7 @@ import icons { Icon }
 import ./flags { Period, felled_percent }
 import ./plan { Forecast }
 import ./planner
+import ./schedule { fewest_years_apart }
 import ./words { ages, listed, tenths, trees, whole }
 
 live ahead = planner.forecast.flags_ahead
@@ -45,12 +46,13 @@ pub view Figures() {
   </dl>
 }
 
-// All three checks always show, so that what's below them doesn't jump as flags come and go.
+// All four checks always show, so that what's below them doesn't jump as flags come and go.
 pub view Checks() {
   <ul class="checks" aria-label="Flags">
     <CrowdingCheck/>
     <SlendernessCheck/>
     <ShareCheck/>
+    <GapCheck/>
   </ul>
 }
 
@@ -95,6 +97,24 @@ view ShareCheck() {
     shares = heavy.map(age => "{felled_percent(planner.forecast.years[age])}%")
     <Check class="heavy" icon={icons.axe} title="Too heavy at {ages(heavy.map(Period.of_one))}">
       "Felling {listed(shares)} of the trees is over your limit of {limit}%."
+    </Check>
+  }
+}
+
+// So does this one, and it names both thinnings of each pair.
+view GapCheck() {
+  close = planner.current.schedule.close_ages()
+
+  if close.is_empty() {
+    <Check title="No thinnings too close">"None are under {fewest_years_apart} years apart."</Check>
+  } else {
+    <Check
+      class="too-close"
+      icon={icons.calendar_clock}
+      title="Too close at {ages(close.map(Period.of_one))}"
+    >
+      "Thinned under {fewest_years_apart} years apart, a stand may blow down. "
+      "The later cut of each pair is marked."
     </Check>
   }
 }

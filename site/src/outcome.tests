@@ -1,7 +1,7 @@
 import test_tabs { BrowserTab, css, open_tab }
 import ./helpers {
-  aged, downloaded_rows, drawn, enter, example_with, figures, open_plan, own_plan, point_to,
-  take_hold,
+  aged, copied_link, downloaded_rows, drawn, enter, example_with, figures, open_plan, own_plan,
+  point_to, take_hold,
 }
 import ./plan { Plan }
 import ./plot { Survey }
@@ -21,12 +21,17 @@ test "the main figures are set beside those of a stand that's never thinned" {
 
 test "each flag says when it is, and how bad" {
   tab = open_tab("/")
-  expect tab.texts(css(".checks strong"))
-    == ["Too crowded at ages 31–48", "Slender at ages 42–48 and 59–60", "No heavy cut"]
+  expect tab.texts(css(".checks strong")) == [
+    "Too crowded at ages 31–48",
+    "Slender at ages 42–48 and 59–60",
+    "No heavy cut",
+    "No thinnings too close",
+  ]
   expect tab.texts(css(".checks p > span")) == [
     "Crowding kills 218 trees.",
     "Up to 83 times as tall as they're thick, trunks may snap in snow or wind.",
     "No thinning fells more than 35% of the trees.",
+    "None are under 3 years apart.",
   ]
 }
 
@@ -38,6 +43,7 @@ test "a member's own plan has its own figures, and every one of its crowded peri
     "Too crowded at ages 18, 23–38, 57–62 and 72–75",
     "Slender at ages 32–75",
     "Too heavy at age 38",
+    "No thinnings too close",
   ]
 
   expect tab.count(css(".dying-line")) == 4 and tab.count(css("#timeline-crowding .over")) == 4
@@ -146,8 +152,12 @@ test "once there's an age, the figures are for what's to come, beside those of n
 test "today's own flags and thinning count as still to come, but its deaths don't" {
   tab = open_plan(aged(Plan.example(), 48))
   expect figures(tab) == ["677 m³", "30.4 cm", "0 trees", "3 years"]
-  expect tab.texts(css(".checks strong"))
-    == ["Too crowded at age 48", "Slender at ages 48 and 59–60", "No heavy cut"]
+  expect tab.texts(css(".checks strong")) == [
+    "Too crowded at age 48",
+    "Slender at ages 48 and 59–60",
+    "No heavy cut",
+    "No thinnings too close",
+  ]
   expect tab.is_visible("No tree dies of it after this year.")
 }
 
@@ -155,8 +165,12 @@ test "past years keep their flags in the tables and charts, and a done cut is st
   tab = open_plan(aged(Plan.example(), 49))
   enter(tab, "Heaviest thinning", "25")
   expect figures(tab) == ["560 m³", "30.4 cm", "0 trees", "2 years"]
-  expect tab.texts(css(".checks strong"))
-    == ["Under the line", "Slender at ages 59–60", "Too heavy at ages 16, 22 and 48"]
+  expect tab.texts(css(".checks strong")) == [
+    "Under the line",
+    "Slender at ages 59–60",
+    "Too heavy at ages 16, 22 and 48",
+    "No thinnings too close",
+  ]
   expect tab.texts(css(".checks p > span"))[..2] == [
     "No tree dies of crowding from today on.",
     "Up to 81 times as tall as they're thick from today on, trunks may snap in snow or wind.",
@@ -164,4 +178,45 @@ test "past years keep their flags in the tables and charts, and a done cut is st
 
   expect [".dying-line", ".slender-line", ".over"].map(mark => tab.count(css(mark))) == [1, 2, 3]
   expect downloaded_rows(tab)[48].ends_with("Crowded, Slender, Heavy cut")
+}
+
+test "three thinnings in a row are too close but not heavy, after a reload and in a link too" {
+  tab = open_tab("/")
+  enter(tab, "Thinning 2 age", "17")
+  enter(tab, "Thinning 3 age", "18")
+  linked = open_tab(copied_link(tab), browser: "another member's")
+  reloaded = open_tab("/")
+  reloaded.reload()
+  for shown in [tab, linked, reloaded] {
+    expect shown.texts(css(".checks strong"))[2..]
+      == ["No heavy cut", "Too close at ages 16, 17 and 18"]
+    expect figures(shown) == ["713 m³", "31.8 cm", "145 trees", "0 years"]
+  }
+}
+
+test "the lightest thinnings can be too close, even if they're done or fell no tree" {
+  light = example_with([(16, 1), (18, 1)])
+  tiny = Plan { ..light, plot: Survey { count: 5, square_meters: 100, hectares: 0.01 } }
+  tab = open_plan([light, aged(light, 17), aged(light, 30), tiny][each(0..4)])
+  expect tab.texts(css(".checks .too-close strong")) == ["Too close at ages 16 and 18"]
+}
+
+fn heavy_and_close() -> Plan {
+  example_with([(16, 30), (18, 40), (20, 30), (30, 30), (48, 30), (49, 30)])
+}
+
+test "the check names just the close thinnings, and all four checks fit a phone" {
+  tab = open_plan(heavy_and_close())
+  tab.resize(320, 700)
+  expect tab.texts(css(".checks strong")) == [
+    "Under the line",
+    "Sturdy trunks",
+    "Too heavy at age 18",
+    "Too close at ages 16, 18, 20, 48 and 49",
+  ]
+
+  expect not tab.overflows_horizontally(css("html"))
+  for place in 1..=4 {
+    expect not tab.overflows_horizontally(css(".checks li:nth-child({place})"))
+  }
 }

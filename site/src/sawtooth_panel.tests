@@ -9,10 +9,11 @@ import ./plot { Survey }
 
 with test_tabs
 
-test "a suggested plan passes all three checks, and can be undone" {
+test "a suggested plan passes all four checks, and can be undone" {
   tab = open_tab("/")
   tab.double_click("Suggest a plan")
-  expect tab.texts(css(".checks strong")) == ["Under the line", "Sturdy trunks", "No heavy cut"]
+  expect tab.texts(css(".checks strong"))
+    == ["Under the line", "Sturdy trunks", "No heavy cut", "No thinnings too close"]
   expect figures(tab)[2..] == ["0 trees", "0 years"]
     and tab.is_visible("This plan raises no flags.")
   tab.click("Undo")
@@ -35,7 +36,12 @@ test "a member's plan with no flags isn't traded for a suggestion that has some"
     limits: Limits { share: 25, slenderness: 70 },
   }
 
-  all_clear: List<Text> = ["Under the line", "Sturdy trunks", "No heavy cut"]
+  all_clear: List<Text> = [
+    "Under the line",
+    "Sturdy trunks",
+    "No heavy cut",
+    "No thinnings too close",
+  ]
   tab = open_plan(own)
   expect tab.texts(css(".checks strong")) == all_clear
   tab.click("Suggest a plan")
@@ -55,7 +61,7 @@ test "a suggestion's message covers only today onward, though a done thinning is
   tab.click("Suggest a plan")
   expect cuts_shown(tab)[..2] == ["16 yr −40% done", "22 yr −30% done"]
   expect tab.texts(css(".checks strong"))
-    == ["Under the line", "Sturdy trunks", "Too heavy at age 16"]
+    == ["Under the line", "Sturdy trunks", "Too heavy at age 16", "No thinnings too close"]
   expect tab.count(css(".toast")) == 1
     and tab.is_visible("This plan raises no flags from today on.")
 }

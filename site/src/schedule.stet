@@ -7,6 +7,9 @@ pub const youngest_harvest = 20
 pub const lightest_cut = 1
 pub const heaviest_cut = 80
 
+// A stand that's opened faster than this may blow down, and no crew wants to come back sooner.
+pub const fewest_years_apart = 3
+
 pub type Percent = Int where lightest_cut <= it <= heaviest_cut
 
 // A thinning fells a share of the trees that are standing at that age.
@@ -50,6 +53,28 @@ pub fn Schedule.is_free(self, age: Int) -> Bool {
   claim result == (youngest_cut <= age < @harvest_age and every cut in @cuts { cut.age != age })
 
   youngest_cut <= age < @harvest_age and @percent_at(age) == 0
+}
+
+// Whether a thinning at this age is, or would be, too close to another on either side.
+pub fn Schedule.is_too_close(self, age: Int) -> Bool {
+  claim result == any cut in @cuts { cut.age != age and age - 3 < cut.age < age + 3 }
+
+  @cuts.any(
+    cut => cut.age != age and cut.age - fewest_years_apart < age < cut.age + fewest_years_apart
+  )
+}
+
+// Returns the age of every thinning that's too close to another.
+pub fn Schedule.close_ages(self) -> List<Int> {
+  claim every earlier in @cuts {
+    every later in @cuts {
+      if 0 < later.age - earlier.age < 3 { result.has(earlier.age) and result.has(later.age) }
+    }
+  }
+
+  claim every age in result { @percent_at(age) > 0 and @is_too_close(age) }
+
+  @cuts.map(cut => cut.age).filter(age => @is_too_close(age))
 }
 
 // Changes nothing if that year can't take a cut.

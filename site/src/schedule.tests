@@ -26,3 +26,17 @@ test "the final harvest stays after the last cut, and within the height curve" {
   expect [0, 55, 500].map(age => two_cuts().with_harvest_at(age).harvest_age) == [41, 55, 100]
   expect Schedule(60).with_harvest_at(0).harvest_age == 20
 }
+
+fn close_among(cut_ages: [Int]) -> List<Int> {
+  var schedule = Schedule(60)
+  for age in cut_ages { schedule = schedule.with_cut(Cut { age, percent: 30 }) }
+
+  schedule.close_ages()
+}
+
+test "thinnings are too close under three years apart, and the final harvest isn't one" {
+  expect close_among([]).is_empty() and close_among([16]).is_empty()
+  expect close_among([16, 19]).is_empty() and close_among([16, 22, 59]).is_empty()
+  expect close_among([16, 18]) == [16, 18]
+  expect close_among([59, 5, 30, 58, 6]) == [5, 6, 58, 59]
+}
