@@ -1,5 +1,7 @@
-// What a plan is warned about: heavy thinnings, and periods of slender trunks or of dying trees.
+// What a plan is warned about: thinnings that are heavy or come too soon, and periods of slender
+// trunks or of dying trees.
 import json { Json }
+import ./schedule { Schedule }
 import ./stand { Year }
 
 pub type ShareLimit = Int where 5 <= it <= 75
@@ -52,12 +54,18 @@ pub fn Period.has(self, age: Int) -> Bool { @first <= age <= @last }
 pub fn Period.years(self) -> Int { @last - @first + 1 }
 
 // `dying` has the crowded years. A measured one may be among them, though no tree dies in it.
-pub data Flags { heavy_ages: List<Int>, slender: List<Period>, dying: List<Period> }
+// `too_soon_ages` has only the later thinning of each close pair, since a later cut must never
+// change an earlier year's flags.
+pub data Flags { heavy_ages: List<Int>, too_soon_ages: List<Int>, slender: List<Period>, dying: List<Period> }
 
 // Years before `from` raise no flags.
-pub fn Flags.new(years: [Year], limits: Limits, from: Int = 0) -> Flags {
+pub fn Flags.new(years: [Year], schedule: Schedule, limits: Limits, from: Int = 0) -> Flags {
   claim every age, year in years {
     result.heavy_ages.has(age) == (year.age >= from and limits.is_too_heavy(year))
+  }
+
+  claim every age, year in years {
+    result.too_soon_ages.has(age) == (year.age >= from and schedule.thins_too_soon_at(age))
   }
 
   claim every age, year in years {
@@ -70,17 +78,21 @@ pub fn Flags.new(years: [Year], limits: Limits, from: Int = 0) -> Flags {
 
   claim is_tidy(result.slender, years.size) and is_tidy(result.dying, years.size)
 
-  // The heavy cuts are listed in order, once each, and nothing else is.
+  // The flagged cuts are listed in order, once each, and nothing else is.
   claim every age in result.heavy_ages { 0 <= age < years.size }
   claim every i in 1..result.heavy_ages.size { result.heavy_ages[i - 1] < result.heavy_ages[i] }
+  claim every age in result.too_soon_ages { 0 <= age < years.size }
+  claim every i in 1..result.too_soon_ages.size { result.too_soon_ages[i - 1] < result.too_soon_ages[i] }
 
-  var heavy_ages = List<Int>()
+  var heavy_ages = List<Int>(), too_soon_ages = List<Int>()
   for age, year in years {
     if year.age >= from and limits.is_too_heavy(year) { heavy_ages.push(age) }
+    if year.age >= from and schedule.thins_too_soon_at(age) { too_soon_ages.push(age) }
   }
 
   Flags {
     heavy_ages,
+    too_soon_ages,
     slender: periods(years.map(year => year.age >= from and limits.is_too_slender(year))),
     dying: periods(years.map(year => year.age >= from and year.is_crowded)),
   }

@@ -1,7 +1,7 @@
 input { width: 4.6rem; height: 1.9rem; min-height: 0; padding-block: 0; text-align: right }
 .total { margin: 0.6rem 0 0; text-align: right }
 
-.heavy-badge, .done-badge {
+.heavy-badge, .close-badge, .done-badge {
   padding: 0.05rem 0.45rem;
   border-radius: 1rem;
   background: var(--heavy);
@@ -9,4 +9,5 @@ input { width: 4.6rem; height: 1.9rem; min-height: 0; padding-block: 0; text-ali
   font-size: 0.72rem;
 }
 
+.close-badge { background: var(--too-close); white-space: nowrap }
 .done-badge { background: var(--done) }

@@ -12,7 +12,7 @@ live timetable = planner.current.schedule
 
 pub view HarvestTable() {
   live columns = [
-    column("name", "Cut", width: 200, has_data: false),
+    column("name", "Cut", width: 290, has_data: false),
     column("age", "Age", sortable: false),
     column("percent", "Share (%)", sortable: false),
     column("trees", "Trees felled", sortable: false),
@@ -54,6 +54,9 @@ view Cell(row: Harvest, field: Str) {
       }
       if row.is_heavy {
         " " <span class="heavy-badge">"Heavy"</span>
+      }
+      if row.is_too_soon {
+        " " <span class="close-badge">"Too close"</span>
       }
     }
     ("age", none) => <WholeField

@@ -134,7 +134,7 @@ test "thinnings before today are marked as done, and can be corrected and remove
   tab = open_plan(aged(example_with([(16, 30), (29, 30), (30, 30)]), 30))
   enter(tab, "Thinning 1 share", "40")
   expect cells(tab, 1)
-    == ["Thinning 1 Done Heavy", "Thinning 2 Done", "Thinning 3", "Final harvest"]
+    == ["Thinning 1 Done Heavy", "Thinning 2 Done", "Thinning 3 Too close", "Final harvest"]
   tab.click("Remove thinning 1")
-  expect cells(tab, 1) == ["Thinning 1 Done", "Thinning 2", "Final harvest"]
+  expect cells(tab, 1) == ["Thinning 1 Done", "Thinning 2 Too close", "Final harvest"]
 }

@@ -16,12 +16,13 @@ pub data Harvest {
   diameter: F64,
   timber: F64,
   is_heavy: Bool,
+  is_too_soon: Bool,
 }
 
 pub Harvest is Fields
 
 pub fn harvests(schedule: Schedule, forecast: Forecast) -> List<Harvest> {
-  // Each thinning has a row, with its own year's trees and flag.
+  // Each thinning has a row, with its own year's trees and flags.
   claim result.size == schedule.cuts.size + 1
   claim every index, cut in schedule.cuts {
     spec row = result[index]
@@ -30,6 +31,7 @@ pub fn harvests(schedule: Schedule, forecast: Forecast) -> List<Harvest> {
       and row.percent == cut.percent
       and row.trees == forecast.years[cut.age].cut.count
       and row.is_heavy == forecast.flags.heavy_ages.has(cut.age)
+      and row.is_too_soon == forecast.flags.too_soon_ages.has(cut.age)
   }
 
   claim every index, cut in schedule.cuts {
@@ -40,7 +42,7 @@ pub fn harvests(schedule: Schedule, forecast: Forecast) -> List<Harvest> {
 
   // The final harvest takes all the rest, and isn't a thinning to be flagged.
   spec final = result[schedule.cuts.size]
-  claim final.cut_index is none and not final.is_heavy
+  claim final.cut_index is none and not final.is_heavy and not final.is_too_soon
   claim forecast.years.last()?.standing.count == final.trees
 
   var rows = List<Harvest>()
@@ -54,6 +56,7 @@ pub fn harvests(schedule: Schedule, forecast: Forecast) -> List<Harvest> {
       diameter: year.cut.diameter,
       timber: forecast.cut_timber(year),
       is_heavy: forecast.flags.heavy_ages.has(cut.age),
+      is_too_soon: forecast.flags.too_soon_ages.has(cut.age),
     })
   }
 
@@ -66,6 +69,7 @@ pub fn harvests(schedule: Schedule, forecast: Forecast) -> List<Harvest> {
     diameter: last.standing.diameter,
     timber: forecast.standing_timber(last),
     is_heavy: false,
+    is_too_soon: false,
   })
 
   rows
@@ -144,12 +148,14 @@ fn flag_names(flags: Flags, year: Year) -> List<Text> {
   claim result.has("Crowded") == covers(flags.dying, year.age)
   claim result.has("Slender") == covers(flags.slender, year.age)
   claim result.has("Heavy cut") == flags.heavy_ages.has(year.age)
+  claim result.has("Close cuts") == flags.too_soon_ages.has(year.age)
 
   var names = List<Text>()
   if year.is_measured { names.push("Measured") }
   if flags.dying.any(period => period.has(year.age)) { names.push("Crowded") }
   if flags.slender.any(period => period.has(year.age)) { names.push("Slender") }
   if flags.heavy_ages.has(year.age) { names.push("Heavy cut") }
+  if flags.too_soon_ages.has(year.age) { names.push("Close cuts") }
   names
 }
 

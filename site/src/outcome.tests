@@ -66,16 +66,7 @@ fn expect_heavy(tab: BrowserTab, ages: [Int]) {
   expected = ages.map(age => "{age}")
   expect tab.texts(css(".cut.heavy .tag")).map(first_word) == expected
   expect tab.count(css(".checks .heavy")) == min(ages.size, 1)
-
-  badged = tab.texts(css("#harvests tbody tr:has(.heavy-badge) > :first-child"))
-  expect badged.map(name => tab.value(name.replace("Heavy", "age"))) == expected
-
-  rows = downloaded_rows(tab).filter(row => row.contains("Heavy cut"))
-  expect rows.map(row => Text(row.cut(',').0)) == expected
-
-  tab.click("Every year")
-  expect tab.texts(css("#years tbody tr", showing: "Heavy cut")).map(first_word) == expected
-  tab.click("Harvests")
+  expect_in_tables(tab, ".heavy-badge", "Heavy cut", expected)
 
   // Each stroke on the chart ends at its own knob.
   expect tab.count(css(".heavy-line")) == ages.size
@@ -86,6 +77,19 @@ fn expect_heavy(tab: BrowserTab, ages: [Int]) {
     expect (knob.x + knob.width / 2.0).is_near(area.x + area.width * x / 100.0, 1.0)
     expect (knob.y + knob.height / 2.0).is_near(area.y + area.height * y / 100.0, 1.0)
   }
+}
+
+// Expects just these ages to have a badge in the harvests, and a flag in their yearly and CSV rows.
+fn expect_in_tables(tab: BrowserTab, badge: Str, flag: Str, expected: [Text]) {
+  badged = tab.texts(css("#harvests tbody tr:has({badge}) > :first-child"))
+  expect badged.map(name => tab.value("Thinning {name.words().list()[1]} age")) == expected
+
+  rows = downloaded_rows(tab).filter(row => row.contains(flag))
+  expect rows.map(row => Text(row.cut(',').0)) == expected
+
+  tab.click("Every year")
+  expect tab.texts(css("#years tbody tr", showing: flag)).map(first_word) == expected
+  tab.click("Harvests")
 }
 
 fn first_word(text: Text) -> Text { text.cut(' ').0 }
@@ -180,8 +184,17 @@ test "past years keep their flags in the tables and charts, and a done cut is st
   expect downloaded_rows(tab)[48].ends_with("Crowded, Slender, Heavy cut")
 }
 
+// Expects these pairs of ages, and no others, to be marked as too close wherever that's shown.
+fn expect_close(tab: BrowserTab, pairs: [(Int, Int)]) {
+  expected = pairs.map(((_, later)) => "{later}")
+  expect tab.count(css(".checks .too-close")) == min(pairs.size, 1)
+  expect_in_tables(tab, ".close-badge", "Close cuts", expected)
+}
+
 test "three thinnings in a row are too close but not heavy, after a reload and in a link too" {
+  set_time_limit(120s)
   tab = open_tab("/")
+  expect_close(tab, [])
   enter(tab, "Thinning 2 age", "17")
   enter(tab, "Thinning 3 age", "18")
   linked = open_tab(copied_link(tab), browser: "another member's")
@@ -191,6 +204,7 @@ test "three thinnings in a row are too close but not heavy, after a reload and i
     expect shown.texts(css(".checks strong"))[2..]
       == ["No heavy cut", "Too close at ages 16, 17 and 18"]
     expect figures(shown) == ["713 m³", "31.8 cm", "145 trees", "0 years"]
+    expect_close(shown, [(16, 17), (17, 18)])
   }
 }
 
@@ -219,4 +233,16 @@ test "the check names just the close thinnings, and all four checks fit a phone"
   for place in 1..=4 {
     expect not tab.overflows_horizontally(css(".checks li:nth-child({place})"))
   }
+}
+
+test "a thinning that's both heavy and too close has both marks, until its neighbor goes" {
+  set_time_limit(120s)
+  tab = open_plan(heavy_and_close())
+  expect_heavy(tab, [18])
+  expect_close(tab, [(16, 18), (18, 20), (48, 49)])
+  expect downloaded_rows(tab)[18].ends_with(",Heavy cut, Close cuts")
+
+  tab.click("Remove thinning 1")
+  expect_heavy(tab, [18])
+  expect_close(tab, [(18, 20), (48, 49)])
 }

@@ -142,7 +142,7 @@ pub data Forecast {
 pub fn Plan.forecast(self) -> Forecast {
   claim never panics
   claim identical(result.site, @site()) and identical(result.years, grow(@site(), @schedule))
-  claim identical(result.flags, Flags(result.years, @limits))
+  claim identical(result.flags, Flags(result.years, @schedule, @limits))
   claim result.years.size == @schedule.harvest_age + 1
   claim every year in result.years {
     year.standing.count + year.total_felled + year.total_dead == planted(@plot)
@@ -158,6 +158,17 @@ pub fn Plan.forecast(self) -> Forecast {
   // No flag is raised on a year with no thinning, or on one that was set within the chosen share.
   claim every age in result.flags.heavy_ages { @schedule.percent_at(age) > @limits.share }
 
+  // A thinning under three years after another is always flagged, and no other year is.
+  claim every earlier in @schedule.cuts {
+    every later in @schedule.cuts {
+      if 0 < later.age - earlier.age < 3 { result.flags.too_soon_ages.has(later.age) }
+    }
+  }
+
+  claim every age in result.flags.too_soon_ages {
+    @schedule.percent_at(age) > 0 and any earlier in @schedule.cuts { 0 < age - earlier.age < 3 }
+  }
+
   // The slender periods go by this plan's own limit, and the crowded ones by its own line.
   claim every age, year in result.years {
     covers(result.flags.slender, age)
@@ -171,13 +182,14 @@ pub fn Plan.forecast(self) -> Forecast {
 
   // The flags ahead are the same ones, without those of past years.
   claim result.age_today == @age_today()
-  claim identical(result.flags_ahead, Flags(result.years, @limits, from: @age_today()))
+  claim identical(result.flags_ahead, Flags(result.years, @schedule, @limits, from: @age_today()))
   claim every age in 0..result.years.size {
     spec (all, ahead) = (result.flags, result.flags_ahead)
     spec is_ahead = age >= @age_today()
     covers(ahead.dying, age) == (is_ahead and covers(all.dying, age))
       and covers(ahead.slender, age) == (is_ahead and covers(all.slender, age))
       and ahead.heavy_ages.has(age) == (is_ahead and all.heavy_ages.has(age))
+      and ahead.too_soon_ages.has(age) == (is_ahead and all.too_soon_ages.has(age))
   }
 
   // There's always something left for the final harvest.
@@ -185,12 +197,12 @@ pub fn Plan.forecast(self) -> Forecast {
 
   site = @site()
   years = grow(site, @schedule)
-  flags = Flags(years, @limits)
+  flags = Flags(years, @schedule, @limits)
   prove every age in flags.heavy_ages { @schedule.percent_at(age) > @limits.share } by {
     a_heavy_cut_was_set_too_high(@limits, years[age], @schedule.percent_at(age))
   }
 
-  flags_ahead = Flags(years, @limits, from: @age_today())
+  flags_ahead = Flags(years, @schedule, @limits, from: @age_today())
   Forecast { site, years, flags, age_today: @age_today(), flags_ahead }
 }
 

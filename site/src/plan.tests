@@ -6,6 +6,7 @@ test "the example's late third thinning costs trees, and leaves the rest slender
   forecast = Plan.example().forecast()
   expect forecast.flags == Flags {
     heavy_ages: [],
+    too_soon_ages: [],
     slender: [Period { first: 42, last: 48 }, Period { first: 59, last: 60 }],
     dying: [Period { first: 31, last: 48 }],
   }

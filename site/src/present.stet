@@ -56,6 +56,7 @@ spec fn is_same_before(a: Forecast, b: Forecast, end: Int) -> Bool {
   every age in 0..end {
     identical(a.years.get(age), b.years.get(age))
       and a.flags.heavy_ages.has(age) == b.flags.heavy_ages.has(age)
+      and a.flags.too_soon_ages.has(age) == b.flags.too_soon_ages.has(age)
       and covers(a.flags.slender, age) == covers(b.flags.slender, age)
       and covers(a.flags.dying, age) == covers(b.flags.dying, age)
   }

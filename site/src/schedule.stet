@@ -64,6 +64,13 @@ pub fn Schedule.is_too_close(self, age: Int) -> Bool {
   )
 }
 
+// Whether this age has the later thinning of a pair that's too close.
+pub fn Schedule.thins_too_soon_at(self, age: Int) -> Bool {
+  claim result == (@percent_at(age) > 0 and (@percent_at(age - 1) > 0 or @percent_at(age - 2) > 0))
+
+  @percent_at(age) > 0 and @cuts.any(cut => cut.age < age < cut.age + fewest_years_apart)
+}
+
 // Returns the age of every thinning that's too close to another.
 pub fn Schedule.close_ages(self) -> List<Int> {
   claim every earlier in @cuts {

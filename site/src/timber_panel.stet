@@ -45,7 +45,7 @@ fn download() {
 table width_of(field: Str) -> data_table.Width {
   "age"                            => 64
   "timber"                         => 150
-  "flags"                          => 280
+  "flags"                          => 400
   "standing" or "felled" or "dead" => 96
   else                             => 104
 }

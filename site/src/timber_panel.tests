@@ -1,5 +1,5 @@
 import test_tabs { BrowserTab, css, open_tab }
-import ./helpers { downloaded_rows, enter, open_plan, point_to, take_hold }
+import ./helpers { downloaded_rows, enter, example_with, measured, open_plan, point_to, take_hold }
 import ./plan { Plan }
 
 with test_tabs
@@ -91,4 +91,26 @@ fn first_change(tab: BrowserTab, edit rows: List<Text>) -> Int? {
   }
 
   none
+}
+
+test "moving a cut too close to an earlier one, or away again, leaves the earlier row alone" {
+  tab = open_tab("/")
+  var before = downloaded_rows(tab)
+  enter(tab, "Thinning 2 age", "17")
+  expect first_change(tab, edit before) == 17 and before[17].ends_with("Close cuts")
+  enter(tab, "Thinning 2 age", "19")
+  expect first_change(tab, edit before) == 17
+}
+
+test "a row has room for all of its badges, and for all of its flags" {
+  set_time_limit(120s)
+  tab = open_plan(measured(example_with([(48, 1), (49, 36), (50, 40)]), 50, 19, 22.0))
+  tab.resize(each(320, 780, 1280), 800)
+  expect not tab.overflows_horizontally(
+    css("#harvests tbody tr > *", text: "Thinning 2 Done Heavy Too close")
+  )
+  tab.click("Every year")
+  expect not tab.overflows_horizontally(
+    css("#years td", text: "Measured, Crowded, Slender, Heavy cut, Close cuts")
+  )
 }
