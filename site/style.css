@@ -16,7 +16,7 @@
   --dying: light-dark(#bb3e2b, #f48b78);
   --slender: light-dark(#f2b319, #d9a21e);
   --heavy: light-dark(#8039b3, #cb9af2);
-  --too-close: light-dark(#007d94, #4fd6ea);
+  --too-close: light-dark(#f2700c, #ff8f33);
   --today: light-dark(#1f62a8, #86b9f0);
   --done: light-dark(#666a70, #a4a9b0);
   --unthinned: light-dark(#857f73, #9b968b);
@@ -65,7 +65,7 @@ main {
 .timber { grid-area: timber }
 .decades { grid-area: decades }
 .year { grid-area: year }
-.sawtooth { grid-area: sawtooth; --chart-height: min(clamp(26rem, 100vh - 29rem, 36rem), 85vw) }
+.sawtooth { grid-area: sawtooth; --chart-height: min(clamp(26rem, 100vh - 36rem, 36rem), 85vw) }
 
 @media (width < 76rem) {
   main {
@@ -113,3 +113,4 @@ main {
 .key-dying::before { border-top: 3px solid var(--dying) }
 .key-slender::before { border-top: 10px solid var(--slender); opacity: 0.6 }
 .key-heavy::before { border-top: 4px solid var(--heavy) }
+.key-close::before { border-top: 4px dotted var(--too-close) }

@@ -1,4 +1,5 @@
 input { width: 4.6rem; height: 1.9rem; min-height: 0; padding-block: 0; text-align: right }
+.cut-name { white-space: normal }
 .total { margin: 0.6rem 0 0; text-align: right }
 
 .heavy-badge, .close-badge, .done-badge {
@@ -9,5 +10,5 @@ input { width: 4.6rem; height: 1.9rem; min-height: 0; padding-block: 0; text-ali
   font-size: 0.72rem;
 }
 
-.close-badge { background: var(--too-close); white-space: nowrap }
+.close-badge { background: var(--too-close); color: black; white-space: nowrap }
 .done-badge { background: var(--done) }

@@ -12,7 +12,7 @@ live timetable = planner.current.schedule
 
 pub view HarvestTable() {
   live columns = [
-    column("name", "Cut", width: 290, has_data: false),
+    column("name", "Cut", width: 200, has_data: false),
     column("age", "Age", sortable: false),
     column("percent", "Share (%)", sortable: false),
     column("trees", "Trees felled", sortable: false),
@@ -47,7 +47,7 @@ view Cell(row: Harvest, field: Str) {
   is_done = planner.current.is_done(row.age)
 
   match (field, row.cut_index) {
-    ("name", _) => {
+    ("name", _) => <span class="cut-name">
       {name(row)}
       if is_done {
         " " <span class="done-badge">"Done"</span>
@@ -58,7 +58,7 @@ view Cell(row: Harvest, field: Str) {
       if row.is_too_soon {
         " " <span class="close-badge">"Too close"</span>
       }
-    }
+    </span>
     ("age", none) => <WholeField
       label="{name(row)} age"
       number={row.age}

@@ -113,8 +113,7 @@ view GapCheck() {
       icon={icons.calendar_clock}
       title="Too close at {ages(close.map(Period.of_one))}"
     >
-      "Thinned under {fewest_years_apart} years apart, a stand may blow down. "
-      "The later cut of each pair is marked."
+      "Cuts under {fewest_years_apart} years apart risk blowdown. The later of each pair is marked."
     </Check>
   }
 }

@@ -71,12 +71,16 @@ fn expect_heavy(tab: BrowserTab, ages: [Int]) {
   // Each stroke on the chart ends at its own knob.
   expect tab.count(css(".heavy-line")) == ages.size
   for place, age in ages {
-    area = tab.bounding_box(css("#sawtooth"))
-    knob = tab.bounding_box(css(".cut", showing: "{age} yr"))
-    (x, y) = drawn(tab, "#sawtooth :nth-child({place + 1} of .heavy-line)")[1]
-    expect (knob.x + knob.width / 2.0).is_near(area.x + area.width * x / 100.0, 1.0)
-    expect (knob.y + knob.height / 2.0).is_near(area.y + area.height * y / 100.0, 1.0)
+    expect_at_knob(tab, drawn(tab, "#sawtooth :nth-child({place + 1} of .heavy-line)")[1], age)
   }
+}
+
+fn expect_at_knob(tab: BrowserTab, point: (F64, F64), age: Int) {
+  area = tab.bounding_box(css("#sawtooth"))
+  knob = tab.bounding_box(css(".cut", showing: "{age} yr"))
+  (x, y) = point
+  expect (knob.x + knob.width / 2.0).is_near(area.x + area.width * x / 100.0, 1.0)
+  expect (knob.y + knob.height / 2.0).is_near(area.y + area.height * y / 100.0, 1.0)
 }
 
 // Expects just these ages to have a badge in the harvests, and a flag in their yearly and CSV rows.
@@ -187,8 +191,17 @@ test "past years keep their flags in the tables and charts, and a done cut is st
 // Expects these pairs of ages, and no others, to be marked as too close wherever that's shown.
 fn expect_close(tab: BrowserTab, pairs: [(Int, Int)]) {
   expected = pairs.map(((_, later)) => "{later}")
+  expect tab.texts(css(".cut.too-soon .tag")).map(first_word) == expected
   expect tab.count(css(".checks .too-close")) == min(pairs.size, 1)
   expect_in_tables(tab, ".close-badge", "Close cuts", expected)
+
+  // Each tie on the chart runs between its own two knobs.
+  expect tab.count(css(".close-line")) == pairs.size
+  for place, (earlier, later) in pairs {
+    tie = drawn(tab, "#sawtooth :nth-child({place + 1} of .close-line)")
+    expect_at_knob(tab, tie[0], earlier)
+    expect_at_knob(tab, tie[1], later)
+  }
 }
 
 test "three thinnings in a row are too close but not heavy, after a reload and in a link too" {
@@ -245,4 +258,16 @@ test "a thinning that's both heavy and too close has both marks, until its neigh
   tab.click("Remove thinning 1")
   expect_heavy(tab, [18])
   expect_close(tab, [(18, 20), (48, 49)])
+}
+
+test "a cut can be dragged too close to another, and is marked before it's let go" {
+  tab = open_tab("/")
+  take_hold(tab, css("#cut-1"))
+  point_to(tab, "#sawtooth", (5.0, 40.0))
+  expect tab.is_visible("Too close at ages 16 and 17")
+  expect [".cut.too-soon", ".close-line", ".close-badge"].map(mark => tab.count(css(mark)))
+    == [1, 1, 1]
+  tab.press("escape")
+  tab.pointer_up()
+  expect_close(tab, [])
 }

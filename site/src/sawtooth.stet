@@ -4,7 +4,7 @@ import ./flags { Period }
 import ./growth { Site, Trees }
 import ./heights { oldest_age }
 import ./plan { Forecast }
-import ./schedule { youngest_cut }
+import ./schedule { Schedule, youngest_cut }
 import ./stand { Year }
 
 // A well thinned trunk has about this many centimeters of diameter for each meter of height.
@@ -51,6 +51,12 @@ pub fn Sawtooth.stretch(self, years: [Year], period: Period) -> List<Spot> {
 
 pub fn Sawtooth.drop(self, year: Year) -> List<Spot> {
   [@spot(year.before_cut), @spot(year.standing)]
+}
+
+// A straight line to a thinning's knob, from that of the thinning before it.
+pub fn Sawtooth.tie(self, years: [Year], schedule: Schedule, age: Int) -> List<Spot> {
+  earlier = schedule.cuts.last_where(cut => cut.age < age) else panic("the first cut has no tie")
+  [@spot(years[earlier.age].standing), @spot(years[age].standing)]
 }
 
 // The area under the path.

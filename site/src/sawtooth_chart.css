@@ -6,6 +6,7 @@
 .slender-line { stroke: var(--slender); stroke-width: 14; opacity: 0.6 }
 .dying-line { stroke: var(--dying); stroke-width: 3.5 }
 .heavy-line { stroke: var(--heavy); stroke-width: 5 }
+.close-line { stroke: var(--too-close); stroke-width: 4.5; stroke-dasharray: 0 7 }
 
 .zone-name { display: grid; translate: -100%; color: var(--dying); text-align: right }
 .zone-name strong { font: italic 600 1.1rem var(--font-heading) }

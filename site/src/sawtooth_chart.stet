@@ -51,6 +51,7 @@ pub view SawtoothChart() {
     <li class="key-dying">"Trees dying"</li>
     <li class="key-slender">"Slender trunks"</li>
     <li class="key-heavy">"Heavy cut"</li>
+    <li class="key-close">"Close cuts"</li>
     <li class="key-now">"Age shown"</li>
   </ul>
   <p id="sawtooth-keys" class="hint wide-only">
@@ -72,6 +73,9 @@ view Lines() {
   }
   for age in @flags.heavy_ages {
     <polyline class="heavy-line" points={points(@saw.drop(@years[age]))}/>
+  }
+  for age in @flags.too_soon_ages {
+    <polyline class="close-line" points={points(@saw.tie(@years, planner.current.schedule, age))}/>
   }
 }
 
