@@ -103,19 +103,30 @@ fn needs_room(site: Site, limits: Limits, year: Year) -> Bool {
 }
 
 // Returns a good year for one more thinning. That's just before the first trouble, or else as far
-// as can be from the other cuts.
+// as can be from the other cuts. It's too close to one of them only if every free year is.
 pub fn next_cut_age(plan: Plan) -> Int? {
   claim if result is some(age) { plan.schedule.is_free(age) and age >= plan.age_today() }
   claim if result is none {
     every age in plan.age_today()..plan.schedule.harvest_age { not plan.schedule.is_free(age) }
   }
 
+  claim if result is some(chosen) and plan.schedule.is_too_close(chosen) {
+    every age in plan.age_today()..plan.schedule.harvest_age {
+      not plan.schedule.is_free(age) or plan.schedule.is_too_close(age)
+    }
+  }
+
   schedule = plan.schedule
   years = grow(plan.site(), schedule)
   free = years.map(year => year.age).filter(age => schedule.is_free(age) and not plan.is_done(age))
+  apart = free.filter(age => not schedule.is_too_close(age))
+  choices = if apart.is_empty() { free } else { apart }
   taken = schedule.cuts.map(cut => cut.age) + [youngest_cut, schedule.harvest_age]
-  if free.first_where(age => is_troubled(plan.limits, years[age + 1])) is some(age) { return age }
-  free.max_by(age => taken.map(other => (other - age).abs()).sorted()[0])
+  if choices.first_where(age => is_troubled(plan.limits, years[age + 1])) is some(age) {
+    return age
+  }
+
+  choices.max_by(age => taken.map(other => (other - age).abs()).sorted()[0])
 }
 
 // The rest of this file proves that advice does no harm.

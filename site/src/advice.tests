@@ -64,3 +64,9 @@ test "neither kind of advice touches a done thinning" (entries: Entries) {
       == plan.schedule.cuts.filter(cut => cut.age < today)
   }
 }
+
+test "another thinning keeps clear of a later one too, though the trouble is just before that" {
+  // With no thinning before it, age 17 is crowded.
+  (later, expected) = each((19, 16), (18, 21))
+  expect next_cut_age(example_with([(later, 1)])) == expected
+}

@@ -116,3 +116,18 @@ test "a suggestion keeps a measurement, and the flag of a heavy thinning that's 
     and tab.is_visible("Too heavy at age 16")
   expect tab.texts(css(".tally b")) == ["2,583", "4,350", "567", "7,500"]
 }
+
+test "thinnings that are added to a crowded stand come three years apart" {
+  tab = open_plan(measured(example_with([]), 40, 25, 18.0))
+  for _ in 0..3 { tab.click("Add a thinning") }
+
+  expect cuts_shown(tab) == ["40 yr −25%", "43 yr −25%", "46 yr −25%"]
+  expect tab.is_visible("No thinnings too close")
+}
+
+test "an added thinning takes a close year if no other is free, and is warned of" {
+  tab = open_plan(aged(example_with([(58, 25)]), 58))
+  tab.click("Add a thinning")
+  expect cuts_shown(tab) == ["58 yr −25%", "59 yr −25%"]
+  expect tab.is_visible("Too close at ages 58 and 59")
+}
