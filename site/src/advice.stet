@@ -12,24 +12,30 @@ const lightest_worthwhile = 5
 const roomy = 0.5
 
 // The search is a simple one, so a member may have done better by hand. Then their schedule stays,
-// even if it thins too soon after a done cut, since otherwise asking would make it worse.
+// unless a thinning that's to come is heavy or too close to another.
 pub fn suggest(plan: Plan) -> Schedule {
   claim result.harvest_age == plan.schedule.harvest_age
   claim has_same_cuts_before(plan.schedule, result, plan.age_today())
-
-  // Any other suggestion leaves at least three years after every done thinning.
-  claim result == plan.schedule or every done in plan.schedule.cuts {
-    every cut in result.cuts {
-      if done.age < plan.age_today() <= cut.age { cut.age >= done.age + 3 }
-    }
-  }
+  claim is_spaced_from(result, plan.age_today())
 
   found = search(plan)
   own = plan.forecast()
   is_own_better = own.flags_ahead.heavy_ages.is_empty()
+    and own.flags_ahead.too_soon_ages.is_empty()
     and troubles_ahead(plan, own.years)
       < troubles_ahead(plan, plan.with_schedule(found).forecast().years)
   if is_own_better { plan.schedule } else { found }
+}
+
+// Any two thinnings are at least three years apart, unless both are before today.
+spec fn is_spaced_from(schedule: Schedule, today: Int) -> Bool {
+  every cut in schedule.cuts {
+    every other in schedule.cuts {
+      if cut.age >= today and other.age != cut.age {
+        other.age <= cut.age - 3 or other.age >= cut.age + 3
+      }
+    }
+  }
 }
 
 fn earliest_suggestion(plan: Plan) -> Int {
@@ -37,16 +43,12 @@ fn earliest_suggestion(plan: Plan) -> Int {
   max(last_done.age + fewest_years_apart, plan.age_today())
 }
 
-// Whether a thinning that's to come is closer to a done one than the search would put it.
-pub fn thins_too_soon(plan: Plan) -> Bool {
-  plan.schedule.cuts.any(cut => plan.age_today() <= cut.age < earliest_suggestion(plan))
-}
-
 // Returns the schedule with the fewest troubled years, then the fewest cuts, and then the lightest,
 // among those whose cuts are all of one weight and are each made at the last moment.
 fn search(plan: Plan) -> Schedule {
   claim result.harvest_age == plan.schedule.harvest_age
   claim has_same_cuts_before(plan.schedule, result, plan.age_today())
+  claim is_spaced_from(result, plan.age_today())
   claim every cut in result.cuts {
     cut.age < plan.age_today()
       or (cut.age >= earliest_suggestion(plan) and cut.percent <= plan.limits.share)
@@ -79,6 +81,7 @@ fn is_troubled(limits: Limits, year: Year) -> Bool {
 fn thin_as_needed(plan: Plan, site: Site, percent: Percent) -> Schedule {
   claim result.harvest_age == plan.schedule.harvest_age
   claim has_same_cuts_before(plan.schedule, result, plan.age_today())
+  claim is_spaced_from(result, plan.age_today())
   claim every cut in result.cuts {
     cut.age < plan.age_today() or (cut.age >= earliest_suggestion(plan) and cut.percent == percent)
   }
@@ -182,10 +185,12 @@ pub proof fn a_suggestion_spoils_no_clear_plan(plan: Plan) {
   }
 }
 
-// Nor does it add to the crowded and slender years, unless that's to be rid of a heavy cut.
+// Nor does it add to the crowded and slender years, unless that's to be rid of a heavy or close
+// cut.
 pub proof fn a_suggestion_adds_no_trouble(plan: Plan) {
   claim if plan.forecast() returns before
       and before.flags_ahead.heavy_ages.is_empty()
+      and before.flags_ahead.too_soon_ages.is_empty()
       and suggest(plan) returns schedule
       and plan.with_schedule(schedule).forecast() returns after {
     flagged_years(after) <= flagged_years(before)

@@ -99,7 +99,7 @@ pub fn Flags.new(years: [Year], schedule: Schedule, limits: Limits, from: Int = 
 }
 
 pub fn Flags.is_clear(self) -> Bool {
-  @heavy_ages.is_empty() and @slender.is_empty() and @dying.is_empty()
+  @heavy_ages.is_empty() and @too_soon_ages.is_empty() and @slender.is_empty() and @dying.is_empty()
 }
 
 pub spec fn covers(periods: [Period], age: Int) -> Bool {

@@ -46,10 +46,4 @@ fn suggest() {
       "This is the nearest plan that was found. Your limits may be too tight to clear every flag."
     )
   }
-
-  if advice.thins_too_soon(planner.current) {
-    toasts.show(
-      "Your own thinnings did better than the search, so they stay. The next is under three years after the last done one."
-    )
-  }
 }

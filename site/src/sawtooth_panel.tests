@@ -66,14 +66,15 @@ test "a suggestion's message covers only today onward, though a done thinning is
     and tab.is_visible("This plan raises no flags from today on.")
 }
 
-test "a member's plan with no flags ahead stays though it thins too soon, and the page says so" {
+test "a member's plan that thins too soon after a done cut goes, though it's never crowded" {
   // The light thinning at 15 leaves the stand crowded at 17, before the search may thin again.
   own = aged(example_with([(15, 1), (16, 35), (22, 35), (33, 35), (50, 35)]), 16)
-  expect own.forecast().flags_ahead.is_clear()
   tab = open_plan(own)
+  expect tab.texts(css(".checks strong"))
+    == ["Under the line", "Sturdy trunks", "No heavy cut", "Too close at ages 15 and 16"]
   tab.click("Suggest a plan")
-  expect saved_plan(tab) == own and tab.is_visible("This plan raises no flags from today on.")
-  expect tab.count(css(".toast", showing: "under three years after the last done one")) == 1
+  expect saved_plan(tab)?.schedule.cuts[1].age == 18 and tab.is_visible("No thinnings too close")
+  expect tab.count(css(".toast")) == 1 and tab.has_text(css(".toast"), "nearest plan")
 }
 
 test "an added thinning comes no earlier than today, though there was trouble before" {
@@ -130,4 +131,29 @@ test "an added thinning takes a close year if no other is free, and is warned of
   tab.click("Add a thinning")
   expect cuts_shown(tab) == ["58 yr −25%", "59 yr −25%"]
   expect tab.is_visible("Too close at ages 58 and 59")
+}
+
+test "a suggestion replaces close thinnings, though they left fewer slender years" {
+  own = example_with([(40, 35), (41, 35), (42, 35), (43, 35)])
+  tab = open_plan(measured(own, 40, 25, 18.0))
+  expect figures(tab)[3] == "8 years"
+  tab.click("Suggest a plan")
+  expect cuts_shown(tab) == ["40 yr −35%", "43 yr −35%", "46 yr −35%", "49 yr −35%"]
+  expect figures(tab)[3] == "13 years"
+}
+
+test "a suggestion waits three years after last year's thinning, and gives just one notice" {
+  tab = open_plan(aged(example_with([(29, 10), (30, 35), (33, 30), (45, 25)]), 30))
+  tab.click("Suggest a plan")
+  expect cuts_shown(tab)[0] == "29 yr −10% done" and saved_plan(tab)?.schedule.cuts[1].age == 32
+  expect tab.count(css(".toast")) == 1
+}
+
+test "two close thinnings that are done keep their warning, but aren't a flag from today on" {
+  tab = open_plan(aged(example_with([(16, 30), (17, 30)]), 20))
+  tab.click("Suggest a plan")
+  expect cuts_shown(tab) == ["16 yr −30% done", "17 yr −30% done", "29 yr −29%", "41 yr −29%"]
+  expect tab.is_visible("This plan raises no flags from today on.")
+  expect tab.is_visible("Too close at ages 16 and 17")
+  expect tab.texts(css(".cut.too-soon .tag")) == ["17 yr −30% done"]
 }
