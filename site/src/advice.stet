@@ -90,6 +90,7 @@ fn thin_as_needed(plan: Plan, site: Site, percent: Percent) -> Schedule {
   var years = grow(site, schedule), next_allowed = earliest_suggestion(plan)
   for age in youngest_cut..schedule.harvest_age {
     invariant next_allowed >= earliest_suggestion(plan)
+    invariant every cut in schedule.cuts { cut.age + fewest_years_apart <= next_allowed }
 
     if age >= next_allowed and needs_room(site, plan.limits, years[age + 1]) {
       schedule = schedule.with_cut(Cut { age, percent })
@@ -149,6 +150,13 @@ pub proof fn a_suggestion_has_no_heavy_cut(plan: Plan) {
   }
 }
 
+pub proof fn a_suggestion_has_no_close_cut(plan: Plan) {
+  claim if suggest(plan) returns schedule
+      and plan.with_schedule(schedule).forecast() returns forecast {
+    every age: Int { not forecast.flags_ahead.too_soon_ages.has(age) }
+  }
+}
+
 // Asking for a suggestion never brings a flag to a plan that had none from today on.
 pub proof fn a_suggestion_spoils_no_clear_plan(plan: Plan) {
   claim if plan.forecast() returns before
@@ -164,6 +172,7 @@ pub proof fn a_suggestion_spoils_no_clear_plan(plan: Plan) {
       and plan.with_schedule(schedule).forecast() returns after {
     a_suggestion_adds_no_trouble(plan)
     a_suggestion_has_no_heavy_cut(plan)
+    a_suggestion_has_no_close_cut(plan)
     prove flagged_years(before) == 0
     prove every age in 0..after.years.size {
       not covers(after.flags_ahead.dying, after.years[age].age)
@@ -181,6 +190,10 @@ pub proof fn a_suggestion_spoils_no_clear_plan(plan: Plan) {
 
     prove if after.flags_ahead.heavy_ages.first() is some(age) {
       after.flags_ahead.heavy_ages.has(age)
+    }
+
+    prove if after.flags_ahead.too_soon_ages.first() is some(age) {
+      after.flags_ahead.too_soon_ages.has(age)
     }
   }
 }
