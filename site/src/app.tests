@@ -1,6 +1,6 @@
 import json
-import test_tabs { css, open_tab }
-import ./helpers { enter, measured, number, open_plan }
+import test_tabs { css, open_tab, wait }
+import ./helpers { downloaded_rows, enter, measured, number, open_plan }
 import ./plan { Plan }
 import ./plot { Survey }
 import ./schedule { Cut, Schedule }
@@ -48,6 +48,13 @@ test "the smallest and the largest stands are drawn, with the heaviest cut in ev
   counts = tab.texts(css(".tally b"))
   expect counts[0] == "1" and counts[3] == planted
   expect tab.count(css(".cut")) == 95 and tab.count(css(".crown")) == crowns
+  expect tab.count(css(".close-line")) == 94
+  expect downloaded_rows(tab).count(row => row.contains("Close cuts")) == 94
+
+  // So long a table draws only the rows that are in view.
+  tab.hover(css(".caveat"))
+  wait(1s)
+  expect tab.count(css("#harvests tr:has(.close-badge)", showing: "Thinning 95")) == 1
 }
 
 test "the largest stand is drawn and advised on, with a measurement at either extreme" {
@@ -63,4 +70,6 @@ test "the largest stand is drawn and advised on, with a measurement at either ex
   expect counts[0] == standing and counts[3] == "12,000,000"
   tab.click("Suggest a plan")
   expect tab.count(css(".cut.done")) == age - 5 and tab.count(css(".cut.heavy:not(.done)")) == 0
+  tab.click("Add a thinning")
+  expect tab.count(css(".cut.too-soon:not(.done)")) == 0
 }
