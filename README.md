@@ -47,15 +47,17 @@ These are **proved** for every plan, of the forecast that the page shows:
 
 - **Standing, felled and dead trees add up to the whole number planted,** in every year and in every yearly row, and none is ever negative. So do the listed harvests and the dead. That number is the plot count scaled to the stand, to the nearest tree.
 - **A thinning is flagged exactly when it fells more than the chosen share** of the trees then living, and its rows in both tables carry that flag. The share counts trees, and not volume. A cut is rounded down to whole trees, and it's judged by those, so one that's set within the share is never flagged.
+- **Thinnings that are too close are always warned of, and no others are.** The check's list has both ages of every such pair, and the later one's rows in both tables carry the flag. The trees, trunks and timber are worked out without regard to it.
 - **Moving a cut never changes earlier years,** which are those before both its old year and its new one. They keep their trees, trunks and flags, and their yearly rows, timber included. Nor does changing a cut's share, adding or removing one, or moving the final harvest. Earlier thinnings keep their rows in the list of harvests too. A dragged cut leaves the others' years and shares alone, and can't pass them. That it lands under the pointer is only tested.
 - **Today's year starts from your measurement,** whatever the curve, the assumptions and the thinnings are. If it starts with fewer trees, those are all that the earlier thinnings left, and the forecast gives both numbers for the warning. No other year is marked as measured.
 - **Entering a measurement changes no earlier year's trees, trunks or flags,** and entering an age alone changes no year's.
-- **Neither button adds, changes or removes a thinning before today.** "Add a thinning" finds a year whenever one is free from today on. A suggestion leaves at least three years after every done thinning, unless it's your own plan, unchanged.
+- **Neither button adds, changes or removes a thinning before today.** "Add a thinning" finds a year whenever one is free from today on, and takes one that's too close only if they all are. Which year it picks is otherwise only tested.
+- **After a suggestion, no thinning to come is too close to another,** done or not.
 - A drag, or an arrow key on a knob, takes no cut across today, and never brings the final harvest before it.
 - The slender periods cover just the years whose ratio of height to thickness is over your limit. That ratio is rounded, and taken before the year's cut. Working it out is only tested.
 - Trees die in just those years when more are standing than the crowding line has room for, and those are the years that are flagged as crowded. A measured year is flagged in the same way, but none die in it. Where that line lies, and how many die, are only tested.
 - The last tree is never lost before the final harvest.
-- From today on, a suggested plan has no cut that's flagged as heavy. If yours has none either, the suggestion has no more crowded and slender years in all than yours, so a plan with no flags never gains one. Your thinnings stay if they do better than the search.
+- From today on, a suggested plan has no cut that's flagged as heavy or too close. If yours has none either, the suggestion has no more crowded and slender years in all than yours, so a plan with no flags never gains one. In that case your thinnings stay if they do better than the search.
 - The timber in a yearly row, or in a thinning's row, is that of the trees felled in that year. Its formula is only tested.
 - The flags that are counted from today on are just those of today's year and later.
 - The stand that yours is compared with differs from it only in having no thinnings but the done ones.
@@ -65,7 +67,7 @@ The proofs stop at the forecast and the tables' rows. They don't cover which pla
 The rest is **only tested**:
 
 - The formulas below, against figures from a separate calculation. Thickening, deaths, thinning, a measurement, the timber to come and the trees lost after today are also compared with a plain model on generated plans. On generated input, the height curve never falls, and a thinning neither makes nor loses wood.
-- Everything that the page shows. Its tests read back the figures, flags, tables, lines and pictures. With several heavy cuts, they read each one's knob, stroke, badge, yearly row and CSV row.
+- Everything that the page shows. Its tests read back the figures, flags, tables, lines and pictures. With several heavy or close cuts, they read each one's knob, stroke, badge, yearly row and CSV row.
 - Which entries the forms refuse, and that the arrows of an age's field stop at today.
 - That no decade's label overlaps another label on the sawtooth, at the usual text size. One that would is left out, and its dot stays.
 - That the forms, the height curve, the knobs and the reset and suggest buttons each change only their own part of a plan, except that an age can move the harvest.
