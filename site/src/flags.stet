@@ -56,7 +56,12 @@ pub fn Period.years(self) -> Int { @last - @first + 1 }
 // `dying` has the crowded years. A measured one may be among them, though no tree dies in it.
 // `too_soon_ages` has only the later thinning of each close pair, since a later cut must never
 // change an earlier year's flags.
-pub data Flags { heavy_ages: List<Int>, too_soon_ages: List<Int>, slender: List<Period>, dying: List<Period> }
+pub data Flags {
+  heavy_ages: List<Int>,
+  too_soon_ages: List<Int>,
+  slender: List<Period>,
+  dying: List<Period>,
+}
 
 // Years before `from` raise no flags.
 pub fn Flags.new(years: [Year], schedule: Schedule, limits: Limits, from: Int = 0) -> Flags {
@@ -82,7 +87,9 @@ pub fn Flags.new(years: [Year], schedule: Schedule, limits: Limits, from: Int = 
   claim every age in result.heavy_ages { 0 <= age < years.size }
   claim every i in 1..result.heavy_ages.size { result.heavy_ages[i - 1] < result.heavy_ages[i] }
   claim every age in result.too_soon_ages { 0 <= age < years.size }
-  claim every i in 1..result.too_soon_ages.size { result.too_soon_ages[i - 1] < result.too_soon_ages[i] }
+  claim every i in 1..result.too_soon_ages.size {
+    result.too_soon_ages[i - 1] < result.too_soon_ages[i]
+  }
 
   var heavy_ages = List<Int>(), too_soon_ages = List<Int>()
   for age, year in years {
