@@ -50,19 +50,19 @@ These are **proved** for every plan, of the forecast that the page shows:
 - **Thinnings that are too close are always warned of, and no others are.** The check's list has both ages of every such pair, and the later one's rows in both tables carry the flag. The trees, trunks and timber are worked out without regard to it.
 - **Moving a cut never changes earlier years,** which are those before both its old year and its new one. They keep their trees, trunks and flags, and their yearly rows, timber included. Nor does changing a cut's share, adding or removing one, or moving the final harvest. Earlier thinnings keep their rows in the list of harvests too. A dragged cut leaves the others' years and shares alone, and can't pass them. That it lands under the pointer is only tested.
 - **Today's year starts from your measurement,** whatever the curve, the assumptions and the thinnings are. If it starts with fewer trees, those are all that the earlier thinnings left, and the forecast gives both numbers for the warning. No other year is marked as measured.
-- **Entering a measurement changes no earlier year's trees, trunks or flags,** and entering an age alone changes no year's.
+- **Your first measurement changes no earlier year's trees, trunks or flags,** and an age with no measurement changes no year's. But a plan holds only one measurement. If you then enter a later age, the measurement moves to it, and the years in between go back to the model's figures.
 - **Neither button adds, changes or removes a thinning before today.** "Add a thinning" finds a year whenever one is free from today on, and takes one that's too close only if they all are. Which year it picks is otherwise only tested.
 - **After a suggestion, no thinning to come is too close to another,** done or not.
 - A drag, or an arrow key on a knob, takes no cut across today, and never brings the final harvest before it.
 - The slender periods cover just the years whose ratio of height to thickness is over your limit. That ratio is rounded, and taken before the year's cut. Working it out is only tested.
 - Trees die in just those years when more are standing than the crowding line has room for, and those are the years that are flagged as crowded. A measured year is flagged in the same way, but none die in it. Where that line lies, and how many die, are only tested.
 - The last tree is never lost before the final harvest.
-- From today on, a suggested plan has no cut that's flagged as heavy or too close. If yours has none either, the suggestion has no more crowded and slender years in all than yours, so a plan with no flags never gains one. In that case your thinnings stay if they do better than the search.
+- From today on, a suggested plan has no cut that's flagged as heavy or too close. If yours has none either, the suggestion has no more crowded and slender years in all than yours, so a plan with no flags never gains one. If yours has one, the suggestion may have more such years. That it keeps your own thinnings when they do better is only tested.
 - The timber in a yearly row, or in a thinning's row, is that of the trees felled in that year. Its formula is only tested.
 - The flags that are counted from today on are just those of today's year and later.
 - The stand that yours is compared with differs from it only in having no thinnings but the done ones.
 
-The proofs stop at the forecast and the tables' rows. They don't cover which plan a control hands over, or how a view or the CSV writes out the answer. They also take a plan's own rules as given, such as that its cuts are in order, that its harvest isn't before today, and that no more trees live than were planted. A plan from a link or from the browser's storage is **checked against those as it's read,** and is refused if it breaks one. The page then says so.
+The proofs start from a plan, and stop at its forecast and the tables' rows. They don't show that what you type, click or drag reaches the plan correctly, and REVIEWS.md has two cases where it doesn't. Nor do they cover how the page or the CSV writes out the answer. They also take a plan's own rules as given, such as that its cuts are in order, that its harvest isn't before today, and that no more trees live than were planted. A plan from a link or from the browser's storage is **checked against those as it's read,** and is refused if it breaks one. The page then says so.
 
 The rest is **only tested**:
 
