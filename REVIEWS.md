@@ -34,3 +34,50 @@ Two bugs, both seen in Chromium with a mouse. Each starts from the example (30% 
 - 18 extreme plans, from 5 to 12 million trees, with the lowest and highest curves, a cut in every year, and measurements at 5 and 100. Each took both buttons, the yearly table and the download without a panic.
 - Suggestions for 84 ordinary stands, which all came out with no flags.
 - Pressing each button twice, undo after a removal, a slider let go far from its track, full storage, and 20 sessions of random steps.
+
+## 2027-01-09, at a1442cb
+
+A second look at the same code, mostly at touch, two tabs and knobs that are near each other. Three more bugs, all seen in the built page in Chromium. A phone here is Chromium's touch emulation at 390 px wide, and not a real device. Each starts from the example.
+
+### Bugs, worst first
+
+**1. After typing, a finger's drag goes on with the old number, while the field shows the new one.** On a phone, type 40 in "Trees", with no Enter. Scroll up to the sawtooth, and drag the knob at 48 to 34% at 31.
+
+- **Right:** the forecast is for 40 trees, as it is if Enter is pressed first: 28.4 cm, 322 trees lost, and "Slender at ages 30–31 and 41–60". With a mouse, the press takes the count.
+- **Seen:** the knob moves and the plan is saved, but for **30** trees: 31.2 cm, 73 trees lost, and **"Sturdy trunks"**. The field still says 40, and there's no notice. The 40 is only taken at a later tap, and a reload before that loses it.
+- Type 50 as thinning 1's share and make the same drag. The harvests show 50, but the check says **"No heavy cut"**, and a reload brings back 30.
+- Type 40 in "Age today" and make the same drag. The knob goes past 40 to 31, and at the next tap that thinning becomes **done**. README.md says that drags stop at today.
+- A height point and a slider leave a typed count waiting too. This is the reverse of the last review's bug 2, where the mouse takes the entry and loses the drag, so check a cure with both.
+
+**2. Pressing the middle of one knob can move or delete the next thinning.** On a phone, add 5% at 51. Put a finger on the middle of the knob at 48, which is in plain sight, and drag it 40 px to the left.
+
+- **Right:** the cut at 48 moves earlier, and the one at 51 stays. That's what happens if the one at 51 is 10%. README.md says that a dragged cut leaves the others alone.
+- **Seen:** the cut at 48 stays, and the one at **51 goes to 49**, which raises "Too close at ages 48 and 49". With 10% at 49 in its place, the same drag moves nothing.
+- With a mouse at 1,400 px wide, take the ticket's case 3, with only 1% at 16 and 18. Come from the right to the middle of the green knob at 16, and drag it down 60 px. The cut at 18 becomes **28% at 17**. Click there instead and press Delete, and the cut at **18** is removed. Coming from the left, Delete removes the right one.
+- It needs knobs that nearly touch. In 300 generated plans with cuts of 10% to 40%, at least three years apart, it could affect at most two on a phone and one on a laptop.
+
+**3. A refused count is carried into a plan that was opened in another tab, and is then saved in it.** Enter age 30, 13 living and 22 cm. Enter 12 in "Trees", which is refused. In a second tab, open a link to the example with only 20% at 20, and choose "Open it". Go back to the first tab, and enter 20 as the age today.
+
+- **Right:** the linked plan keeps its 30 trees (619 m³, 981 trees lost), as it does if the link is opened in the first tab. The 12 was typed for another stand.
+- **Seen:** the first tab shows the linked plan, but with 12 in "Trees" and "That's fewer than the 13 that are living in the plot today", though this plan has no measurement. Entering the age then saves **12 trees** in it (651 m³, 137 lost).
+- "Start over" in the second tab does the same. So does a refused measurement, if the two plans have the same age today: changing "Stand (ha)" then saves it in the linked plan.
+- In one tab, Undo takes the measurement away, but leaves the same false message about 13 living trees.
+
+### For the owner to decide
+
+1. **Should a finger be able to drag the path?** A mouse can press the path and drag the new thinning into shape. A finger that does so scrolls the page, and adds nothing. And a tap that slips by 5 px adds a thinning of 1% or 2%, where a still one adds 25%.
+2. **Should a knob that's dragged straight down keep its year?** README.md says "sideways for the year, and down for a heavier cut". Dragging the knob at 48 straight down by 60 px gives 52% at **43**. It does stay under the pointer, since the teeth slant.
+3. **Should "Suggest a plan" replace a plan that has no flags?** 35% at 15, 22, 30 and 42 has none. It's replaced with 29% at 16, 21, 29 and 41, which gives more timber, but trunks of 33.0 cm in place of 36.6. The notice only says "This plan raises no flags". Undo brings it back, until a reload.
+
+### What else was tried
+
+- The last review's bug 1 also happens with a finger's tap on the path.
+
+No bug was found in these:
+
+- A finger on the sliders: taps, slides, and scrolls that start on one. Typing and then tapping a button or Remove.
+- Leaving the page and coming Back, with and without the browser's page cache, and after another tab had changed the plan.
+- A second link, or Back, while a link's question was open. Storage that's blocked, or cleared from another tab.
+- Ctrl+Z on a slider, in a field, and after Remove, Delete and "Start over". Escape in a drag while a notice shows. Typing while the years play, the wheel over a field, and holding an age's arrow up to today.
+- Scrolling through all 101 yearly rows and 96 harvests, sorting by timber, and dragging among 95 cuts.
+- Suggestions for three measured stands and for limits from 10% to 35%, and a phone on its side.
