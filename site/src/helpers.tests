@@ -7,6 +7,7 @@ import ./growth { Assumptions }
 import ./heights { Decimeters, HeightCurve, PointIndex }
 import ./plan { Plan }
 import ./plot { Hectares, Survey }
+import ./sawtooth { Sawtooth, frame_for }
 import ./schedule { Cut, Percent, Schedule }
 import ./today { Centimeters, Measurement, Today }
 
@@ -64,6 +65,10 @@ pub fn example_with(cuts: [(Int, Percent)]) -> Plan {
   Plan.example().with_schedule(schedule)
 }
 
+pub fn with_trees(plan: Plan, count: Count) -> Plan {
+  Plan { ..plan, plot: Survey { ..plan.plot, count } }
+}
+
 pub fn aged(plan: Plan, age: Age) -> Plan { plan.with_today(Today { age }) }
 
 pub fn measured(plan: Plan, age: Age, living: Living, thickness: Centimeters) -> Plan {
@@ -117,14 +122,73 @@ pub fn is_at(point: (F64, F64)?, expected: (F64, F64)) -> Bool {
 
 // Moves the pointer to a place on a chart, which is given in percentages.
 pub fn point_to(tab: BrowserTab, chart: Str, place: (F64, F64)) {
-  box = tab.bounding_box(css(chart))
-  tab.point_at(css(chart), box.width * place.0 / 100.0, box.height * place.1 / 100.0)
+  Pointer.mouse.move(tab, chart, place)
 }
 
 pub fn tap_at(tab: BrowserTab, chart: Str, place: (F64, F64)) {
-  box = tab.bounding_box(css(chart))
-  tab.finger_down(css(chart), box.width * place.0 / 100.0, box.height * place.1 / 100.0)
-  tab.finger_up()
+  Pointer.finger.click(tab, chart, place: place)
+}
+
+// Where a plan's sawtooth has a year, after any cut. With `aim`, it's that plan's year instead.
+pub fn place_of_year(plan: Plan, age: Int, aim: Plan? = none) -> (F64, F64) {
+  forecast = plan.forecast()
+  saw = Sawtooth { frame: frame_for(forecast), site: forecast.site }
+  spot = saw.spot((aim else plan).forecast().years[age].standing)
+  (spot.x, spot.y)
+}
+
+// A mouse is used on a laptop, and a finger on a phone.
+pub type Pointer = mouse | finger
+
+pub fn Pointer.open(self, plan: Plan, browser: Str = "tab") -> BrowserTab {
+  tab = open_blank_tab(browser: browser)
+  if self is :finger {
+    tab.add_touch_screen()
+    tab.resize(390, 900)
+  } else {
+    tab.resize(1366, 768)
+  }
+
+  tab.store(:local, "cedar-thinning-plan", json.encode(plan))
+  tab.visit("/")
+  tab
+}
+
+// The place is given in percentages of the element.
+pub fn Pointer.press(self, tab: BrowserTab, selector: Str, place: (F64, F64) = (50.0, 50.0)) {
+  // This scrolls to the top, which shows the whole sawtooth. A drag can't leave the screen.
+  tab.hover(css("h1"))
+  (x, y) = in_pixels(tab, selector, place)
+  if self is :finger { return tab.finger_down(css(selector), x, y) }
+  tab.point_at(css(selector), x, y)
+  tab.pointer_down()
+}
+
+pub fn Pointer.move(self, tab: BrowserTab, selector: Str, place: (F64, F64)) {
+  (x, y) = in_pixels(tab, selector, place)
+  if self is :finger { return tab.finger_move(css(selector), x, y) }
+  tab.point_at(css(selector), x, y)
+}
+
+pub fn Pointer.lift(self, tab: BrowserTab) {
+  if self is :finger { tab.finger_up() } else { tab.pointer_up() }
+}
+
+pub fn Pointer.click(self, tab: BrowserTab, selector: Str, place: (F64, F64) = (50.0, 50.0)) {
+  @press(tab, selector, place: place)
+  @lift(tab)
+}
+
+// Drags a knob by its middle to a place on its chart.
+pub fn Pointer.drag(self, tab: BrowserTab, knob: Str, chart: Str, place: (F64, F64)) {
+  @press(tab, knob)
+  @move(tab, chart, place)
+  @lift(tab)
+}
+
+fn in_pixels(tab: BrowserTab, selector: Str, place: (F64, F64)) -> (F64, F64) {
+  box = tab.bounding_box(css(selector))
+  (box.width * place.0 / 100.0, box.height * place.1 / 100.0)
 }
 
 pub fn take_hold(tab: BrowserTab, knob: Str) {
