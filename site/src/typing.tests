@@ -1,6 +1,6 @@
 // A press that comes after typing, with no Enter or Tab between them.
 import test_tabs { BrowserTab, css }
-import ./helpers { Pointer, example_with, figures, place_of_year, saved_plan, with_trees }
+import ./helpers { Pointer, example_with, figures, number, place_of_year, saved_plan, with_trees }
 import ./plan { Plan }
 
 with test_tabs
@@ -106,4 +106,88 @@ test "a typed count is refused before a drag, which is kept for the old count" {
   pointer.drag(tab, "#cut-2", "#sawtooth", place_of_year(Plan.example(), 30, aim: dragged))
   expect tab.has_text(css(".complaint"), "over 12,000 trees per hectare")
   expect_kept(tab, dragged, ["763 m³", "30.8 cm", "104 trees", "0 years"])
+}
+
+// Every field has an entry here, and each form has one that it refuses.
+table Entry  | field: Str          | text: Str {
+  count      | "Trees"             | "40"
+  bad_count  | "Trees"             | "300"
+  plot       | "Plot (m²)"         | "200"
+  stand      | "Stand (ha)"        | "2.4"
+  today      | "Age today"         | "40"
+  late_today | "Age today"         | "90"
+  living     | "Living trees"      | "13"
+  thickness  | "Thickness (cm)"    | "22"
+  first_age  | "Thinning 1 age"    | "10"
+  last_age   | "Thinning 3 age"    | "70"
+  share      | "Thinning 1 share"  | "60"
+  bad_share  | "Thinning 2 share"  | "35.5"
+  sooner     | "Final harvest age" | "50"
+  later      | "Final harvest age" | "100"
+}
+
+type Pressed =
+  | early_path
+  | late_path
+  | cut
+  | harvest
+  | height
+  | dial
+  | age_shown
+  | early_timeline
+  | late_timeline
+  | button
+
+// Presses the thing where it's drawn for this plan, unless the plan has no such year to press.
+fn Pressed.use(self, tab: BrowserTab, pointer: Pointer, shown: Plan) {
+  match self {
+    :early_path | :late_path => {
+      age = if self is :early_path { 10 } else { 56 }
+      if not shown.schedule.is_free(age) { return }
+      pointer.click(tab, "#sawtooth", place: place_of_year(shown, age))
+    }
+    :cut => pointer.drag(tab, "#cut-2", "#sawtooth", (55.0, 70.0))
+    :harvest => pointer.drag(tab, ".harvest", "#sawtooth", (88.0, 95.0))
+    :height => pointer.drag(tab, "#heights .handle:nth-of-type(3)", "#heights", (40.0, 56.0))
+    :dial => pointer.drag(tab, "#dial-share", "#dial-share", (9.5, 50.0))
+    :age_shown => pointer.drag(tab, ".player input", ".player input", (0.0, 50.0))
+    :early_timeline | :late_timeline => {
+      age = if self is :early_timeline { 20 } else { 55 }
+      if age > shown.schedule.harvest_age { return }
+      last = number(tab.texts(css("#timeline-timber .x-tick")).last() else "")
+      pointer.click(tab, "#timeline-timber", place: (100.0 * F64(age) / last, 50.0))
+    }
+    :button => pointer.click(tab, "[aria-label='Remove thinning 2']")
+  }
+}
+
+// What the page says, and then each plan that Undo goes back through.
+fn outcome(tab: BrowserTab) -> (List<Text>, List<Plan?>) {
+  said = tab.texts(css(".complaint, .toast, .amount, .year h2"))
+  var plans: List<Plan?> = [saved_plan(tab)]
+  while tab.is_enabled("Undo") {
+    tab.click("Undo")
+    plans.push(saved_plan(tab))
+  }
+
+  (said, plans)
+}
+
+test "a press after typing does what it would after Enter" (
+  entry: Entry,
+  pressed: Pressed,
+  pointer: Pointer,
+) {
+  set_time_limit(120s)
+  careful = pointer.open(Plan.example(), browser: "careful")
+  careful.type(entry.field, entry.text)
+  careful.press("enter")
+  pressed.use(careful, pointer, saved_plan(careful) else panic("a plan was stored"))
+  expected = outcome(careful)
+  careful.close()
+
+  hasty = pointer.open(Plan.example(), browser: "hasty")
+  hasty.type(entry.field, entry.text)
+  pressed.use(hasty, pointer, Plan.example())
+  expect outcome(hasty) == expected
 }
