@@ -21,13 +21,14 @@ fn pixels_between(a: PointerEvent, b: PointerEvent) -> F64 {
   (a.client_x - b.client_x).hypot(a.client_y - b.client_y)
 }
 
-// The chart is measured each time, since the page may scroll in the middle of a drag.
 pub fn spot_under(event: PointerEvent, chart: Str) -> Spot {
+  spot_in(chart, event.client_x, event.client_y)
+}
+
+// The chart is measured each time, since the page may scroll in the middle of a drag.
+pub fn spot_in(chart: Str, client_x: F64, client_y: F64) -> Spot {
   area = page.rect("#{chart}") else panic("a chart is on the page while it hears a pointer")
-  Spot {
-    x: 100.0 * (event.client_x - area.x) / area.width,
-    y: 100.0 * (event.client_y - area.y) / area.height,
-  }
+  Spot { x: 100.0 * (client_x - area.x) / area.width, y: 100.0 * (client_y - area.y) / area.height }
 }
 
 // `offset` leads from the pointer to what it holds, which may have been pressed off center.

@@ -1,6 +1,7 @@
 import ./axes { Spot }
 import ./grab { spot_under }
 import ./planner
+import ./presses
 
 // A press of an arrow key, in steps to the right and steps up.
 pub data Nudge { right: Int = 0, up: Int = 0 }
@@ -31,8 +32,9 @@ pub view Handle(
   live shown = spot.kept_inside()
 
   fn take_hold(press: PointerEvent) {
-    pointer = spot_under(press, chart)
-    planner.hold(press, offset: Spot { x: @shown.x - pointer.x, y: @shown.y - pointer.y })
+    aim = presses.aim else return
+    middle = aim.knob else return
+    planner.hold(press, offset: Spot { x: middle.x - aim.spot.x, y: middle.y - aim.spot.y })
   }
 
   <button

@@ -7,7 +7,7 @@ import ./growth { Assumptions }
 import ./heights { Decimeters, HeightCurve, PointIndex }
 import ./plan { Plan }
 import ./plot { Hectares, Survey }
-import ./sawtooth { Sawtooth, frame_for }
+import ./sawtooth { Sawtooth }
 import ./schedule { Cut, Percent, Schedule }
 import ./today { Centimeters, Measurement, Today }
 
@@ -131,9 +131,7 @@ pub fn tap_at(tab: BrowserTab, chart: Str, place: (F64, F64)) {
 
 // Where a plan's sawtooth has a year, after any cut. With `aim`, it's that plan's year instead.
 pub fn place_of_year(plan: Plan, age: Int, aim: Plan? = none) -> (F64, F64) {
-  forecast = plan.forecast()
-  saw = Sawtooth { frame: frame_for(forecast), site: forecast.site }
-  spot = saw.spot((aim else plan).forecast().years[age].standing)
+  spot = Sawtooth.of(plan.forecast()).spot((aim else plan).forecast().years[age].standing)
   (spot.x, spot.y)
 }
 
@@ -156,8 +154,9 @@ pub fn Pointer.open(self, plan: Plan, browser: Str = "tab") -> BrowserTab {
 
 // The place is given in percentages of the element.
 pub fn Pointer.press(self, tab: BrowserTab, selector: Str, place: (F64, F64) = (50.0, 50.0)) {
-  // This scrolls to the top, which shows the whole sawtooth. A drag can't leave the screen.
+  // A drag can't leave the screen, so this first scrolls the element clear of its edges.
   tab.hover(css("h1"))
+  tab.scroll_by(css("h1"), 0.0, max(0.0, tab.bounding_box(css(selector)).y - 350.0))
   (x, y) = in_pixels(tab, selector, place)
   if self is :finger { return tab.finger_down(css(selector), x, y) }
   tab.point_at(css(selector), x, y)

@@ -25,6 +25,10 @@ pub fn frame_for(forecast: Forecast) -> Frame {
 
 pub data Sawtooth { frame: Frame, site: Site }
 
+pub fn Sawtooth.of(forecast: Forecast) -> Sawtooth {
+  Sawtooth { frame: frame_for(forecast), site: forecast.site }
+}
+
 pub fn Sawtooth.spot(self, trees: Trees) -> Spot {
   @frame.spot(trees.diameter, @site.per_hectare(trees.count))
 }

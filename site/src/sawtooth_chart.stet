@@ -6,6 +6,7 @@ import ./cut_handles { CutHandles }
 import ./decades { decades }
 import ./grab { is_repeat, spot_under }
 import ./planner
+import ./presses
 import ./sawtooth { Sawtooth, frame_for }
 import ./viewing
 
@@ -86,9 +87,11 @@ view PathGrip() {
 
   fn add(press: PointerEvent) {
     if @last_release is some(last) and is_repeat(press, last) { return }
-    spot = spot_under(press, "sawtooth")
-    age = free_age_near(@saw, planner.current.schedule, spot) else return
-    if not planner.hold(press) { return }
+    aim = presses.aim else return
+    age = free_age_near(Sawtooth.of(aim.plan.forecast()), aim.plan.schedule, aim.spot) else return
+
+    // What was being typed may have taken that year, or brought the harvest before it.
+    if not planner.current.schedule.is_free(age) or not planner.hold(press) { return }
     @offered_age = none
     @added = planner.current.schedule.cuts.count(cut => cut.age < age)
     planner.preview(planner.current.with_usual_cut(age))

@@ -2,9 +2,11 @@
 import ./axes { Axis, Frame, Spot, points }
 import ./chart { Chart, Pin }
 import ./flags { Period }
-import ./grab { can_start_drag }
+import ./grab { Grab, can_start_drag, spot_under }
 import ./measures { Measure, Reading }
 import ./planner
+import ./plan { Plan }
+import ./presses
 import ./viewing
 
 pub view Timelines() {
@@ -22,12 +24,18 @@ fn limit_of(measure: Measure) -> (F64, List<Period>)? {
   }
 }
 
+fn age_axis(plan: Plan) -> Axis { Axis.linear(0.0, F64(plan.schedule.harvest_age), 10) }
+
+fn age_at(plan: Plan, spot: Spot) -> Int {
+  age_axis(plan).value(spot.x).round().to_int_clamped(0, plan.schedule.harvest_age)
+}
+
 fn frame_for(measure: Measure, readings: [Reading]) -> Frame {
   var values = readings.map(reading => reading.value)
   if limit_of(measure) is some((limit, _)) { values.push(limit) }
   values.sort()
   Frame {
-    x: Axis.linear(0.0, F64(planner.current.schedule.harvest_age), 10),
+    x: age_axis(planner.current),
     y: Axis.linear(values[0], values[values.size - 1] * 1.02, 5),
   }
 }
@@ -38,10 +46,26 @@ view Timeline(measure: Measure) {
   live frame = frame_for(measure, @planned + @unthinned)
   live site = planner.forecast.site
   live now = measure.of(@site, viewing.year.standing, viewing.year.height)
-  var is_pressed = false
+
+  // The pointer that's down, and the year that it pressed.
+  var held: (Grab, Int)? = none
+
+  fn take_hold(press: PointerEvent) {
+    @held = none
+    aim = presses.aim else return
+    age = age_at(aim.plan, aim.spot)
+
+    // What was being typed may have brought the harvest before that year.
+    if can_start_drag(press) and age <= planner.current.schedule.harvest_age {
+      @held = (Grab { press, offset: Spot { x: 0.0, y: 0.0 } }, age)
+    }
+  }
 
   fn show_year_under(event: PointerEvent) {
-    viewing.show(@frame.x.value(100.0 * event.x / event.width).round().to_int_clamped())
+    if edit @held is some((grip, pressed)) and grip.is_by(event) {
+      moved = grip.follow(event, spot_under(event, "timeline-{measure.name}"))
+      viewing.show(moved.map(spot => age_at(planner.current, spot)) else pressed)
+    }
   }
 
   <figure>
@@ -54,14 +78,14 @@ view Timeline(measure: Measure) {
       frame={@frame}
       label="{measure.label} against age"
       x_title="Age (years)"
-      on.pointerdown={@is_pressed = can_start_drag(event)}
-      on.pointermove={if @is_pressed { show_year_under(event) }}
+      on.pointerdown={take_hold(event)}
+      on.pointermove={show_year_under(event)}
       on.pointerup={
-        if @is_pressed { show_year_under(event) }
-        @is_pressed = false
+        show_year_under(event)
+        @held = none
       }
-      on.pointercancel={@is_pressed = false}
-      on.lostpointercapture={@is_pressed = false}
+      on.pointercancel={@held = none}
+      on.lostpointercapture={@held = none}
     >
       view lines() {
         if limit_of(measure) is some((limit, periods)) {

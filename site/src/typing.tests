@@ -108,24 +108,6 @@ test "a typed count is refused before a drag, which is kept for the old count" {
   expect_kept(tab, dragged, ["763 m³", "30.8 cm", "104 trees", "0 years"])
 }
 
-// Every field has an entry here, and each form has one that it refuses.
-table Entry  | field: Str          | text: Str {
-  count      | "Trees"             | "40"
-  bad_count  | "Trees"             | "300"
-  plot       | "Plot (m²)"         | "200"
-  stand      | "Stand (ha)"        | "2.4"
-  today      | "Age today"         | "40"
-  late_today | "Age today"         | "90"
-  living     | "Living trees"      | "13"
-  thickness  | "Thickness (cm)"    | "22"
-  first_age  | "Thinning 1 age"    | "10"
-  last_age   | "Thinning 3 age"    | "70"
-  share      | "Thinning 1 share"  | "60"
-  bad_share  | "Thinning 2 share"  | "35.5"
-  sooner     | "Final harvest age" | "50"
-  later      | "Final harvest age" | "100"
-}
-
 type Pressed =
   | early_path
   | late_path
@@ -173,21 +155,48 @@ fn outcome(tab: BrowserTab) -> (List<Text>, List<Plan?>) {
   (said, plans)
 }
 
-test "a press after typing does what it would after Enter" (
-  entry: Entry,
-  pressed: Pressed,
-  pointer: Pointer,
-) {
+// Every field is here, with an entry that's refused in each form, and so is every thing to press.
+// Where it can be, that's one which the entry moves or rules out.
+const pairings: List<(Text, Text, Pressed)> = [
+  ("Trees", "40", :late_path),
+  ("Trees", "300", :height),
+  ("Plot (m²)", "200", :cut),
+  ("Stand (ha)", "2.4", :dial),
+  ("Age today", "40", :early_timeline),
+  ("Age today", "40", :age_shown),
+  ("Age today", "90", :harvest),
+  ("Living trees", "13", :dial),
+  ("Thickness (cm)", "22", :button),
+  ("Thinning 1 age", "10", :early_path),
+  ("Thinning 3 age", "70", :cut),
+  ("Thinning 1 share", "60", :late_path),
+  ("Thinning 2 share", "35.5", :early_path),
+  ("Final harvest age", "50", :late_path),
+  ("Final harvest age", "50", :late_timeline),
+  ("Final harvest age", "100", :late_timeline),
+]
+
+test "a press after typing does what it would after Enter" {
   set_time_limit(120s)
+  (field, text, pressed) = pairings[each(0..pairings.size)]
+  pointer = each(Pointer.mouse, Pointer.finger)
   careful = pointer.open(Plan.example(), browser: "careful")
-  careful.type(entry.field, entry.text)
+  careful.type(field, text)
   careful.press("enter")
   pressed.use(careful, pointer, saved_plan(careful) else panic("a plan was stored"))
   expected = outcome(careful)
   careful.close()
 
   hasty = pointer.open(Plan.example(), browser: "hasty")
-  hasty.type(entry.field, entry.text)
+  hasty.type(field, text)
   pressed.use(hasty, pointer, Plan.example())
   expect outcome(hasty) == expected
+}
+
+test "a press on a timeline shows the year that was under it, though the entry stretches the axis" {
+  pointer = each(Pointer.mouse, Pointer.finger)
+  tab = pointer.open(Plan.example())
+  tab.type("Final harvest age", "100")
+  pointer.click(tab, "#timeline-timber")
+  expect tab.is_visible("The stand at age 30") and tab.is_visible("Final harvest at age 100")
 }
