@@ -1,4 +1,5 @@
-import test_tabs { css, wait }
+import random
+import test_tabs { BoundingBox, BrowserTab, css, wait }
 import ./helpers { Pointer, example_with, place_of_year, point_to, saved_plan }
 
 with test_tabs
@@ -36,5 +37,45 @@ test "Delete removes the knob whose middle was clicked, wherever the mouse and t
     tab.press("delete")
     expect saved_plan(tab) == example_with([(18, 1)])
     tab.click("Undo")
+  }
+}
+
+fn middle(box: BoundingBox) -> (F64, F64) { (box.x + box.width / 2.0, box.y + box.height / 2.0) }
+
+// The name of a knob has all that it sets.
+fn names(tab: BrowserTab, knobs: [Text]) -> List<Text> { knobs.map(knob => tab.name_of(css(knob))) }
+
+test "a press anywhere among knobs that overlap moves and focuses the nearest, and no other" {
+  set_time_limit(120s)
+  pointer = each(Pointer.mouse, Pointer.finger)
+  plan = example_with([(16, 2), (18, 1), (20, 3), (22, 4), (30, 80), (59, 35)])
+  tab = pointer.open(plan)
+  var dice = random.new(23)
+  crowds: List<(Text, List<Int>)> = [
+    ("#sawtooth", [1, 2, 3, 4]),
+    ("#sawtooth", [6, 7]),
+    ("#heights", [1, 2]),
+  ]
+  for (chart, crowd) in crowds {
+    knobs = crowd.map(n => "{chart} .handle:nth-of-type({n})")
+    before = names(tab, knobs)
+    area = tab.bounding_box(css(chart))
+    middles = knobs.map(knob => middle(tab.bounding_box(css(knob))))
+    for turn in 0..8 {
+      (near_x, near_y) = middles[turn % middles.size]
+      (x, y) = (near_x + 20.0 * dice.float() - 10.0, near_y + 20.0 * dice.float() - 10.0)
+      distances = middles.map(((knob_x, knob_y)) => (knob_x - x).hypot(knob_y - y))
+      nearest = distances.find_where(one => distances.all(other => one <= other)) else panic("none")
+      place = (100.0 * (x - area.x) / area.width, 100.0 * (y - area.y) / area.height)
+
+      pointer.press(tab, chart, place: place)
+      pointer.move(tab, chart, (place.0 + 4.0, place.1 + 4.0))
+      pointer.lift(tab)
+      after = names(tab, knobs)
+      for i in 0..knobs.size { expect (after[i] != before[i]) == (i == nearest) }
+
+      expect tab.is_focused(css(knobs[nearest]))
+      tab.press("ctrl+z")
+    }
   }
 }
