@@ -49,6 +49,7 @@ view CutHandle(saw: Sawtooth, index: Size, cut: Cut) {
 view HarvestHandle(saw: Sawtooth) {
   <Handle
     chart="sawtooth"
+    id="final-harvest"
     class="harvest"
     aria-label="Final harvest at age {@timetable.harvest_age}"
     spot={saw.harvest_spot(planner.forecast.final_year())}

@@ -1,4 +1,5 @@
 // Follows a pointer that has taken hold of something on a chart.
+import browser
 import page
 import ./axes { Spot }
 
@@ -29,6 +30,25 @@ pub fn spot_under(event: PointerEvent, chart: Str) -> Spot {
 pub fn spot_in(chart: Str, client_x: F64, client_y: F64) -> Spot {
   area = page.rect("#{chart}") else panic("a chart is on the page while it hears a pointer")
   Spot { x: 100.0 * (client_x - area.x) / area.width, y: 100.0 * (client_y - area.y) / area.height }
+}
+
+// A knob on a chart, with its middle in pixels from the window's top left corner.
+pub data Knob { button: Element, x: F64, y: F64, reach: F64 }
+
+fn Knob.of(button: Element) -> Knob {
+  box = button.get_bounding_client_rect()
+  Knob { button, x: box.x + box.width / 2.0, y: box.y + box.height / 2.0, reach: box.width / 2.0 }
+}
+
+fn Knob.pixels_from(self, x: F64, y: F64) -> F64 { (@x - x).hypot(@y - y) }
+
+// Knobs can overlap, and the browser picks the `top` one. This picks the one whose middle is
+// nearest, and the later on a tie. If none is in reach, the pointer is on the top one's tag.
+pub fn knob_under(top: Element, x: F64, y: F64) -> Knob {
+  chart = top.closest(".area") else panic("a knob is on a chart")
+  knobs = chart.query_selector_all(".handle").map(button => Knob.of(button))
+  in_reach = knobs.filter(knob => knob.pixels_from(x, y) <= knob.reach)
+  in_reach.reversed().min_by(knob => knob.pixels_from(x, y)) else Knob.of(top)
 }
 
 // `offset` leads from the pointer to what it holds, which may have been pressed off center.

@@ -23,6 +23,7 @@
   transition: scale 0.12s;
 }
 
-.handle:hover, .handle:focus { z-index: 1 }
-.handle:hover::before, .handle:active::before { scale: 1.25 }
+.handle:focus { z-index: 1 }
+.handle.pointed { z-index: 2 }
+.pointed::before { scale: 1.25 }
 .handle:active { cursor: grabbing }

@@ -1,5 +1,6 @@
+import browser
 import ./axes { Spot }
-import ./grab { spot_under }
+import ./grab { knob_under, spot_under }
 import ./planner
 import ./presses
 
@@ -18,9 +19,13 @@ fn nudge_for(event: KeyEvent) -> Nudge? {
   }
 }
 
+// The id of the knob that a press would take. Where knobs overlap, `:hover` may be on another.
+var pointed = ""
+
 // A knob on the chart that has the id `chart`, which moves with a pointer or the arrow keys.
 // `on.move` should preview a plan, which is settled when the knob is let go.
 pub view Handle(
+  id: HtmlName,
   chart: Str,
   spot: Spot,
   on.move: Spot,
@@ -31,18 +36,37 @@ pub view Handle(
 ) {
   live shown = spot.kept_inside()
 
+  // The press may be for a knob that's under this one, which then hears the rest of the drag.
   fn take_hold(press: PointerEvent) {
     aim = presses.aim else return
-    middle = aim.knob else return
-    planner.hold(press, offset: Spot { x: middle.x - aim.spot.x, y: middle.y - aim.spot.y })
+    (knob, middle) = aim.knob else return
+    offset = Spot { x: middle.x - aim.spot.x, y: middle.y - aim.spot.y }
+    if not planner.hold(press, offset: offset) { return }
+    knob.set_pointer_capture(press.id)
+    knob.focus(prevent_scroll: true, focus_visible: false)
+    @pointed = knob.id
+  }
+
+  fn move(event: PointerEvent) {
+    if planner.follow(event, spot_under(event, chart)) is some(to) {
+      @pointed = "{id}"
+      on.move(to)
+    } else if not planner.is_dragging and document.get_element_by_id("{id}") is some(top) {
+      @pointed = knob_under(top, event.client_x, event.client_y).button.id
+    }
   }
 
   <button
+    id={id}
     class="plain handle"
+    class.pointed={@pointed == "{id}"}
     style.left="{@shown.x}%"
     style.top="{@shown.y}%"
     on.pointerdown={take_hold(event)}
-    on.pointermove={on.move(planner.follow(event, spot_under(event, chart)) else return)}
+    // The browser would give the focus to the top knob.
+    on.mousedown={event.prevent_default()}
+    on.pointermove={move(event)}
+    on.pointerleave={@pointed = ""}
     on.pointerup={planner.release(event)}
     on.pointercancel={planner.abandon(event)}
     on.lostpointercapture={planner.abandon(event)}

@@ -79,3 +79,14 @@ test "a press anywhere among knobs that overlap moves and focuses the nearest, a
     }
   }
 }
+
+test "a press that's just as near to two knobs takes the later, though the earlier is on top" {
+  tab = Pointer.mouse.open(example_with([(16, 1), (18, 1)]))
+  tab.focus(css("#cut-0"))
+  area = tab.bounding_box(css("#sawtooth"))
+  (a, b) = (middle(tab.bounding_box(css("#cut-0"))), middle(tab.bounding_box(css("#cut-1"))))
+  tab.point_at(css("#sawtooth"), (a.0 + b.0) / 2.0 - area.x, (a.1 + b.1) / 2.0 - area.y)
+  tab.pointer_down()
+  tab.pointer_up()
+  expect tab.is_focused(css("#cut-1"))
+}

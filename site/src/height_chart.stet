@@ -32,6 +32,7 @@ pub view HeightChart() {
       height = @meters[age]
       <Handle
         chart="heights"
+        id="height-{index}"
         aria-label="Height at age {age}, {tenths(height)} m"
         spot={frame.spot(F64(age), height)}
         on.move={planner.preview(with_height(index, frame.values(value).1))}

@@ -3,13 +3,13 @@
 // this first notes what was under the pointer.
 import browser
 import ./axes { Spot }
-import ./grab { spot_in }
+import ./grab { knob_under, spot_in }
 import ./plan { Plan }
 import ./planner
 
 // What a press was aimed at: the plan that was drawn, and the spot on its chart. If a knob is
-// there, `knob` is its middle.
-pub data Aim { plan: Plan, spot: Spot, knob: Spot? }
+// there, `knob` has its button and its middle.
+pub data Aim { plan: Plan, spot: Spot, knob: (Element, Spot)? }
 
 // This is none unless the latest press was on a chart.
 pub var aim: Aim? = none
@@ -25,14 +25,13 @@ fn prepare(press: browser.PointerEvent) {
   @aim = none
   target = press.target?.as<Element>() else return
   if target.closest(".area") is some(chart) {
-    @aim = Aim {
-      plan: planner.current,
-      spot: spot_in(chart.id, press.client_x, press.client_y),
-      knob: target.closest(".handle").map(knob => {
-        box = knob.get_bounding_client_rect()
-        spot_in(chart.id, box.x + box.width / 2.0, box.y + box.height / 2.0)
-      }),
-    }
+    (x, y) = (press.client_x, press.client_y)
+    knob = target.closest(".handle").map(top => {
+      under = knob_under(top, x, y)
+      (under.button, spot_in(chart.id, under.x, under.y))
+    })
+
+    @aim = Aim { plan: planner.current, spot: spot_in(chart.id, x, y), knob }
   } else if not target.matches("input[type=range]") {
     return
   }
