@@ -1,8 +1,9 @@
+import codec
 import json
 import test_tabs { BrowserTab, css, open_tab }
 import ./helpers {
-  cuts_shown, enter, example_cuts, example_figures, figures, on_sawtooth, open_plan, own_plan,
-  saved_plan, point_to, take_hold,
+  cuts_shown, enter, example_cuts, example_figures, example_with, figures, on_sawtooth, open_plan,
+  own_plan, saved_plan, point_to, take_hold,
 }
 import ./growth { Assumptions }
 import ./heights { HeightCurve }
@@ -223,4 +224,45 @@ test "the page goes on working when the browser can't save" {
   tab.press_in(css("#cut-2"), "left")
   tab.press("left")
   expect cuts_shown(tab)[2] == "46 yr −30%"
+}
+
+fn link_to(plan: Plan) -> Text { "/#plan={codec.base64_url(json.encode(plan))}" }
+
+// Enters 12 trees where 13 are living.
+fn refuse_a_count() -> BrowserTab {
+  tab = open_tab("/")
+  for (field, text) in [
+    ("Age today", "30"), ("Living trees", "13"), ("Thickness (cm)", "22"), ("Trees", "12"),
+  ] {
+    enter(tab, field, text)
+  }
+
+  expect tab.has_text(css(".complaint"), "fewer than the 13 that are living")
+  tab
+}
+
+test "a refused count isn't saved in a plan that another tab has opened" {
+  tab = refuse_a_count()
+  open_tab(link_to(example_with([(20, 20)]))).click("Open it")
+  expect tab.value("Trees") == "30" and tab.count(css(".complaint")) == 0
+  enter(tab, "Age today", "20")
+  tab.reload()
+  expect figures(tab) == ["619 m³", "25.1 cm", "981 trees", "33 years"]
+}
+
+test "Undo takes away a refused count and its complaint" {
+  tab = refuse_a_count()
+  tab.click("Undo")
+  expect tab.value("Trees") == "30" and tab.count(css(".complaint")) == 0
+}
+
+test "a refused count still waits for the other count after a drag is taken back" {
+  tab = refuse_a_count()
+  take_hold(tab, css("#cut-2"))
+  point_to(tab, "#sawtooth", (70.0, 70.0))
+  tab.press("ctrl+z")
+  tab.pointer_up()
+  enter(tab, "Living trees", "5")
+  tab.reload()
+  expect figures(tab) == ["432 m³", "38.6 cm", "0 trees", "0 years"]
 }
