@@ -266,3 +266,56 @@ test "a refused count still waits for the other count after a drag is taken back
   tab.reload()
   expect figures(tab) == ["432 m³", "38.6 cm", "0 trees", "0 years"]
 }
+
+const fields: List<Text> = [
+  "Trees", "Plot (m²)", "Stand (ha)", "Age today", "Living trees", "Thickness (cm)",
+  "Thinning 1 age", "Thinning 1 share", "Final harvest age",
+]
+
+type Replacement = link | start_over | undo | redo | other_tab
+
+// Each plan that comes has the same counts as the one that goes, so those can't be what clears
+// them.
+test "no refused or unfinished entry outlasts its plan, however that's replaced" {
+  set_time_limit(120s)
+  way = each(Replacement.link, :start_over, :undo, :redo, :other_tab)
+  other = example_with([(10, 25), (16, 30)])
+  tab = open_plan(other)
+  for (field, text, is_finished) in [
+    ("Trees", "300", true), ("Stand (ha)", "lots", true), ("Living trees", "13", true),
+    ("Plot (m²)", "80", false), ("Thinning 1 share", "20", false), ("Thinning 1 age", "12", false),
+    ("Final harvest age", "70", false),
+  ] {
+    // A press would finish the entry.
+    if not is_finished and way is not :other_tab { continue }
+    tab.store(:local, "cedar-thinning-plan", json.encode(Plan.example()))
+    tab.click("Remove thinning 1")
+    tab.click("Rich")
+    tab.click("Undo")
+    tab.type(field, text)
+    if is_finished { tab.press("enter") }
+    match way {
+      :link => {
+        tab.visit(link_to(other))
+        tab.click("Open it")
+      }
+      :start_over => tab.click("Start over")
+      :undo => tab.click("Undo")
+      :redo => tab.click("Redo")
+      :other_tab => tab.store(:local, "cedar-thinning-plan", json.encode(other))
+    }
+
+    replaced = saved_plan(tab) else panic("a plan was stored")
+    shown = fields.map(name => tab.value(name))
+    expect tab.count(css(".complaint")) == 0
+
+    // Each form tries the other's refused entries again when it takes one of its own.
+    enter(tab, "Age today", "8")
+    enter(tab, "Age today", "")
+    enter(tab, "Plot (m²)", "200")
+    enter(tab, "Plot (m²)", "100")
+    expect saved_plan(tab) == replaced and fields.map(name => tab.value(name)) == shown
+    first = replaced.schedule.cuts[0]
+    expect shown == ["30", "100", "1.00", "", "", "", "{first.age}", "{first.percent}", "60"]
+  }
+}
