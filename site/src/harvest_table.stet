@@ -64,20 +64,18 @@ view Cell(row: Harvest, field: Str) {
       number={row.age}
       on.enter={set_harvest_age(value)}
     />
-    ("age", some(_)) => <CutField
+    ("age", some(index)) => <WholeField
       label="{name(row)} age"
-      age={row.age}
       number={row.age}
       // The field's arrows stop at these, but a typed age can still go past them.
       min={if is_done { none } else { today }}
       max={if is_done { today.map(age => age - 1) } else { none }}
-      on.enter={set_age(value)}
+      on.enter={set_age(index, value)}
     />
-    ("percent", some(_)) => <CutField
+    ("percent", some(index)) => <WholeField
       label="{name(row)} share"
-      age={row.age}
       number={row.percent}
-      on.enter={set_percent(value)}
+      on.enter={set_percent(index, value)}
     />
     ("percent", none) => "All the rest"
     ("trees", _) => "{row.trees.with_commas()}"
@@ -94,32 +92,6 @@ view Cell(row: Harvest, field: Str) {
   }
 }
 
-// A number that was typed for the cut at `index`.
-data Entry { index: Size, wanted: Int }
-
-// A tap on the path, or another tab, can give this row to a different cut before an entry is
-// finished. So the entry goes to the cut that it was typed for, if that's still there.
-view CutField(
-  label: Str,
-  age: Int,
-  number: Int,
-  min: Int? = none,
-  max: Int? = none,
-  on.enter: Entry,
-) {
-  var typed_for = age
-
-  fn finish(wanted: Int) {
-    index = @timetable.cuts.find_where(cut => cut.age == @typed_for) else return
-    on.enter(Entry { index, wanted })
-  }
-
-  // A handler on the field itself would put its old value back at each key.
-  <span on.input={@typed_for = age}>
-    <WholeField label={label} number={number} min={min} max={max} on.enter={finish(value)}/>
-  </span>
-}
-
 // It reads any number, since a field for an Int would drop a fraction before its handler ran.
 view WholeField(label: Str, number: Int, on.enter: Int, ...input) {
   fn finish(typed: F64) {
@@ -128,6 +100,8 @@ view WholeField(label: Str, number: Int, on.enter: Int, ...input) {
   }
 
   <input
+    // In another plan this row may be a different cut's, so an unfinished entry is dropped.
+    key={planner.plans_replaced}
     type="number"
     step="any"
     aria-label={label}
@@ -142,8 +116,7 @@ fn remove(index: Size, click: PointerEvent) {
   if click.click_count < 2 { planner.reschedule(@timetable.without_cut(index)) }
 }
 
-fn set_age(entry: Entry) {
-  Entry { index, wanted } = entry
+fn set_age(index: Size, wanted: Int) {
   (first, last) = @timetable.room_for(index)
   moved = Cut { ..@timetable.cuts[index], age: wanted }
   planner.reschedule(@timetable.with_cut_moved(index, moved))
@@ -160,8 +133,7 @@ fn set_harvest_age(wanted: Int) {
   }
 }
 
-fn set_percent(entry: Entry) {
-  Entry { index, wanted } = entry
+fn set_percent(index: Size, wanted: Int) {
   percent = wanted.clamp(lightest_cut, heaviest_cut)
   planner.reschedule(@timetable.with_cut_moved(index, Cut { ..@timetable.cuts[index], percent }))
   if percent != wanted {

@@ -12,8 +12,12 @@ var history = History<Plan>.new()
 var draft: Plan? = none
 var held: Grab? = none
 
-// Counts the whole plans that have taken the member's place, so that a form can start over too.
+// Counts the plans that have come from a link or from "Start over".
 pub var plans_opened = 0
+
+// Counts those, and the ones from Undo, Redo or another tab. Whatever was typed and not taken was
+// meant for the plan before, so every field starts over when this changes.
+pub var plans_replaced = 0
 
 pub live settled = @saved.value
 pub live current = @draft else @settled
@@ -52,25 +56,32 @@ pub fn settle(take changed: Plan) {
 pub fn open(take other: Plan) {
   settle(other)
   @plans_opened += 1
+  @plans_replaced += 1
 }
 
 // In the middle of a drag, this takes back only the drag.
 pub fn undo() {
   var restored = copy @settled
-  if not @is_dragging and @history.undo(edit restored) { @saved.set(restored) }
+  if not @is_dragging and @history.undo(edit restored) { restore(restored) }
   drop_draft()
 }
 
 pub fn redo() {
   var restored = copy @settled
-  if @history.redo(edit restored) { @saved.set(restored) }
+  if @history.redo(edit restored) { restore(restored) }
   drop_draft()
+}
+
+fn restore(restored: Plan) {
+  @saved.set(restored)
+  @plans_replaced += 1
 }
 
 // Another tab has saved a plan, which an older draft or an undo would erase.
 fn start_afresh() {
   drop_draft()
   @history.clear()
+  @plans_replaced += 1
 }
 
 pub fn preview_schedule(schedule: Schedule) { preview(@current.with_schedule(schedule)) }

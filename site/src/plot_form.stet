@@ -24,7 +24,7 @@ var hectares: Hectares? = @in_use.hectares
 var complaint = ""
 
 task follow_the_plan {
-  restart on @in_use, planner.plans_opened
+  restart on @in_use, planner.plans_replaced
 
   (@count, @square_meters, @hectares) = (@in_use.count, @in_use.square_meters, @in_use.hectares)
   @complaint = ""

@@ -14,7 +14,7 @@ var thickness = ""
 var complaint = ""
 
 task follow_the_plan {
-  restart on @in_use, planner.plans_opened
+  restart on @in_use, planner.plans_replaced
 
   (@age, @living, @thickness, @complaint) = ("", "", "", "")
   today = @in_use else return
