@@ -1,0 +1,66 @@
+import test_tabs { BoundingBox, BrowserTab, css }
+import ./helpers { Pointer, cuts_shown, example_cuts, example_with, measured }
+import ./plan { Plan }
+
+with test_tabs
+
+const any_label = "#sawtooth :is(.tag, .today span)"
+
+// A knob's dot is drawn within this many pixels of its middle.
+const knob_radius = 10.0
+
+fn holds(outer: BoundingBox, inner: BoundingBox) -> Bool {
+  outer.x <= inner.x
+    and inner.x + inner.width <= outer.x + outer.width
+    and outer.y <= inner.y
+    and inner.y + inner.height <= outer.y + outer.height
+}
+
+// How far a box is from the middle of a knob.
+fn gap(box: BoundingBox, knob: BoundingBox) -> F64 {
+  (x, y) = (knob.x + knob.width / 2.0, knob.y + knob.height / 2.0)
+  (x - x.clamp(box.x, box.x + box.width)).hypot(y - y.clamp(box.y, box.y + box.height))
+}
+
+fn boxes(tab: BrowserTab, selector: Str) -> List<BoundingBox> {
+  if tab.is_visible(css(selector)) { tab.bounding_boxes(css(selector)) } else { [] }
+}
+
+// Expects each label that shows to be in the panel, and clear of the rest, the knobs and the dot.
+fn expect_readable(tab: BrowserTab) {
+  panel = tab.bounding_box(css(".panel.sawtooth"))
+  (labels, knobs) = (boxes(tab, any_label), boxes(tab, "#sawtooth .handle"))
+  dots = boxes(tab, "#sawtooth .today")
+  for i, label in labels {
+    expect holds(panel, label)
+    expect not (labels[..i] + dots).any(other => other.overlaps(label))
+    expect knobs.all(knob => gap(label, knob) >= knob_radius)
+  }
+}
+
+test "on a phone, the last thinning's tag and the final harvest's can both be read" {
+  cuts = example_with([(16, 30), (18, 40), (20, 30), (30, 30), (48, 30), (49, 30)])
+  tab = Pointer.finger.open(cuts)
+  expect cuts_shown(tab).has("49 yr −30%")
+  expect tab.texts(css(".harvest .tag")) == ["Final harvest 60 yr"]
+  expect_readable(tab)
+}
+
+test "no knob covers \"Today\", and no tag covers its dot" {
+  cuts = example_with([(16, 30), (17, 30), (29, 20), (30, 45), (45, 25)])
+  tab = Pointer.mouse.open(measured(cuts, 30, 11, 22.0))
+  expect tab.texts(css("#sawtooth .today")) == ["Today"]
+  expect_readable(tab)
+}
+
+test "the final harvest's tag stays in the panel when its knob is at the left edge" {
+  tab = Pointer.mouse.open(measured(Plan.example(), 60, 7, 1.0))
+  expect tab.texts(css(".harvest .tag")) == ["Final harvest 60 yr"]
+  expect_readable(tab)
+}
+
+test "the example shows all four tags, on a laptop and on a phone" {
+  tab = each(Pointer.mouse, Pointer.finger).open(Plan.example())
+  expect tab.texts(css(".tag")) == example_cuts + ["Final harvest 60 yr"]
+  expect_readable(tab)
+}
