@@ -1,6 +1,9 @@
+import json
+import random { Rng }
 import test_tabs { BoundingBox, BrowserTab, css }
-import ./helpers { Pointer, cuts_shown, example_cuts, example_with, measured }
+import ./helpers { Pointer, aged, cuts_shown, example_cuts, example_with, measured }
 import ./plan { Plan }
+import ./schedule { Cut, Schedule }
 
 with test_tabs
 
@@ -63,4 +66,49 @@ test "the example shows all four tags, on a laptop and on a phone" {
   tab = each(Pointer.mouse, Pointer.finger).open(Plan.example())
   expect tab.texts(css(".tag")) == example_cuts + ["Final harvest 60 yr"]
   expect_readable(tab)
+}
+
+// The cuts come in bunches, and today is often among them.
+fn crowded_plan(edit dice: Rng) -> Plan {
+  var schedule = Schedule(dice.between(20, 100)), age = 5
+  for _ in 0..dice.below(9) {
+    age = if dice.chance(0.5) { age + dice.between(1, 2) } else { dice.between(5, 70) }
+    percent = if dice.chance(0.3) { dice.between(1, 5) } else { dice.between(1, 80) }
+    schedule = schedule.with_cut(Cut { age, percent })
+  }
+
+  plan = Plan.example().with_schedule(schedule)
+  today = if dice.chance(0.6) { age + dice.below(2) } else { dice.between(5, 100) }
+  match dice.below(4) {
+    0 => plan
+    1 => aged(plan, today)
+    2 => measured(plan, today, dice.between(1, 30), 22.0)
+    else => measured(plan, today, dice.between(1, 30), if dice.chance(0.5) { 1.0 } else { 100.0 })
+  }
+}
+
+test "in any plan, every label can be read, and a tag that had no room shows with the focus" {
+  set_time_limit(120s)
+  (width, height) = each((320, 640), (390, 900), (930, 700), (1366, 768), (1920, 1200))
+  tab = Pointer.mouse.open(Plan.example())
+  tab.resize(width, height)
+  var dice = random.new(width)
+  for _ in 0..20 {
+    plan = crowded_plan(edit dice)
+    tab.focus("Copy link")
+    tab.store(:local, "cedar-thinning-plan", json.encode(plan))
+    expect_readable(tab)
+    expect tab.is_visible(css("#sawtooth .today span")) == (plan.today is not none)
+
+    names = List.filled_by(plan.schedule.cuts.size, i => "#cut-{i}") + ["#final-harvest"]
+    for name in names.filter(knob => not tab.is_visible(css("{knob} .tag"))) {
+      // Some other knob or today's dot has to be near enough to have taken the room.
+      knob = tab.bounding_box(css(name))
+      expect boxes(tab, "#sawtooth :is(.handle, .today):not({name})")
+        .any(other => { gap(other, knob) < 120.0 })
+
+      tab.focus(css(name))
+      expect holds(tab.bounding_box(css(".panel.sawtooth")), tab.bounding_box(css("{name} .tag")))
+    }
+  }
 }
