@@ -51,7 +51,13 @@ pub view Handle(
     if planner.follow(event, spot_under(event, chart)) is some(to) {
       @pointed = "{id}"
       on.move(to)
-    } else if not planner.is_dragging and document.get_element_by_id("{id}") is some(top) {
+    } else {
+      point(event)
+    }
+  }
+
+  fn point(event: PointerEvent) {
+    if not planner.is_dragging and document.get_element_by_id("{id}") is some(top) {
       @pointed = knob_under(top, event.client_x, event.client_y).button.id
     }
   }
@@ -66,7 +72,11 @@ pub view Handle(
     // The browser would give the focus to the top knob.
     on.mousedown={event.prevent_default()}
     on.pointermove={move(event)}
+    // A knob comes to the top when it's pointed at, so a resting pointer leaves another for it.
+    on.pointerenter={point(event)}
     on.pointerleave={@pointed = ""}
+    // A knob that was removed under the pointer never heard it leave.
+    on.mount={if @pointed == "{id}" { @pointed = "" }}
     on.pointerup={planner.release(event)}
     on.pointercancel={planner.abandon(event)}
     on.lostpointercapture={planner.abandon(event)}

@@ -90,3 +90,21 @@ test "a press that's just as near to two knobs takes the later, though the earli
   tab.pointer_up()
   expect tab.is_focused(css("#cut-1"))
 }
+
+test "the nearest knob grows under a resting mouse, though another was on top" {
+  plan = example_with([(16, 1), (18, 1)])
+  tab = Pointer.mouse.open(plan)
+  point_to(tab, "#sawtooth", place_of_year(plan, 16))
+  wait(1s)
+  expect tab.name_of(css(".pointed")) == "Thinning at age 16, 1%"
+  tab.hover(css("h1"))
+  expect tab.count(css(".pointed")) == 0
+}
+
+test "a knob that was removed under the mouse isn't still grown when it comes back" {
+  tab = Pointer.mouse.open(example_with([(16, 30)]))
+  tab.click(css("#cut-0"))
+  tab.press("delete")
+  tab.click("Undo")
+  expect tab.count(css("#cut-0:not(.pointed)")) == 1
+}
