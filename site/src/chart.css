@@ -18,3 +18,4 @@ svg :global(polyline) { fill: none; stroke-linejoin: round; stroke-linecap: roun
 .x-tick span { top: calc(100% + 0.25rem); translate: -50% }
 .x-title { margin: 1.45rem 0 0; text-align: center }
 .pin { white-space: nowrap }
+.beside { position: absolute; top: 50%; left: 50% }

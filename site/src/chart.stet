@@ -1,6 +1,7 @@
 // The parts that every chart is made of. Lines are drawn in an SVG that stretches to fill the
 // drawing area, and words and handles are laid over it, so that they keep their size on a phone.
 import ./axes { Frame, Spot }
+import ./labels { Side, share_before }
 import ./words { tick_label }
 
 // Other attributes and handlers go to the drawing area.
@@ -31,4 +32,17 @@ pub view Pin(spot: Spot, children: view(), ...span) {
   if spot.is_inside() {
     <span class="pin" style.left="{spot.x}%" style.top="{spot.y}%" ...>children()</span>
   }
+}
+
+// Words on one side of the pin or the knob that they're in.
+pub view Beside(side: Side, children: view(), ...span) {
+  <span
+    class="beside"
+    style.margin-left="{side.x}rem"
+    style.margin-top="{side.y}rem"
+    style.translate="{-100.0 * share_before(side.x)}% {-100.0 * share_before(side.y)}%"
+    ...
+  >
+    children()
+  </span>
 }

@@ -4,9 +4,6 @@
 .harvest { --knob: var(--felled); --knob-radius: 4px; cursor: ew-resize }
 
 .tag {
-  position: absolute;
-  top: 1.45rem;
-  right: 1.45rem;
   padding: 0 0.4rem;
   border: 1px solid var(--knob, var(--standing));
   border-radius: 1rem;
@@ -17,10 +14,10 @@
   white-space: nowrap;
 }
 
-.near-left .tag { right: auto; left: 1.45rem }
+.left-out { display: none }
+:is(.pointed, :focus) > .left-out { display: block }
 .done .tag { border-style: dashed; color: var(--done) }
 .heavy .tag { background: var(--heavy); color: var(--card) }
-.harvest .tag { top: 0.38rem; right: 2rem }
 
 /* A heavy cut is filled in, so this one is ringed, and a cut can be seen to be both. */
 .too-soon::before { outline: 2.5px solid var(--too-close); outline-offset: 3px }

@@ -1,18 +1,22 @@
 // What can be taken hold of on the sawtooth chart: each thinning, and the final harvest.
 import ./aiming { drag_cut, drag_harvest }
+import ./chart { Beside }
 import ./handle { Handle, Nudge }
+import ./labels { Label, Labels }
 import ./planner
 import ./sawtooth { Sawtooth }
 import ./schedule { Cut, heaviest_cut, lightest_cut }
 
 live timetable = planner.current.schedule
 
-pub view CutHandles(saw: Sawtooth) {
-  for index, cut in @timetable.cuts key index { <CutHandle saw={saw} index={index} cut={cut}/> }
-  <HarvestHandle saw={saw}/>
+pub view CutHandles(saw: Sawtooth, labels: Labels) {
+  for index, cut in @timetable.cuts key index {
+    <CutHandle saw={saw} index={index} cut={cut} label={labels.cuts[index]}/>
+  }
+  <HarvestHandle saw={saw} label={labels.harvest}/>
 }
 
-view CutHandle(saw: Sawtooth, index: Size, cut: Cut) {
+view CutHandle(saw: Sawtooth, index: Size, cut: Cut, label: Label) {
   live is_heavy = planner.forecast.flags.heavy_ages.has(cut.age)
   live is_done = planner.current.is_done(cut.age)
 
@@ -31,7 +35,6 @@ view CutHandle(saw: Sawtooth, index: Size, cut: Cut) {
     class.heavy={@is_heavy}
     class.too-soon={planner.forecast.flags.too_soon_ages.has(cut.age)}
     class.done={@is_done}
-    class.near-left={saw.is_near_left(year, @is_done)}
     aria-label="Thinning at age {cut.age}, {cut.percent}%{if @is_done { ", done" } else { "" }}"
     aria-describedby="sawtooth-keys"
     spot={saw.spot(year.standing)}
@@ -39,14 +42,14 @@ view CutHandle(saw: Sawtooth, index: Size, cut: Cut) {
     on.nudge={nudge(value)}
     on.remove={planner.reschedule(@timetable.without_cut(index))}
   >
-    <span class="tag">
+    <Tag label={label}>
       "{cut.age} yr " <strong>"−{cut.percent}%"</strong>
       if @is_done { " done" }
-    </span>
+    </Tag>
   </Handle>
 }
 
-view HarvestHandle(saw: Sawtooth) {
+view HarvestHandle(saw: Sawtooth, label: Label) {
   <Handle
     chart="sawtooth"
     id="final-harvest"
@@ -56,6 +59,10 @@ view HarvestHandle(saw: Sawtooth) {
     on.move={planner.preview_schedule(drag_harvest(saw, planner.current, value))}
     on.nudge={planner.settle(planner.current.with_harvest_at(@timetable.harvest_age + value.right))}
   >
-    <span class="tag">"Final harvest " <strong>"{@timetable.harvest_age} yr"</strong></span>
+    <Tag label={label}>"Final harvest " <strong>"{@timetable.harvest_age} yr"</strong></Tag>
   </Handle>
+}
+
+view Tag(label: Label, children: view()) {
+  <Beside class="tag" class.left-out={not label.has_room} side={label.side}>children()</Beside>
 }

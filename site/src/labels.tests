@@ -1,9 +1,13 @@
 import json
 import random { Rng }
 import test_tabs { BoundingBox, BrowserTab, css }
-import ./helpers { Pointer, aged, cuts_shown, example_cuts, example_with, measured }
+import ./helpers {
+  Age, Entries, Pointer, aged, cuts_shown, enter, example_cuts, example_with, measured,
+  place_of_year, point_to, saved_plan,
+}
 import ./plan { Plan }
-import ./schedule { Cut, Schedule }
+import ./sawtooth { Sawtooth }
+import ./schedule { Cut, Percent, Schedule }
 
 with test_tabs
 
@@ -111,4 +115,33 @@ test "in any plan, every label can be read, and a tag that had no room shows wit
       expect holds(tab.bounding_box(css(".panel.sawtooth")), tab.bounding_box(css("{name} .tag")))
     }
   }
+}
+
+test "a knob with no room for its tag keeps its warnings, and shows the tag while it's pointed at" {
+  tab = Pointer.mouse.open(example_with(List.filled_by(20, i => (16 + i, 1))))
+  tab.type("Heaviest thinning", "10")
+  enter(tab, "Thinning 9 share", "11")
+  expect not cuts_shown(tab).has("24 yr −11%") and tab.is_visible(css("#cut-8.heavy.too-soon"))
+  tab.hover(css("h1"))
+  point_to(tab, "#sawtooth", place_of_year(saved_plan(tab) else panic("a plan was stored"), 24))
+  expect cuts_shown(tab).has("24 yr −11%")
+  tab.hover(css("h1"))
+  expect not cuts_shown(tab).has("24 yr −11%")
+}
+
+// The chart on the narrowest phone.
+fn labels_of(plan: Plan) -> Labels {
+  forecast = plan.forecast()
+  place_labels(Extent { width: 13.3, height: 17.0 }, Sawtooth.of(forecast), plan, forecast.years)
+}
+
+test "\"Today\" finds room in any plan" (entries: Entries) {
+  expect labels_of(entries.plan()).today?.has_room != false
+}
+
+test "\"Today\" finds room beside a thinning in every year" (age: Age, percent: Percent) {
+  var schedule = Schedule(100)
+  for year in 0..100 { schedule = schedule.with_cut(Cut { age: year, percent }) }
+
+  expect labels_of(aged(Plan.example().with_schedule(schedule), age)).today?.has_room == true
 }

@@ -36,11 +36,6 @@ pub fn Sawtooth.spot(self, trees: Trees) -> Spot {
 // The final harvest's knob sits near the floor, clear of a thinning that's made just before it.
 pub fn Sawtooth.harvest_spot(self, year: Year) -> Spot { Spot { ..@spot(year.standing), y: 95.0 } }
 
-// Whether a thinning has no room for its tag on the left. A done one's tag is longer.
-pub fn Sawtooth.is_near_left(self, year: Year, is_done: Bool) -> Bool {
-  @spot(year.standing).x < if is_done { 25.0 } else { 15.0 }
-}
-
 pub fn Sawtooth.path(self, years: [Year]) -> List<Spot> {
   years.flat_map(year => year.stages().map(trees => @spot(trees)))
 }

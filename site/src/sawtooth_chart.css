@@ -30,17 +30,14 @@
   border-radius: 50%;
 }
 
-.today span {
-  position: absolute;
-  bottom: 1.15rem;
-  left: 50%;
+.today-label {
   padding: 0 0.4rem;
-  translate: -50%;
   border-radius: 1rem;
   background: var(--today);
   color: var(--card);
   font-size: 0.72rem;
   font-weight: 600;
+  line-height: 1.1rem;
 }
 
 #sawtooth { outline: none }

@@ -1,10 +1,12 @@
 // The main chart, where thinnings are dragged.
+import browser
 import ./aiming { drag_cut, free_age_near }
 import ./axes { Spot, points }
-import ./chart { Chart, Pin }
+import ./chart { Beside, Chart, Pin }
 import ./cut_handles { CutHandles }
 import ./decades { decades }
 import ./grab { is_repeat, spot_under }
+import ./labels { Extent, place_labels }
 import ./planner
 import ./presses
 import ./sawtooth { Sawtooth, frame_for }
@@ -15,6 +17,10 @@ live frame = frame_for(planner.settled.forecast())
 live saw = Sawtooth { frame: @frame, site: planner.forecast.site }
 live years = planner.forecast.years
 live flags = planner.forecast.flags
+
+// The drawing area's size in rem, which is a guess until it's measured.
+var extent = Extent { width: 40.0, height: 26.0 }
+live labels = place_labels(@extent, @saw, planner.current, @years)
 
 // The year at which a press on the path would add a thinning.
 var offered_age: Int? = none
@@ -27,6 +33,7 @@ pub view SawtoothChart() {
     frame={@saw.frame}
     label="Trees per hectare against trunk thickness"
     x_title="Average trunk thickness (cm)"
+    on.mount={ResizeObserver(_ => measure(element)).observe(element)}
   >
     view lines() {
       <Lines/>
@@ -37,14 +44,16 @@ pub view SawtoothChart() {
       "Trees die above the line"
     </Pin>
     <Decades/>
-    if planner.current.today is some(today) {
-      <Pin class="today" spot={@saw.spot(@years[today.age].before_cut)}><span>"Today"</span></Pin>
+    if planner.current.today is some(today) and @labels.today is some(label) {
+      <Pin class="today" spot={@saw.spot(@years[today.age].before_cut)}>
+        <Beside class="today-label" side={label.side}>"Today"</Beside>
+      </Pin>
     }
     <Pin class="now" spot={@saw.spot(viewing.year.standing)}/>
     if @offered_age is some(age) and @years.get(age) is some(year) {
       <Pin class="offer" spot={@saw.spot(year.standing)}><span>"Thin at {age}"</span></Pin>
     }
-    <CutHandles saw={@saw}/>
+    <CutHandles saw={@saw} labels={@labels}/>
   </Chart>
   <ul class="legend">
     <li class="key-plan">"Your plan"</li>
@@ -58,6 +67,13 @@ pub view SawtoothChart() {
   <p id="sawtooth-keys" class="hint wide-only">
     "On a knob, ← and → change the year, ↑ and ↓ change the share, and Delete removes it."
   </p>
+}
+
+fn measure(chart: HTMLElement) {
+  font_size = window.get_computed_style(document.document_element).get_property_value("font-size")
+  rem = font_size.replace("px", "").to_float() else panic("a computed size is in pixels")
+  box = chart.get_bounding_client_rect()
+  @extent = Extent { width: box.width / rem, height: box.height / rem }
 }
 
 view Lines() {
@@ -125,7 +141,7 @@ view PathGrip() {
 }
 
 view Decades() {
-  for decade in decades(@saw, planner.current, @years) {
+  for decade in decades(@extent, @saw, @years, @labels) {
     <Pin class="decade wide-only" spot={decade.spot}>
       if decade.has_label { <span>"{decade.age} yr"</span> }
     </Pin>
