@@ -8,10 +8,6 @@ It's written in Stet, whose pages are experimental. This one has only been tried
     stet test           # needs Node 22.15 or later, and Chromium
     stet prove
 
-## Questions for the owner
-
-1. **Should the first of two close thinnings be marked in the tables too?** The check names both, and the sawtooth ties them together, but only the later one is marked. Otherwise, moving a thinning from 22 to 17 would put "Close cuts" in the row for 16, and your brief says that moving a later cut never changes earlier years. The alternative is to mark both, and make this flag an exception to that rule.
-
 ## Using it
 
 1. **Enter a plot count:** the trees that were planted in a sample plot, its area, and the stand's. In an older stand, count the stumps and dead trees too, and put its past thinnings on the chart.
@@ -21,11 +17,17 @@ It's written in Stet, whose pages are experimental. This one has only been tried
 
 The arrow keys move a knob too, by five steps with Shift. Delete removes a thinning, Escape takes back a drag, and Ctrl+Z undoes. You can also type the cuts in the timber table, have a plan suggested, play through the years, download them as CSV, or copy a link for another member.
 
+## Typing and pressing
+
+- **What you've typed is finished before a press acts,** with a mouse or a finger. It's taken or refused as on Enter, and is its own step to undo. The press then acts on the knob, point, slider or year that was under it, even if the entry has redrawn the chart. If the entry rules that out, the press does nothing.
+- **Where knobs overlap, a press takes the one whose middle is nearest,** and the later on a tie.
+- **A refused entry goes with its plan.** After a link opens, "Start over", Undo, Redo or a change from another tab, the fields show the plan, and their complaints go. So does anything that was still being typed.
+
 ## The stand today
 
 With no age, none of this applies.
 
-- **Entries.** The age is a whole number from 5 to 100. One that's past the final harvest moves the harvest to it, and the harvest can never come before today. The measurement is the living trees in the same plot, from 1 to its planted count, and their average thickness, from 1 to 100 cm to a tenth. Those two go together, and need an age. A bad or incomplete entry leaves the plan alone, and the page says why. So does a planted count under the living one. A count that was refused stays in its field, and is taken once you change the other count to fit it.
+- **Entries.** The age is a whole number from 5 to 100. One that's past the final harvest moves the harvest to it, and the harvest can never come before today. The measurement is the living trees in the same plot, from 1 to its planted count, and their average thickness, from 1 to 100 cm to a tenth. Those two go together, and need an age. A bad or incomplete entry leaves the plan alone, and the page says why. So does a planted count under the living one. A count that was refused stays in its field, and is taken once you change the other count to fit it, unless the plan has been replaced meanwhile.
 - **The measurement** replaces the model's trees in today's year, before that year's cut, and changes no earlier year. Its count is scaled as the planted one is. If that's more than the earlier thinnings leave, the number they leave is used, and a warning gives both. Every planted tree that's neither living nor felled is then dead, so the dead can be fewer than the year before. That year is crowded exactly when the living trees are over the line, but no more die in it. It's marked "Measured" among the flags of the yearly table and the download. An age alone changes no year.
 - **Thinnings before today are done,** and one in today's year is still to come. You can add, correct and remove done ones by hand. Only a typed age carries a thinning across today. Drags and keys stop at it, and so do the arrows of an age's field.
 - **"Suggest a plan" and "Add a thinning"** never add, change or remove a done thinning. A suggestion leaves at least three years after the last done one, and its promises and its message cover only today onward.
@@ -38,6 +40,17 @@ With no age, none of this applies.
 - **The fourth check** names every age that's involved, and a dotted line ties each pair on the sawtooth. The later of each pair is marked on its knob, in the harvests, and as "Close cuts" in the yearly table and the download.
 - **"Add a thinning"** takes a year that's too close to another thinning only if every free year from today on is.
 - **"Suggest a plan"** never leaves a thinning to come that's too close to another, even a done one, and even if yours had fewer crowded and slender years. Two done ones stay, with their warning, and don't count as a flag from today on.
+
+## Limits
+
+- **Where there's no room, a knob's tag is left out** until that knob is pointed at or focused, and it may then cover others. The knob keeps its warnings, and the harvests list every cut. Earlier thinnings give way to later ones. "Today" always shows, but among many knobs it can be some way from its dot.
+- Only the later of two close thinnings is marked, so that moving a cut never changes earlier years. The check names both.
+- A plan holds one measurement, which moves with the age.
+- Lowering the age doesn't put back a harvest that it had moved.
+- "Start over" doesn't ask first. Undo takes it back, until a reload.
+- A suggestion needn't try spacing out your own cuts, and may replace a plan that has no flags.
+- A finger that drags the path scrolls the page. A tap adds a thinning, whose knob can then be dragged.
+- A dragged knob follows the pointer, even if its year changes. The teeth slant, so that can happen on a drag straight down.
 
 ## Its rules
 
@@ -62,18 +75,21 @@ These are **proved** for every plan, of the forecast that the page shows:
 - The flags that are counted from today on are just those of today's year and later.
 - The stand that yours is compared with differs from it only in having no thinnings but the done ones.
 
-The proofs start from a plan, and stop at its forecast and the tables' rows. They don't show that what you type, click or drag reaches the plan correctly, and REVIEWS.md has two cases where it doesn't. Nor do they cover how the page or the CSV writes out the answer. They also take a plan's own rules as given, such as that its cuts are in order, that its harvest isn't before today, and that no more trees live than were planted. A plan from a link or from the browser's storage is **checked against those as it's read,** and is refused if it breaks one. The page then says so.
+The proofs start from a plan, and stop at its forecast and the tables' rows. They don't show that what you type, click or drag reaches the plan correctly. Nor do they cover how the page or the CSV writes out the answer. They also take a plan's own rules as given, such as that its cuts are in order, that its harvest isn't before today, and that no more trees live than were planted. A plan from a link or from the browser's storage is **checked against those as it's read,** and is refused if it breaks one. The page then says so.
 
 The rest is **only tested**:
 
 - The formulas below, against figures from a separate calculation. Thickening, deaths, thinning, a measurement, the timber to come and the trees lost after today are also compared with a plain model on generated plans. On generated input, the height curve never falls, and a thinning neither makes nor loses wood.
 - Everything that the page shows. Its tests read back the figures, flags, tables, lines and pictures. With several heavy or close cuts, they read each one's knob, stroke, badge, yearly row and CSV row.
 - Which entries the forms refuse, and that the arrows of an age's field stop at today.
+- That the tags and "Today" stay in the panel, and clear of each other, the knobs and today's dot, at the usual text size. That's tried on drawn plans, in windows from 320 to 1,920 px wide.
 - That no decade's label overlaps another label on the sawtooth, at the usual text size. One that would is left out, and its dot stays.
 - That the forms, the height curve, the knobs and the reset and suggest buttons each change only their own part of a plan, except that an age can move the harvest.
 - Dragging, with a mouse, a finger or keys, even if the page scrolls meanwhile. A drag of a knob, the path, a limit or an assumption is dropped, and saves nothing, on Escape, a canceled touch or a lost pointer capture. The tests fire that last event themselves, since they can't make the browser lose a capture. A double click on the path adds one thinning.
 - That the plan shown is the one that's saved, unless something is being held. The page tests check this after every event. If the browser can't save, a notice says so.
-- That a typed age or share changes no other cut, even if the rows shift before it's finished.
+- That a press after typing does what it would after Enter, for each kind of field and of press, and that a typed age or share changes no other cut. A finger here is Chromium's emulation of one.
+- That a press among overlapping knobs moves and focuses the nearest, and no other.
+- That no refused or unfinished entry outlasts its plan, however that's replaced.
 - Undo, saving, two open tabs, links, plans that were saved before there was an age, and the download, whose figures are rounded as the page's are.
 - That a suggestion clears the flags of ordinary stands. It's a simple search that ignores costs and prices, and it says so when it leaves a flag.
 
@@ -97,9 +113,9 @@ It's all in site/src. A file's tests and styles are beside it.
 | Part | Files |
 |-|-|
 | The rules, with no vars or views | plot, today, heights, schedule, growth, stand, flags, plan, dials, advice |
-| What's drawn, as plain values | axes, sawtooth, decades, aiming, grab, measures, ledger, sample, words |
+| What's drawn, as plain values | axes, sawtooth, labels, decades, aiming, grab, measures, ledger, sample, words |
 | Proofs alone, which nothing imports | past, present, totals |
-| The state | planner, viewing, links |
+| The state | planner, presses, viewing, links |
 | The views | app, and the rest |
 
-It uses Stet's look, data table, undo, tabs, dialog, toasts, tooltips, shortcuts and icons. Stet has no part for charts here, so those are drawn by hand. It leaves out extra/zoomable, since a drag on a chart has to move a knob and not the picture, and extra/panes, since the page scrolls as one sheet and stacks on a phone.
+It uses Stet's look, data table, undo, tabs, dialog, toasts, tooltips, shortcuts and icons. Stet has no part for charts here, so those are drawn by hand. It leaves out extra/zoomable, since a drag on a chart has to move a knob and not the picture, and extra/panes, since the page scrolls as one sheet and stacks on a phone. A tag that had no room isn't a tooltip, since it has to show at once, keep its warning colors and follow its knob through a drag.

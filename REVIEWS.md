@@ -1,5 +1,7 @@
 # Reviews
 
+The bugs in the two reviews of 2027-01-09 are fixed. The owner has settled their questions, and README.md gives the answers as limits.
+
 ## 2027-01-09, at a4ffdb2
 
 Two bugs, both seen in Chromium with a mouse. Each starts from the example (30% at 16, 22 and 48), and each needs an entry that's typed and then left by pressing on a chart or a slider, with no Enter or Tab first.
