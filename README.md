@@ -15,11 +15,11 @@ It's written in Stet, whose pages are experimental. This one has only been tried
 3. **Shape the height curve** by dragging its points, or start from poor, average or rich ground.
 4. **Drag the sawtooth** to keep it under the red line, where crowding starts killing trees. A knob goes sideways for the year, and down for a heavier cut. Click the path to add a thinning. The square knob is the final harvest.
 
-The arrow keys move a knob too, by five steps with Shift. Delete removes a thinning, Escape takes back a drag, and Ctrl+Z undoes. You can also type the cuts in the timber table, have a plan suggested, play through the years, download them as CSV, or copy a link for another member.
+The arrow keys move a knob too, by five steps with Shift. Delete removes a thinning, Escape takes back a drag, and Ctrl+Z undoes. In a drag, Ctrl+Z takes back only the drag. You can also type the cuts in the timber table, have a plan suggested, play through the years, download them as CSV, or copy a link for another member.
 
 ## Typing and pressing
 
-- **What you've typed is finished before a press acts,** with a mouse or a finger. It's taken or refused as on Enter, and is its own step to undo. The press then acts on the knob, point, slider or year that was under it, even if the entry has redrawn the chart. If the entry rules that out, the press does nothing.
+- **What you've typed is finished before a press acts,** with a mouse or a finger. It's taken or refused as on Enter, and is its own step to undo. The press then acts on the knob, point, slider or year that was under it, even if the entry has redrawn the chart. If the entry rules that out, the press does nothing. A finger that only scrolls, away from the charts and sliders, finishes no entry.
 - **Where knobs overlap, a press takes the one whose middle is nearest,** and the later on a tie.
 - **A refused entry goes with its plan.** After a link opens, "Start over", Undo, Redo or a change from another tab, the fields show the plan, and their complaints go. So does anything that was still being typed.
 
@@ -43,7 +43,7 @@ With no age, none of this applies.
 
 ## Limits
 
-- **Where there's no room, a knob's tag is left out** until that knob is pointed at or focused, and it may then cover others. The knob keeps its warnings, and the harvests list every cut. Earlier thinnings give way to later ones. "Today" always shows, but among many knobs it can be some way from its dot.
+- **Where there's no room, a knob's tag is left out** until that knob is pointed at or focused, and it may then cover others. The knob keeps its warnings, and the harvests list every cut. Earlier thinnings give way to later ones. "Today" always shows, but among many knobs it can be some way from its dot, and the knobs can cover the dot. Tags can lie over the path or its caption.
 - Only the later of two close thinnings is marked, so that moving a cut never changes earlier years. The check names both.
 - A plan holds one measurement, which moves with the age.
 - Lowering the age doesn't put back a harvest that it had moved.
