@@ -1,6 +1,6 @@
 import json
 import test_tabs { css, open_tab, wait }
-import ./helpers { downloaded_rows, enter, measured, number, open_plan }
+import ./helpers { cuts_shown, downloaded_rows, enter, figures, measured, number, open_plan }
 import ./plan { Plan }
 import ./plot { Survey }
 import ./schedule { Cut, Schedule }
@@ -72,4 +72,25 @@ test "the largest stand is drawn and advised on, with a measurement at either ex
   expect tab.count(css(".cut.done")) == age - 5 and tab.count(css(".cut.heavy:not(.done)")) == 0
   tab.click("Add a thinning")
   expect tab.count(css(".cut.too-soon:not(.done)")) == 0
+}
+
+test "the example in README.md runs as shown" {
+  set_time_limit(120s)
+  tab = open_tab("/")
+  for (field, text) in [
+    ("Stand (ha)", "2.5"), ("Trees", "90"), ("Plot (m²)", "300"), ("Age today", "25"),
+    ("Living trees", "42"), ("Thickness (cm)", "19.5"),
+  ] {
+    enter(tab, field, text)
+  }
+
+  expect tab.is_visible("7,500 trees planted") and tab.is_visible("3,500 trees living")
+  expect figures(tab) == ["1,680 m³", "30.4 cm", "392 trees", "10 years"]
+  expect tab.texts(css(".checks strong"))[..2]
+    == ["Too crowded at ages 34–48", "Slender at ages 41–48 and 59–60"]
+
+  tab.click("Suggest a plan")
+  expect cuts_shown(tab) == ["16 yr −30% done", "22 yr −30% done", "33 yr −25%", "44 yr −25%"]
+  expect figures(tab) == ["1,778 m³", "32.3 cm", "0 trees", "0 years"]
+  expect tab.texts(css(".compared span")) == ["1,509 m³", "28.3 cm", "780 trees", "20 years"]
 }

@@ -1,6 +1,7 @@
 import random
 import test_tabs { BoundingBox, BrowserTab, css, wait }
-import ./helpers { Pointer, example_with, place_of_year, point_to, saved_plan }
+import ./helpers { Pointer, example_with, figures, place_of_year, point_to, saved_plan }
+import ./plan { Plan }
 
 with test_tabs
 
@@ -107,4 +108,22 @@ test "a knob that was removed under the mouse isn't still grown when it comes ba
   tab.press("delete")
   tab.click("Undo")
   expect tab.count(css("#cut-0:not(.pointed)")) == 1
+}
+
+test "the final harvest and a height point can't be deleted, but a cut can by its tag" {
+  tab = Pointer.mouse.open(Plan.example())
+  Pointer.mouse.click(tab, "#final-harvest")
+  expect tab.is_focused(css("#final-harvest"))
+  tab.press("delete")
+  Pointer.mouse.click(tab, "#height-2")
+  expect tab.is_focused("Height at age 40, 19.5 m")
+  for key in ["delete", "left"] { tab.press(key) }
+
+  expect saved_plan(tab) == Plan.example() and tab.is_disabled("Undo")
+
+  // The tag is to the left of its knob, so this end is clear of it.
+  Pointer.mouse.click(tab, "#cut-1 .tag", place: (20.0, 50.0))
+  tab.press("backspace")
+  expect saved_plan(tab) == example_with([(16, 30), (48, 30)])
+  expect figures(tab) == ["706 m³", "27.9 cm", "626 trees", "30 years"]
 }

@@ -1,7 +1,7 @@
 import test_tabs { BrowserTab, css, open_tab }
 import ./helpers {
-  aged, copied_link, downloaded_rows, drawn, enter, example_with, figures, open_plan, own_plan,
-  point_to, take_hold,
+  aged, copied_link, downloaded_rows, drawn, enter, example_figures, example_with, figures,
+  open_plan, own_plan, point_to, take_hold,
 }
 import ./plan { Plan }
 import ./plot { Survey }
@@ -155,6 +155,18 @@ test "once there's an age, the figures are for what's to come, beside those of n
   expect not tab.screen().lower_ascii().contains("never thinned")
   expect tab.texts(css(".key-unthinned")) == ["No more thinning"]
   expect tab.texts(css(".logs figcaption")) == ["Your plan 21.7 cm", "No more thinning 21.7 cm"]
+}
+
+test "an age before every thinning changes the words, and none of the figures" {
+  tab = open_tab("/")
+  expect tab.texts(css(".decades .hint"))
+    == ["The dashed line is the same stand, never thinned. Click a chart to look at that year."]
+  enter(tab, "Age today", "5")
+  expect tab.texts(css(".decades .hint")) == [
+    "The dashed line is the same stand, with no more thinning. Click a chart to look at that year.",
+  ]
+  expect tab.texts(css(".figures dt"))[0] == "Timber to come" and figures(tab) == example_figures
+  expect tab.texts(css(".total"))[0] == "761.0 m³ to come, and 0.0 m³ already harvested"
 }
 
 test "today's own flags and thinning count as still to come, but its deaths don't" {

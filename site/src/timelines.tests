@@ -1,5 +1,8 @@
 import test_tabs { css, open_tab }
-import ./helpers { aged, drawn, number, open_plan, own_plan, point_to }
+import ./helpers {
+  Pointer, aged, drawn, enter, figures, number, open_plan, own_plan, point_to, saved_plan,
+}
+import ./plan { Plan }
 
 with test_tabs
 
@@ -75,4 +78,51 @@ test "each timeline marks today" {
     tick = tab.bounding_box(css("#timeline-{name} .x-tick", text: "20"))
     expect tab.bounding_box(css("#timeline-{name} .today")).x.is_near(tick.x, 1.0)
   }
+}
+
+test "a drag along a timeline is no change to the plan, so Escape and Undo leave its year" {
+  tab = open_tab("/")
+  tab.click("Rich")
+  Pointer.mouse.press(tab, "#timeline-timber", place: (100.0 * 20.0 / 60.0, 50.0))
+  tab.press("escape")
+  point_to(tab, "#timeline-timber", (100.0 * 40.0 / 60.0, 50.0))
+  tab.pointer_up()
+  expect tab.is_visible("The stand at age 40")
+  tab.click("Undo")
+  expect saved_plan(tab) == Plan.example() and tab.is_disabled("Undo")
+  expect tab.is_visible("The stand at age 40")
+}
+
+test "Ctrl+Z in a drag along a timeline undoes the last change, and the drag goes on" {
+  tab = open_tab("/")
+  tab.click("Rich")
+  Pointer.mouse.press(tab, "#timeline-timber", place: (10.0, 50.0))
+  tab.press("ctrl+z")
+  point_to(tab, "#timeline-timber", (50.0, 50.0))
+  expect saved_plan(tab) == Plan.example() and tab.is_visible("The stand at age 30")
+}
+
+test "a click on a timeline past the final harvest shows the eve of the harvest" {
+  tab = open_tab("/")
+  enter(tab, "Final harvest age", "55")
+  expect figures(tab) == ["700 m³", "29.3 cm", "218 trees", "7 years"]
+  expect tab.texts(css("#timeline-timber .x-tick")).last() == "60"
+  Pointer.mouse.click(tab, "#timeline-timber", place: (100.0 * 59.0 / 60.0, 50.0))
+  expect tab.is_visible("The stand at age 55") and tab.is_visible("Eve of the harvest")
+}
+
+test "one finger picks a year on a timeline while another drags a knob" {
+  tab = open_tab("/")
+
+  // Both charts are in view, so nothing scrolls under the first finger.
+  tab.resize(1280, 1600)
+  tab.finger_down(css("#cut-2"), 16.0, 16.0)
+  tab.finger_move(css("#cut-2"), -20.0, 40.0)
+  dragged = figures(tab)
+  width = tab.bounding_box(css("#timeline-crowding")).width
+  tab.finger_down(css("#timeline-crowding"), width / 2.0, 20.0, finger: 2)
+  tab.finger_up(finger: 2)
+  expect tab.is_visible("The stand at age 30") and tab.is_disabled("Undo")
+  tab.finger_up()
+  expect figures(tab) == dragged and tab.is_enabled("Undo")
 }

@@ -108,6 +108,27 @@ test "a typed count is refused before a drag, which is kept for the old count" {
   expect_kept(tab, dragged, ["763 m³", "30.8 cm", "104 trees", "0 years"])
 }
 
+test "a typed count is taken before a tap on a button, and each is a step to undo" {
+  tab = Pointer.finger.open(Plan.example())
+  tab.type("Trees", "40")
+  tab.tap("Suggest a plan")
+  expect saved_plan(tab) == with_trees(example_with([(13, 34), (18, 34), (26, 34), (39, 34)]), 40)
+  expect figures(tab) == ["817 m³", "33.0 cm", "0 trees", "0 years"]
+  tab.tap("Undo")
+  expect tab.value("Trees") == "40"
+  expect_kept(tab, with_trees(Plan.example(), 40), ["758 m³", "27.8 cm", "539 trees", "31 years"])
+}
+
+test "a finger that only scrolls, away from the charts and sliders, finishes no entry" {
+  tab = Pointer.finger.open(Plan.example())
+  tab.type("Trees", "40")
+  tab.finger_down(css(".setup > :first-child .hint"), 20.0, 8.0)
+  tab.finger_move(css(".setup > :first-child .hint"), 20.0, 108.0)
+  tab.finger_up()
+  expect tab.is_focused("Trees") and tab.value("Trees") == "40"
+  expect saved_plan(tab) == Plan.example()
+}
+
 type Pressed =
   | early_path
   | late_path
