@@ -1,7 +1,6 @@
 import browser
 import ./axes { Spot }
-import ./grab { knob_under, spot_under }
-import ./planner
+import ./pointing { knob_under }
 import ./presses
 
 // A press of an arrow key, in steps to the right and steps up.
@@ -38,17 +37,15 @@ pub view Handle(
 
   // The press may be for a knob that's under this one, which then hears the rest of the drag.
   fn take_hold(press: PointerEvent) {
-    aim = presses.aim else return
-    (knob, middle) = aim.knob else return
-    offset = Spot { x: middle.x - aim.spot.x, y: middle.y - aim.spot.y }
-    if not planner.hold(press, offset: offset) { return }
+    knob = presses.aim?.knob?.button else return
+    if not presses.start_drag(press) { return }
     knob.set_pointer_capture(press.id)
     knob.focus(prevent_scroll: true, focus_visible: false)
     @pointed = knob.id
   }
 
   fn move(event: PointerEvent) {
-    if planner.follow(event, spot_under(event, chart)) is some(to) {
+    if presses.follow(:draft, event, chart) is some(to) {
       @pointed = "{id}"
       on.move(to)
     } else {
@@ -57,7 +54,7 @@ pub view Handle(
   }
 
   fn point(event: PointerEvent) {
-    if not planner.is_dragging and document.get_element_by_id("{id}") is some(top) {
+    if not presses.is_dragging and document.get_element_by_id("{id}") is some(top) {
       @pointed = knob_under(top, event.client_x, event.client_y).button.id
     }
   }
@@ -77,9 +74,6 @@ pub view Handle(
     on.pointerleave={@pointed = ""}
     // A knob that was removed under the pointer never heard it leave.
     on.mount={if @pointed == "{id}" { @pointed = "" }}
-    on.pointerup={planner.release(event)}
-    on.pointercancel={planner.abandon(event)}
-    on.lostpointercapture={planner.abandon(event)}
     on.keydown={
       if event.key is "Delete" | "Backspace" and not event.repeat { on.remove() }
       on.nudge(nudge_for(event) else return)

@@ -1,16 +1,13 @@
 // The plan that's on the page, and what follows from it. While something is being dragged, the
-// page shows a draft, which either becomes the plan or is dropped.
+// page shows a draft, which either becomes the plan or is dropped. presses.stet follows the drag.
 import storage
 import extra/undo { History }
-import ./axes { Spot }
-import ./grab { Grab, can_start_drag }
 import ./plan { Plan }
 import ./schedule { Schedule }
 
 live saved = storage.slot("cedar-thinning-plan", Plan.example(), on.outside_change: start_afresh())
 var history = History<Plan>.new()
 var draft: Plan? = none
-var held: Grab? = none
 
 // Counts the plans that have come from a link or from "Start over".
 pub var plans_opened = 0
@@ -27,23 +24,19 @@ pub live has_age = @current.today is not none
 pub live unthinned_name: Text = if @has_age { "No more thinning" } else { "Never thinned" }
 pub live from_today: Text = if @has_age { " from today on" } else { "" }
 pub live is_unreadable = @saved.is_unreadable
-pub live is_dragging = @held is not none
+pub live has_draft = @draft is not none
 pub live can_undo = @history.can_undo()
 pub live can_redo = @history.can_redo()
 
-// Unless something is being held, the plan that's shown is the one that's saved.
-tested claim @is_dragging or @current == @settled
+pub fn start_draft() { @draft = @settled }
 
-// Does nothing if the drag has been taken back.
+// Does nothing if the draft has been dropped.
 pub fn preview(changed: Plan) {
-  if @is_dragging { @draft = changed }
+  if @has_draft { @draft = changed }
 }
 
-// This also ends any drag, since what was held may no longer be there.
-pub fn drop_draft() {
-  @draft = none
-  @held = none
-}
+// This also ends the drag, since what was held may no longer be there.
+pub fn drop_draft() { @draft = none }
 
 // Saves a plan, as one step that can be undone.
 pub fn settle(take changed: Plan) {
@@ -62,7 +55,7 @@ pub fn open(take other: Plan) {
 // In the middle of a drag, this takes back only the drag.
 pub fn undo() {
   var restored = copy @settled
-  if not @is_dragging and @history.undo(edit restored) { restore(restored) }
+  if not @has_draft and @history.undo(edit restored) { restore(restored) }
   drop_draft()
 }
 
@@ -87,25 +80,3 @@ fn start_afresh() {
 pub fn preview_schedule(schedule: Schedule) { preview(@current.with_schedule(schedule)) }
 
 pub fn reschedule(schedule: Schedule) { settle(@current.with_schedule(schedule)) }
-
-// Begins a drag. Returns false if it's not the main button, or if another pointer is dragging.
-pub fn hold(press: PointerEvent, offset: Spot = Spot { x: 0.0, y: 0.0 }) -> ignorable Bool {
-  if not can_start_drag(press) or @is_dragging { return false }
-  @held = Grab { press, offset }
-  true
-}
-
-pub fn follow(event: PointerEvent, pointer: Spot) -> Spot? {
-  if edit @held is some(grip) { grip.follow(event, pointer) } else { none }
-}
-
-// Keeps what a drag has done. Returns false if this pointer wasn't dragging.
-pub fn release(event: PointerEvent) -> ignorable Bool {
-  if @held?.is_by(event) != true { return false }
-  settle(@current)
-  true
-}
-
-pub fn abandon(event: PointerEvent) {
-  if @held?.is_by(event) == true { drop_draft() }
-}

@@ -5,9 +5,9 @@ import ./axes { Spot, points }
 import ./chart { Beside, Chart, Pin }
 import ./cut_handles { CutHandles }
 import ./decades { decades }
-import ./grab { is_repeat, spot_under }
 import ./labels { Extent, place_labels }
 import ./planner
+import ./pointing { spot_under }
 import ./presses
 import ./sawtooth { Sawtooth, frame_for }
 import ./viewing
@@ -102,28 +102,27 @@ view PathGrip() {
   var last_release: PointerEvent? = none
 
   fn add(press: PointerEvent) {
-    if @last_release is some(last) and is_repeat(press, last) { return }
+    if @last_release is some(last) and presses.is_repeat(press, last) { return }
     aim = presses.aim else return
     age = free_age_near(Sawtooth.of(aim.plan.forecast()), aim.plan.schedule, aim.spot) else return
 
     // What was being typed may have taken that year, or brought the harvest before it.
-    if not planner.current.schedule.is_free(age) or not planner.hold(press) { return }
+    if not planner.current.schedule.is_free(age) or not presses.start_drag(press) { return }
     @offered_age = none
     @added = planner.current.schedule.cuts.count(cut => cut.age < age)
     planner.preview(planner.current.with_usual_cut(age))
   }
 
   fn move(event: PointerEvent) {
-    pointer = spot_under(event, "sawtooth")
-    if planner.follow(event, pointer) is some(spot) {
+    if presses.follow(:draft, event, "sawtooth") is some(spot) {
       planner.preview_schedule(drag_cut(@saw, planner.current, @added, spot))
-    } else if not planner.is_dragging {
-      @offered_age = free_age_near(@saw, planner.current.schedule, pointer)
+    } else if not presses.is_dragging {
+      @offered_age = free_age_near(@saw, planner.current.schedule, spot_under(event, "sawtooth"))
     }
   }
 
   fn finish(release: PointerEvent) {
-    if not planner.release(release) { return }
+    if not presses.is_held_by(:draft, release.id) { return }
     @last_release = release
     Window.focus("cut-{@added}")
   }
@@ -134,8 +133,6 @@ view PathGrip() {
     on.pointerdown={add(event)}
     on.pointermove={move(event)}
     on.pointerup={finish(event)}
-    on.pointercancel={planner.abandon(event)}
-    on.lostpointercapture={planner.abandon(event)}
     on.pointerleave={@offered_age = none}
   />
 }

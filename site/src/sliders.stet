@@ -1,8 +1,8 @@
 import ./dials { Dial, hint }
-import ./grab { can_start_drag }
 import ./growth { Assumptions }
 import ./plan { Plan }
 import ./planner
+import ./presses
 
 pub view LimitSliders() {
   <Slider dial={:share}/>
@@ -26,12 +26,10 @@ view Slider(dial: Dial) {
   live setting = dial.read(planner.current)
   live reading = "{@setting.with_commas()}{dial.unit}"
 
-  // The browser goes on sliding after a drag has been taken back, so a press can outlast its drag.
-  var is_pressed = false
-
+  // The browser goes on sliding after a drag has been taken back, and that mustn't be saved.
   fn turn(to: Int) {
     turned = dial.turned(planner.current, to)
-    if @is_pressed { planner.preview(turned) } else { planner.settle(turned) }
+    if presses.is_held(:slider(dial)) { planner.preview(turned) } else { planner.settle(turned) }
   }
 
   <div class="slider">
@@ -48,17 +46,11 @@ view Slider(dial: Dial) {
       value={@setting}
       on.input={turn(value)}
       on.pointerdown={
-        @is_pressed = can_start_drag(event)
-        planner.hold(event)
+        presses.hold(:slider(dial), event)
+        presses.start_drag(event)
       }
-      on.pointerup={
-        @is_pressed = false
-        planner.release(event)
-      }
-      on.pointercancel={planner.abandon(event)}
-      on.lostpointercapture={planner.abandon(event)}
       // A canceled touch is never released, but it does leave.
-      on.pointerleave={@is_pressed = false}
+      on.pointerleave={presses.let_go(:slider(dial))}
     />
     <small id="hint-{dial.name}">{hint(dial)}</small>
   </div>

@@ -2,11 +2,10 @@
 import ./axes { Axis, Frame, Spot, points }
 import ./chart { Chart, Pin }
 import ./flags { Period }
-import ./grab { Grab, can_start_drag, spot_under }
 import ./measures { Measure, Reading }
 import ./planner
 import ./plan { Plan }
-import ./presses
+import ./presses { Hold }
 import ./viewing
 
 pub view Timelines() {
@@ -46,25 +45,23 @@ view Timeline(measure: Measure) {
   live frame = frame_for(measure, @planned + @unthinned)
   live site = planner.forecast.site
   live now = measure.of(@site, viewing.year.standing, viewing.year.height)
-
-  // The pointer that's down, and the year that it pressed.
-  var held: (Grab, Int)? = none
+  live scrubber = Hold.timeline(measure)
 
   fn take_hold(press: PointerEvent) {
-    @held = none
     aim = presses.aim else return
-    age = age_at(aim.plan, aim.spot)
+    presses.hold(@scrubber, press)
 
-    // What was being typed may have brought the harvest before that year.
-    if can_start_drag(press) and age <= planner.current.schedule.harvest_age {
-      @held = (Grab { press, offset: Spot { x: 0.0, y: 0.0 } }, age)
+    // What was being typed may have brought the harvest before the year that was pressed.
+    if age_at(aim.plan, aim.spot) > planner.current.schedule.harvest_age {
+      presses.let_go(@scrubber)
     }
   }
 
   fn show_year_under(event: PointerEvent) {
-    if edit @held is some((grip, pressed)) and grip.is_by(event) {
-      moved = grip.follow(event, spot_under(event, "timeline-{measure.name}"))
-      viewing.show(moved.map(spot => age_at(planner.current, spot)) else pressed)
+    if presses.follow(@scrubber, event, "timeline-{measure.name}") is some(spot) {
+      viewing.show(age_at(planner.current, spot))
+    } else if presses.is_held_by(@scrubber, event.id) and presses.aim_at(@scrubber) is some(aim) {
+      viewing.show(age_at(aim.plan, aim.spot))
     }
   }
 
@@ -82,10 +79,10 @@ view Timeline(measure: Measure) {
       on.pointermove={show_year_under(event)}
       on.pointerup={
         show_year_under(event)
-        @held = none
+
+        // If two fingers are down, lifting either one stops both.
+        presses.let_go(@scrubber)
       }
-      on.pointercancel={@held = none}
-      on.lostpointercapture={@held = none}
     >
       view lines() {
         if limit_of(measure) is some((limit, periods)) {
