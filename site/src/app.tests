@@ -1,6 +1,7 @@
-import json
 import test_tabs { css, open_tab, wait }
-import ./helpers { cuts_shown, downloaded_rows, enter, figures, measured, number, open_plan }
+import ./helpers {
+  cuts_shown, downloaded_rows, enter, figures, measured, number, open_plan, store_plan,
+}
 import ./plan { Plan }
 import ./plot { Survey }
 import ./schedule { Cut, Schedule }
@@ -42,7 +43,7 @@ test "the smallest and the largest stands are drawn, with the heaviest cut in ev
   for age in 0..100 { schedule = schedule.with_cut(Cut { age, percent: 80 }) }
 
   tab = open_tab("/")
-  tab.store(:local, "cedar-thinning-plan", json.encode(Plan { ..Plan.example(), schedule }))
+  store_plan(tab, Plan { ..Plan.example(), schedule })
   enter(tab, "Trees", count)
   enter(tab, "Stand (ha)", hectares)
   counts = tab.texts(css(".tally b"))

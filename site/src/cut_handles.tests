@@ -1,7 +1,6 @@
 import test_tabs { css, open_tab, wait }
 import ./helpers {
-  aged, cuts_shown, drawn, example_cuts, example_with, on_sawtooth, open_plan, point_to, take_hold,
-  tap_at,
+  aged, cuts_shown, drawn, example_cuts, example_with, finger, mouse, on_sawtooth, open_plan,
 }
 import ./plan { Plan }
 
@@ -12,13 +11,13 @@ const third_cut = "Thinning at age 48, 30%"
 test "a dragged cut lands under the pointer, and the path before it doesn't move" {
   tab = open_tab("/")
   before = drawn(tab, "#sawtooth .plan-line")
-  take_hold(tab, third_cut)
+  mouse.press(tab, "#cut-2")
 
   // Felling 30% of the 1,470 trees at age 30 leaves 1,029, of 22.9 cm.
-  point_to(tab, "#sawtooth", on_sawtooth(22.92, 1029.0))
+  mouse.move(tab, "#sawtooth", on_sawtooth(22.92, 1029.0))
   expect cuts_shown(tab) == ["16 yr −30%", "22 yr −30%", "30 yr −30%"]
-  tab.pointer_up()
-  point_to(tab, "#sawtooth", (80.0, 80.0))
+  mouse.lift(tab)
+  mouse.move(tab, "#sawtooth", (80.0, 80.0))
   expect cuts_shown(tab)[2] == "30 yr −30%"
   after = drawn(tab, "#sawtooth .plan-line")
   expect after[..33] == before[..33] and after[33] != before[33]
@@ -26,19 +25,17 @@ test "a dragged cut lands under the pointer, and the path before it doesn't move
 
 test "a dragged cut still lands under the pointer after the page has scrolled" {
   tab = open_tab("/")
-  take_hold(tab, third_cut)
-  point_to(tab, "#sawtooth", on_sawtooth(25.0, 900.0))
+  mouse.press(tab, "#cut-2")
+  mouse.move(tab, "#sawtooth", on_sawtooth(25.0, 900.0))
   tab.scroll_by(css("#cut-2"), 0.0, 100.0)
-  point_to(tab, "#sawtooth", on_sawtooth(22.92, 1029.0))
-  tab.pointer_up()
+  mouse.move(tab, "#sawtooth", on_sawtooth(22.92, 1029.0))
+  mouse.lift(tab)
   expect cuts_shown(tab) == ["16 yr −30%", "22 yr −30%", "30 yr −30%"]
 }
 
 test "a cut that's dragged off the chart stops at its neighbor, and at the heaviest share" {
   tab = open_tab("/")
-  take_hold(tab, third_cut)
-  point_to(tab, "#sawtooth", (-3.0, 118.0))
-  tab.pointer_up()
+  mouse.drag(tab, "#cut-2", "#sawtooth", (-3.0, 118.0))
   expect cuts_shown(tab) == ["16 yr −30%", "22 yr −30%", "23 yr −80%"]
   expect tab.texts(css(".heavy .tag")) == ["23 yr −80%"] and tab.count(css(".heavy-line")) == 1
 }
@@ -47,21 +44,21 @@ test "a click on a knob moves nothing, and Escape takes back a drag" {
   tab = open_tab("/")
   tab.click(third_cut)
   expect cuts_shown(tab) == example_cuts
-  take_hold(tab, third_cut)
-  point_to(tab, "#sawtooth", (50.0, 60.0))
+  mouse.press(tab, "#cut-2")
+  mouse.move(tab, "#sawtooth", (50.0, 60.0))
   expect cuts_shown(tab) != example_cuts
   tab.press("escape")
-  point_to(tab, "#sawtooth", (52.0, 62.0))
-  tab.pointer_up()
+  mouse.move(tab, "#sawtooth", (52.0, 62.0))
+  mouse.lift(tab)
   expect cuts_shown(tab) == example_cuts
 }
 
 test "deleting a cut in the middle of its drag doesn't drag the next one" {
   tab = open_tab("/")
-  take_hold(tab, "Thinning at age 22, 30%")
+  mouse.press(tab, "#cut-1")
   tab.press("delete")
-  point_to(tab, "#sawtooth", (50.0, 60.0))
-  tab.pointer_up()
+  mouse.move(tab, "#sawtooth", (50.0, 60.0))
+  mouse.lift(tab)
   expect cuts_shown(tab) == ["16 yr −30%", "48 yr −30%"]
 }
 
@@ -88,26 +85,26 @@ test "a second finger is ignored, and a touch that's canceled changes nothing" {
 
 test "a press on the path adds the cut that was offered, and can go on to drag it" {
   tab = open_tab("/")
-  point_to(tab, "#sawtooth", on_sawtooth(21.74, 1470.0))
+  mouse.move(tab, "#sawtooth", on_sawtooth(21.74, 1470.0))
   expect tab.is_visible("Thin at 30")
   tab.pointer_down()
   expect cuts_shown(tab)[2] == "30 yr −25%"
-  point_to(tab, "#sawtooth", on_sawtooth(22.92, 1029.0))
-  tab.pointer_up()
+  mouse.move(tab, "#sawtooth", on_sawtooth(22.92, 1029.0))
+  mouse.lift(tab)
   expect cuts_shown(tab) == ["16 yr −30%", "22 yr −30%", "30 yr −30%", "48 yr −30%"]
   expect tab.is_focused("Thinning at age 30, 30%")
 }
 
 test "a double click on the path adds one thinning" {
   tab = open_tab("/")
-  point_to(tab, "#sawtooth", on_sawtooth(21.74, 1470.0))
+  mouse.move(tab, "#sawtooth", on_sawtooth(21.74, 1470.0))
   tab.double_click(css("#sawtooth"))
   expect cuts_shown(tab) == ["16 yr −30%", "22 yr −30%", "30 yr −25%", "48 yr −30%"]
 }
 
 test "two presses on the path add two cuts, unless they're together in both time and place" {
   set_time_limit(120s)
-  is_finger = each(false, true)
+  pointer = each(mouse, finger)
   tab = open_tab("/")
   first = on_sawtooth(12.5, 3000.0)
   for (pause, second, added) in [
@@ -117,14 +114,7 @@ test "two presses on the path add two cuts, unless they're together in both time
     (1s, first, 2),
   ] {
     for place in [first, second] {
-      if is_finger {
-        tap_at(tab, "#sawtooth", place)
-      } else {
-        point_to(tab, "#sawtooth", place)
-        tab.pointer_down()
-        tab.pointer_up()
-      }
-
+      pointer.click(tab, "#sawtooth", place: place)
       wait(pause)
     }
 
@@ -136,11 +126,11 @@ test "two presses on the path add two cuts, unless they're together in both time
 
 test "the final harvest is dragged along the path, but not past the last cut" {
   tab = open_tab("/")
-  take_hold(tab, "Final harvest at age 60")
-  point_to(tab, "#sawtooth", (10.0, 95.0))
+  mouse.press(tab, "#final-harvest")
+  mouse.move(tab, "#sawtooth", (10.0, 95.0))
   expect tab.is_visible("Final harvest at age 49")
-  point_to(tab, "#sawtooth", on_sawtooth(28.08, 500.0))
-  tab.pointer_up()
+  mouse.move(tab, "#sawtooth", on_sawtooth(28.08, 500.0))
+  mouse.lift(tab)
   expect tab.is_visible("Final harvest at age 50")
 }
 
@@ -157,9 +147,9 @@ test "the arrow keys move a cut and the final harvest" {
 test "a press with Control, which opens a menu on a Mac, starts no drag" {
   tab = open_tab("/")
   tab.key_down("ctrl")
-  take_hold(tab, third_cut)
+  mouse.press(tab, "#cut-2")
   tab.key_up("ctrl")
-  point_to(tab, "#sawtooth", (50.0, 60.0))
+  mouse.move(tab, "#sawtooth", (50.0, 60.0))
   expect cuts_shown(tab) == example_cuts
 }
 
@@ -169,16 +159,16 @@ test "a finger drags a knob, and a tap on the path adds a cut" {
   tab.finger_move(css("#cut-2"), 16.0, 46.0)
   tab.finger_up()
   expect cuts_shown(tab)[2] != example_cuts[2]
-  tap_at(tab, "#sawtooth", on_sawtooth(10.34, 3000.0))
+  finger.click(tab, "#sawtooth", place: on_sawtooth(10.34, 3000.0))
   expect cuts_shown(tab)[0] == "10 yr −25%"
 }
 
 test "the axes hold still during a drag, and make room once it's over" {
   tab = open_tab("/")
-  take_hold(tab, third_cut)
-  point_to(tab, "#sawtooth", on_sawtooth(29.5, 330.0))
+  mouse.press(tab, "#cut-2")
+  mouse.move(tab, "#sawtooth", on_sawtooth(29.5, 330.0))
   expect tab.texts(css("#sawtooth .y-tick"))[0] == "400"
-  tab.pointer_up()
+  mouse.lift(tab)
   expect tab.texts(css("#sawtooth .y-tick"))[0] == "200"
 }
 
@@ -199,18 +189,15 @@ test "a drag stops a cut at today, from either side" {
   (knob, x, field, age) =
     each(("#cut-1", 95.0, "Thinning 2 age", "29"), ("#cut-2", 5.0, "Thinning 3 age", "30"))
   tab = open_plan(aged(Plan.example(), 30))
-  take_hold(tab, css(knob))
-  point_to(tab, "#sawtooth", (x, 60.0))
-  tab.pointer_up()
+  mouse.drag(tab, knob, "#sawtooth", (x, 60.0))
   expect tab.value(field) == age
 }
 
 test "a press on the path before today adds a done cut, which that drag can't take past today" {
   tab = open_plan(aged(Plan.example(), 14))
-  point_to(tab, "#sawtooth", on_sawtooth(10.34, 3000.0))
-  tab.pointer_down()
+  mouse.press(tab, "#sawtooth", place: on_sawtooth(10.34, 3000.0))
   expect tab.value("Thinning 1 age") == "10"
-  point_to(tab, "#sawtooth", (90.0, 20.0))
-  tab.pointer_up()
+  mouse.move(tab, "#sawtooth", (90.0, 20.0))
+  mouse.lift(tab)
   expect tab.value("Thinning 1 age") == "13"
 }

@@ -1,18 +1,18 @@
 import random
 import test_tabs { BoundingBox, BrowserTab, css, wait }
-import ./helpers { Pointer, example_with, figures, place_of_year, point_to, saved_plan }
+import ./helpers { example_with, figures, finger, mouse, open_plan, place_of_year, saved_plan }
 import ./plan { Plan }
 
 with test_tabs
 
 test "a finger on the middle of a knob drags that one, and not the next that overlaps it" {
   plan = example_with([(16, 30), (22, 30), (48, 30), (51, 5)])
-  tab = Pointer.finger.open(plan)
+  tab = open_plan(plan, pointer: finger)
   (x, y) = place_of_year(plan, 48)
   forty_pixels = 4000.0 / tab.bounding_box(css("#sawtooth")).width
-  Pointer.finger.press(tab, "#sawtooth", place: (x, y))
-  Pointer.finger.move(tab, "#sawtooth", (x - forty_pixels, y))
-  tab.finger_up()
+  finger.press(tab, "#sawtooth", place: (x, y))
+  finger.move(tab, "#sawtooth", (x - forty_pixels, y))
+  finger.lift(tab)
   tab.reload()
   cuts = (saved_plan(tab) else panic("a plan was stored")).schedule.cuts
   expect cuts[2].age < 48 and cuts[3] == plan.schedule.cuts[3]
@@ -22,17 +22,17 @@ test "Delete removes the knob whose middle was clicked, wherever the mouse and t
   set_time_limit(120s)
   plan = example_with([(16, 1), (18, 1)])
   (first, second) = (place_of_year(plan, 16), place_of_year(plan, 18))
-  tab = Pointer.mouse.open(plan)
+  tab = open_plan(plan, pointer: mouse)
   tab.resize(1400, 900)
   for (from, is_clicked) in [((first.0 - 1.0, first.1), false), (second, false), (second, true)] {
-    point_to(tab, "#sawtooth", from)
+    mouse.move(tab, "#sawtooth", from)
     if is_clicked {
       tab.pointer_down()
       tab.pointer_up()
       wait(1s)
     }
 
-    point_to(tab, "#sawtooth", first)
+    mouse.move(tab, "#sawtooth", first)
     tab.pointer_down()
     tab.pointer_up()
     tab.press("delete")
@@ -48,9 +48,9 @@ fn names(tab: BrowserTab, knobs: [Text]) -> List<Text> { knobs.map(knob => tab.n
 
 test "a press anywhere among knobs that overlap moves and focuses the nearest, and no other" {
   set_time_limit(120s)
-  pointer = each(Pointer.mouse, Pointer.finger)
+  pointer = each(mouse, finger)
   plan = example_with([(16, 2), (18, 1), (20, 3), (22, 4), (30, 80), (59, 35)])
-  tab = pointer.open(plan)
+  tab = open_plan(plan, pointer: pointer)
   var dice = random.new(23)
   crowds: List<(Text, List<Int>)> = [
     ("#sawtooth", [1, 2, 3, 4]),
@@ -82,7 +82,7 @@ test "a press anywhere among knobs that overlap moves and focuses the nearest, a
 }
 
 test "a press that's just as near to two knobs takes the later, though the earlier is on top" {
-  tab = Pointer.mouse.open(example_with([(16, 1), (18, 1)]))
+  tab = open_plan(example_with([(16, 1), (18, 1)]), pointer: mouse)
   tab.focus(css("#cut-0"))
   area = tab.bounding_box(css("#sawtooth"))
   (a, b) = (middle(tab.bounding_box(css("#cut-0"))), middle(tab.bounding_box(css("#cut-1"))))
@@ -94,8 +94,8 @@ test "a press that's just as near to two knobs takes the later, though the earli
 
 test "the nearest knob grows under a resting mouse, though another was on top" {
   plan = example_with([(16, 1), (18, 1)])
-  tab = Pointer.mouse.open(plan)
-  point_to(tab, "#sawtooth", place_of_year(plan, 16))
+  tab = open_plan(plan, pointer: mouse)
+  mouse.move(tab, "#sawtooth", place_of_year(plan, 16))
   wait(1s)
   expect tab.name_of(css(".pointed")) == "Thinning at age 16, 1%"
   tab.hover(css("h1"))
@@ -103,7 +103,7 @@ test "the nearest knob grows under a resting mouse, though another was on top" {
 }
 
 test "a knob that was removed under the mouse isn't still grown when it comes back" {
-  tab = Pointer.mouse.open(example_with([(16, 30)]))
+  tab = open_plan(example_with([(16, 30)]), pointer: mouse)
   tab.click(css("#cut-0"))
   tab.press("delete")
   tab.click("Undo")
@@ -111,18 +111,18 @@ test "a knob that was removed under the mouse isn't still grown when it comes ba
 }
 
 test "the final harvest and a height point can't be deleted, but a cut can by its tag" {
-  tab = Pointer.mouse.open(Plan.example())
-  Pointer.mouse.click(tab, "#final-harvest")
+  tab = open_plan(Plan.example(), pointer: mouse)
+  mouse.click(tab, "#final-harvest")
   expect tab.is_focused(css("#final-harvest"))
   tab.press("delete")
-  Pointer.mouse.click(tab, "#height-2")
+  mouse.click(tab, "#height-2")
   expect tab.is_focused("Height at age 40, 19.5 m")
   for key in ["delete", "left"] { tab.press(key) }
 
   expect saved_plan(tab) == Plan.example() and tab.is_disabled("Undo")
 
   // The tag is to the left of its knob, so this end is clear of it.
-  Pointer.mouse.click(tab, "#cut-1 .tag", place: (20.0, 50.0))
+  mouse.click(tab, "#cut-1 .tag", place: (20.0, 50.0))
   tab.press("backspace")
   expect saved_plan(tab) == example_with([(16, 30), (48, 30)])
   expect figures(tab) == ["706 m³", "27.9 cm", "626 trees", "30 years"]

@@ -1,5 +1,5 @@
 import test_tabs { css, open_tab }
-import ./helpers { drawn, example_figures, figures, is_at, point_to, take_hold }
+import ./helpers { drawn, example_figures, figures, is_at, mouse }
 
 with test_tabs
 
@@ -14,11 +14,11 @@ test "richer ground regrows the stand taller" {
 
 test "a dragged point pushes its neighbors, which spring back if it returns" {
   tab = open_tab("/")
-  take_hold(tab, "Height at age 40, 19.5 m")
-  point_to(tab, "#heights", (40.0, -20.0))
+  mouse.press(tab, "#height-2")
+  mouse.move(tab, "#heights", (40.0, -20.0))
   expect tab.texts(css(".meters")) == ["5.5", "11.5", "50.0", "50.0", "50.0", "50.0"]
-  point_to(tab, "#heights", (40.0, 56.0))
-  tab.pointer_up()
+  mouse.move(tab, "#heights", (40.0, 56.0))
+  mouse.lift(tab)
   expect tab.texts(css(".meters")) == ["5.5", "11.5", "22.0", "24.5", "27.8", "30.0"]
   expect tab.count(css(".grounds [aria-pressed=true]")) == 0
   expect figures(tab) != example_figures

@@ -49,14 +49,6 @@ pub fn Entries.plan(self) -> Plan {
   }.with_today(today)
 }
 
-// Opens the page with this plan saved in the browser.
-pub fn open_plan(plan: Plan) -> BrowserTab {
-  tab = open_blank_tab()
-  tab.store(:local, "cedar-thinning-plan", json.encode(plan))
-  tab.visit("/")
-  tab
-}
-
 // The example, with other thinnings. Each is an age and a percentage.
 pub fn example_with(cuts: [(Int, Percent)]) -> Plan {
   var schedule = Schedule(60)
@@ -94,8 +86,29 @@ pub fn own_plan() -> Plan {
   }
 }
 
+// This is written out apart from planner.stet, so that a change there can't lose saved plans
+// unseen.
+pub const storage_key = "cedar-thinning-plan"
+
+// An open page hears this as another tab's change.
+pub fn store_plan(tab: BrowserTab, plan: Plan) { tab.store(:local, storage_key, json.encode(plan)) }
+
 pub fn saved_plan(tab: BrowserTab) -> Plan? {
-  json.try_decode<Plan>(try tab.stored(:local, "cedar-thinning-plan"))
+  json.try_decode<Plan>(try tab.stored(:local, storage_key))
+}
+
+// Opens the page with this plan saved in the browser. With a pointer, it's on that one's device.
+pub fn open_plan(plan: Plan, pointer: Pointer? = none, browser: Str = "tab") -> BrowserTab {
+  tab = open_blank_tab(browser: browser)
+  if pointer == mouse { tab.resize(1366, 768) }
+  if pointer == finger {
+    tab.add_touch_screen()
+    tab.resize(390, 900)
+  }
+
+  store_plan(tab, plan)
+  tab.visit("/")
+  tab
 }
 
 // Reads the points of a line that's drawn, as percentages across and down.
@@ -120,15 +133,6 @@ pub fn is_at(point: (F64, F64)?, expected: (F64, F64)) -> Bool {
   x.is_near(expected.0, 0.05) and y.is_near(expected.1, 0.05)
 }
 
-// Moves the pointer to a place on a chart, which is given in percentages.
-pub fn point_to(tab: BrowserTab, chart: Str, place: (F64, F64)) {
-  Pointer.mouse.move(tab, chart, place)
-}
-
-pub fn tap_at(tab: BrowserTab, chart: Str, place: (F64, F64)) {
-  Pointer.finger.click(tab, chart, place: place)
-}
-
 // Where a plan's sawtooth has a year, after any cut. With `aim`, it's that plan's year instead.
 pub fn place_of_year(plan: Plan, age: Int, aim: Plan? = none) -> (F64, F64) {
   spot = Sawtooth.of(plan.forecast()).spot((aim else plan).forecast().years[age].standing)
@@ -138,21 +142,11 @@ pub fn place_of_year(plan: Plan, age: Int, aim: Plan? = none) -> (F64, F64) {
 // A mouse is used on a laptop, and a finger on a phone.
 pub type Pointer = mouse | finger
 
-pub fn Pointer.open(self, plan: Plan, browser: Str = "tab") -> BrowserTab {
-  tab = open_blank_tab(browser: browser)
-  if self is :finger {
-    tab.add_touch_screen()
-    tab.resize(390, 900)
-  } else {
-    tab.resize(1366, 768)
-  }
+pub const mouse = Pointer.mouse
+pub const finger = Pointer.finger
 
-  tab.store(:local, "cedar-thinning-plan", json.encode(plan))
-  tab.visit("/")
-  tab
-}
-
-// The place is given in percentages of the element.
+// A place is given in percentages of the element. This moves the pointer away first, so a test of
+// what's under a resting one, of two fingers or of exact pixels uses the tab's own steps.
 pub fn Pointer.press(self, tab: BrowserTab, selector: Str, place: (F64, F64) = (50.0, 50.0)) {
   // A drag can't leave the screen, so this first scrolls the element clear of its edges.
   tab.hover(css("h1"))
@@ -190,9 +184,24 @@ fn in_pixels(tab: BrowserTab, selector: Str, place: (F64, F64)) -> (F64, F64) {
   (box.width * place.0 / 100.0, box.height * place.1 / 100.0)
 }
 
-pub fn take_hold(tab: BrowserTab, knob: Str) {
-  tab.hover(knob)
-  tab.pointer_down()
+// Everything whose drag changes the plan, with its chart and a place that it can go there.
+pub table Draggable | selector: Str      | chart: Str         | x: F64 | y: F64 {
+  cut               | "#cut-2"           | "#sawtooth"        | 55.0   | 70.0
+  harvest           | "#final-harvest"   | "#sawtooth"        | 88.0   | 95.0
+  path              | ".grip"            | "#sawtooth"        | 50.0   | 60.0
+  height            | "#height-2"        | "#heights"         | 40.0   | 56.0
+  slider            | "#dial-thickening" | "#dial-thickening" | 85.0   | 50.0
+}
+
+// The path is pressed where the example has age 30.
+pub fn Draggable.start_drag(self, tab: BrowserTab, pointer: Pointer) {
+  if self is :path {
+    pointer.press(tab, @chart, place: on_sawtooth(21.74, 1470.0))
+  } else {
+    pointer.press(tab, @selector)
+  }
+
+  pointer.move(tab, @chart, (@x, @y))
 }
 
 pub fn cuts_shown(tab: BrowserTab) -> List<Text> { tab.texts(css(".cut .tag")) }

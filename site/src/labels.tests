@@ -1,9 +1,8 @@
-import json
 import random { Rng }
 import test_tabs { BoundingBox, BrowserTab, css }
 import ./helpers {
-  Age, Entries, Pointer, aged, cuts_shown, enter, example_cuts, example_with, measured,
-  place_of_year, point_to, saved_plan,
+  Age, Entries, aged, cuts_shown, enter, example_cuts, example_with, finger, measured, mouse,
+  open_plan, place_of_year, saved_plan, store_plan,
 }
 import ./plan { Plan }
 import ./sawtooth { Sawtooth }
@@ -47,7 +46,7 @@ fn expect_readable(tab: BrowserTab) {
 
 test "on a phone, the last thinning's tag and the final harvest's can both be read" {
   cuts = example_with([(16, 30), (18, 40), (20, 30), (30, 30), (48, 30), (49, 30)])
-  tab = Pointer.finger.open(cuts)
+  tab = open_plan(cuts, pointer: finger)
   expect cuts_shown(tab).has("49 yr −30%")
   expect tab.texts(css(".harvest .tag")) == ["Final harvest 60 yr"]
   expect_readable(tab)
@@ -55,19 +54,19 @@ test "on a phone, the last thinning's tag and the final harvest's can both be re
 
 test "no knob covers \"Today\", and no tag covers its dot" {
   cuts = example_with([(16, 30), (17, 30), (29, 20), (30, 45), (45, 25)])
-  tab = Pointer.mouse.open(measured(cuts, 30, 11, 22.0))
+  tab = open_plan(measured(cuts, 30, 11, 22.0), pointer: mouse)
   expect tab.texts(css("#sawtooth .today")) == ["Today"]
   expect_readable(tab)
 }
 
 test "the final harvest's tag stays in the panel when its knob is at the left edge" {
-  tab = Pointer.mouse.open(measured(Plan.example(), 60, 7, 1.0))
+  tab = open_plan(measured(Plan.example(), 60, 7, 1.0), pointer: mouse)
   expect tab.texts(css(".harvest .tag")) == ["Final harvest 60 yr"]
   expect_readable(tab)
 }
 
 test "the example shows all four tags, on a laptop and on a phone" {
-  tab = each(Pointer.mouse, Pointer.finger).open(Plan.example())
+  tab = open_plan(Plan.example(), pointer: each(mouse, finger))
   expect tab.texts(css(".tag")) == example_cuts + ["Final harvest 60 yr"]
   expect_readable(tab)
 }
@@ -94,13 +93,13 @@ fn crowded_plan(edit dice: Rng) -> Plan {
 test "in any plan, every label can be read, and a tag that had no room shows with the focus" {
   set_time_limit(120s)
   (width, height) = each((320, 640), (390, 900), (930, 700), (1366, 768), (1920, 1200))
-  tab = Pointer.mouse.open(Plan.example())
+  tab = open_plan(Plan.example(), pointer: mouse)
   tab.resize(width, height)
   var dice = random.new(width)
   for _ in 0..20 {
     plan = crowded_plan(edit dice)
     tab.focus("Copy link")
-    tab.store(:local, "cedar-thinning-plan", json.encode(plan))
+    store_plan(tab, plan)
     expect_readable(tab)
     expect tab.is_visible(css("#sawtooth .today span")) == (plan.today is not none)
 
@@ -118,12 +117,12 @@ test "in any plan, every label can be read, and a tag that had no room shows wit
 }
 
 test "a knob with no room for its tag keeps its warnings, and shows the tag while it's pointed at" {
-  tab = Pointer.mouse.open(example_with(List.filled_by(20, i => (16 + i, 1))))
+  tab = open_plan(example_with(List.filled_by(20, i => (16 + i, 1))), pointer: mouse)
   tab.type("Heaviest thinning", "10")
   enter(tab, "Thinning 9 share", "11")
   expect not cuts_shown(tab).has("24 yr −11%") and tab.is_visible(css("#cut-8.heavy.too-soon"))
   tab.hover(css("h1"))
-  point_to(tab, "#sawtooth", place_of_year(saved_plan(tab) else panic("a plan was stored"), 24))
+  mouse.move(tab, "#sawtooth", place_of_year(saved_plan(tab) else panic("a plan was stored"), 24))
   expect cuts_shown(tab).has("24 yr −11%")
   tab.hover(css("h1"))
   expect not cuts_shown(tab).has("24 yr −11%")

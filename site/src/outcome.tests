@@ -1,7 +1,7 @@
 import test_tabs { BrowserTab, css, open_tab }
 import ./helpers {
-  aged, copied_link, downloaded_rows, drawn, enter, example_figures, example_with, figures,
-  open_plan, own_plan, point_to, take_hold,
+  aged, copied_link, downloaded_rows, drawn, enter, example_figures, example_with, figures, mouse,
+  open_plan, own_plan,
 }
 import ./plan { Plan }
 import ./plot { Survey }
@@ -124,12 +124,12 @@ test "in a tiny stand, every mark goes by the whole trees that are felled" {
 
 test "a second cut is marked as soon as it's dragged over the limit" {
   tab = open_plan(example_with([(16, 40), (30, 20)]))
-  take_hold(tab, css("#cut-1"))
-  point_to(tab, "#sawtooth", (60.0, 90.0))
+  mouse.press(tab, "#cut-1")
+  mouse.move(tab, "#sawtooth", (60.0, 90.0))
   expect [".cut.heavy", ".heavy-line", ".heavy-badge"].map(mark => tab.count(css(mark)))
     == [2, 2, 2]
   tab.press("escape")
-  tab.pointer_up()
+  mouse.lift(tab)
   expect_heavy(tab, [16])
 }
 
@@ -274,12 +274,12 @@ test "a thinning that's both heavy and too close has both marks, until its neigh
 
 test "a cut can be dragged too close to another, and is marked before it's let go" {
   tab = open_tab("/")
-  take_hold(tab, css("#cut-1"))
-  point_to(tab, "#sawtooth", (5.0, 40.0))
+  mouse.press(tab, "#cut-1")
+  mouse.move(tab, "#sawtooth", (5.0, 40.0))
   expect tab.is_visible("Too close at ages 16 and 17")
   expect [".cut.too-soon", ".close-line", ".close-badge"].map(mark => tab.count(css(mark)))
     == [1, 1, 1]
   tab.press("escape")
-  tab.pointer_up()
+  mouse.lift(tab)
   expect_close(tab, [])
 }

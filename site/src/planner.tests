@@ -2,8 +2,8 @@ import codec
 import json
 import test_tabs { BrowserTab, css, open_tab }
 import ./helpers {
-  cuts_shown, enter, example_cuts, example_figures, example_with, figures, on_sawtooth, open_plan,
-  own_plan, saved_plan, point_to, take_hold,
+  Draggable, cuts_shown, enter, example_cuts, example_figures, example_with, figures, mouse,
+  open_plan, own_plan, saved_plan, storage_key, store_plan,
 }
 import ./growth { Assumptions }
 import ./heights { HeightCurve }
@@ -16,10 +16,10 @@ test "a whole drag is one step to undo, and a mere click is none" {
   tab = open_tab("/")
   tab.click(css("#cut-2"))
   expect tab.is_disabled("Undo")
-  take_hold(tab, css("#cut-2"))
-  point_to(tab, "#sawtooth", (60.0, 62.0))
-  point_to(tab, "#sawtooth", (50.0, 60.0))
-  tab.pointer_up()
+  mouse.press(tab, "#cut-2")
+  mouse.move(tab, "#sawtooth", (60.0, 62.0))
+  mouse.move(tab, "#sawtooth", (50.0, 60.0))
+  mouse.lift(tab)
   dragged = cuts_shown(tab)
   tab.press("ctrl+z")
   expect cuts_shown(tab) == example_cuts and tab.is_disabled("Undo")
@@ -30,41 +30,21 @@ test "a whole drag is one step to undo, and a mere click is none" {
 test "undo in the middle of a drag takes back only the drag" {
   tab = open_tab("/")
   tab.click("Remove thinning 1")
-  take_hold(tab, css("#cut-1"))
-  point_to(tab, "#sawtooth", (50.0, 60.0))
+  mouse.press(tab, "#cut-1")
+  mouse.move(tab, "#sawtooth", (50.0, 60.0))
   tab.press("ctrl+z")
-  point_to(tab, "#sawtooth", (52.0, 62.0))
-  tab.pointer_up()
+  mouse.move(tab, "#sawtooth", (52.0, 62.0))
+  mouse.lift(tab)
   expect cuts_shown(tab) == example_cuts[1..]
 }
 
 test "undo takes back only the drag, even while that has changed nothing" {
   tab = open_tab("/")
   tab.click("Remove thinning 1")
-  take_hold(tab, css("#cut-1"))
+  mouse.press(tab, "#cut-1")
   tab.press("ctrl+z")
-  tab.pointer_up()
+  mouse.lift(tab)
   expect cuts_shown(tab) == example_cuts[1..]
-}
-
-// Everything that can be dragged, with its chart and a place that it can go there.
-table Draggable | selector: Str                     | chart: Str         | x: F64 | y: F64 {
-  cut           | "#cut-2"                          | "#sawtooth"        | 50.0   | 60.0
-  harvest       | ".harvest"                        | "#sawtooth"        | 85.0   | 95.0
-  path          | ".grip"                           | "#sawtooth"        | 50.0   | 60.0
-  height        | "#heights .handle:nth-of-type(3)" | "#heights"         | 40.0   | 30.0
-  slider        | "#dial-thickening"                | "#dial-thickening" | 85.0   | 50.0
-}
-
-fn Draggable.start_drag(self, tab: BrowserTab) {
-  if self is :path {
-    point_to(tab, @chart, on_sawtooth(21.74, 1470.0))
-    tab.pointer_down()
-  } else {
-    take_hold(tab, css(@selector))
-  }
-
-  point_to(tab, @chart, (@x, @y))
 }
 
 test "a drag goes by where it ends on the chart, however the chart has moved meanwhile" {
@@ -73,11 +53,11 @@ test "a drag goes by where it ends on the chart, however the chart has moved mea
   tab = open_tab("/")
   var outcomes = List<Plan?>()
   for movement in ["none", "scroll", "resize"] {
-    thing.start_drag(tab)
+    thing.start_drag(tab, mouse)
     if movement == "scroll" { tab.scroll_by(css(thing.chart), 0.0, 100.0) }
     if movement == "resize" { tab.resize(1000, 900) }
-    point_to(tab, thing.chart, (thing.x + 5.0, thing.y - 5.0))
-    tab.pointer_up()
+    mouse.move(tab, thing.chart, (thing.x + 5.0, thing.y - 5.0))
+    mouse.lift(tab)
     outcomes.push(saved_plan(tab))
     tab.click("Undo")
   }
@@ -91,7 +71,7 @@ test "an interrupted drag is dropped and saves nothing, and the next drag works"
   thing = each(Draggable.cut, Draggable.harvest, Draggable.path, Draggable.height, Draggable.slider)
   tab = open_tab("/")
   for interruption in ["lostpointercapture", "pointercancel", "escape"] {
-    thing.start_drag(tab)
+    thing.start_drag(tab, mouse)
     expect figures(tab) != example_figures
     if interruption == "escape" {
       tab.press("escape")
@@ -102,16 +82,16 @@ test "an interrupted drag is dropped and saves nothing, and the next drag works"
     expect figures(tab) == example_figures
 
     // The button is still down, but nothing is held any more.
-    point_to(tab, thing.chart, (thing.x + 5.0, thing.y - 5.0))
-    tab.pointer_up()
+    mouse.move(tab, thing.chart, (thing.x + 5.0, thing.y - 5.0))
+    mouse.lift(tab)
     expect figures(tab) == example_figures and cuts_shown(tab) == example_cuts
-    expect tab.is_disabled("Undo") and tab.stored(:local, "cedar-thinning-plan") is none
+    expect tab.is_disabled("Undo") and tab.stored(:local, storage_key) is none
   }
 
   // A release loses the capture too, and that mustn't take the drag back.
-  thing.start_drag(tab)
+  thing.start_drag(tab, mouse)
   dragged = figures(tab)
-  tab.pointer_up()
+  mouse.lift(tab)
   tab.reload()
   expect figures(tab) == dragged and dragged != example_figures
 }
@@ -188,11 +168,11 @@ test "another tab's change ends a drag here, and can't be undone from here" {
   first = open_tab("/")
   second = open_tab("/")
   first.click("Rich")
-  take_hold(first, css("#cut-2"))
-  point_to(first, "#sawtooth", (50.0, 60.0))
+  mouse.press(first, "#cut-2")
+  mouse.move(first, "#sawtooth", (50.0, 60.0))
   second.click("Remove thinning 3")
-  point_to(first, "#sawtooth", (52.0, 62.0))
-  first.pointer_up()
+  mouse.move(first, "#sawtooth", (52.0, 62.0))
+  mouse.lift(first)
   expect cuts_shown(first) == example_cuts[..2] and cuts_shown(second) == example_cuts[..2]
   expect first.is_disabled("Undo")
 }
@@ -200,8 +180,8 @@ test "another tab's change ends a drag here, and can't be undone from here" {
 test "a saved plan that breaks a rule gives way to the example" {
   tab = open_tab("/")
   tab.click("Remove thinning 3")
-  text = tab.stored(:local, "cedar-thinning-plan") else panic("nothing was saved")
-  tab.store(:local, "cedar-thinning-plan", text.replace(`"age":22`, `"age":16`))
+  text = tab.stored(:local, storage_key) else panic("nothing was saved")
+  tab.store(:local, storage_key, text.replace(`"age":22`, `"age":16`))
   tab.reload()
   expect cuts_shown(tab) == example_cuts
 }
@@ -210,12 +190,12 @@ test "a member is told that their saved plan couldn't be read, until they've sav
   tab = open_plan(own_plan())
   expect tab.count(css(".unreadable")) == 0
   damaged = json.encode(own_plan()).replace(`"age":18`, `"age":2`)
-  tab.store(:local, "cedar-thinning-plan", damaged)
+  tab.store(:local, storage_key, damaged)
   tab.reload()
   expect tab.count(css(".unreadable", showing: "couldn't be read")) == 1
   tab.click("Rich")
   expect tab.count(css(".unreadable")) == 0
-  expect tab.stored(:local, "cedar-thinning-plan.unread") == damaged
+  expect tab.stored(:local, "{storage_key}.unread") == damaged
 }
 
 test "the page goes on working when the browser can't save" {
@@ -258,10 +238,10 @@ test "Undo takes away a refused count and its complaint" {
 
 test "a refused count still waits for the other count after a drag is taken back" {
   tab = refuse_a_count()
-  take_hold(tab, css("#cut-2"))
-  point_to(tab, "#sawtooth", (70.0, 70.0))
+  mouse.press(tab, "#cut-2")
+  mouse.move(tab, "#sawtooth", (70.0, 70.0))
   tab.press("ctrl+z")
-  tab.pointer_up()
+  mouse.lift(tab)
   enter(tab, "Living trees", "5")
   tab.reload()
   expect figures(tab) == ["432 m³", "38.6 cm", "0 trees", "0 years"]
@@ -288,7 +268,7 @@ test "no refused or unfinished entry outlasts its plan, however that's replaced"
   ] {
     // A press would finish the entry.
     if not is_finished and way is not :other_tab { continue }
-    tab.store(:local, "cedar-thinning-plan", json.encode(Plan.example()))
+    store_plan(tab, Plan.example())
     tab.click("Remove thinning 1")
     tab.click("Rich")
     tab.click("Undo")
@@ -302,7 +282,7 @@ test "no refused or unfinished entry outlasts its plan, however that's replaced"
       :start_over => tab.click("Start over")
       :undo => tab.click("Undo")
       :redo => tab.click("Redo")
-      :other_tab => tab.store(:local, "cedar-thinning-plan", json.encode(other))
+      :other_tab => store_plan(tab, other)
     }
 
     replaced = saved_plan(tab) else panic("a plan was stored")

@@ -1,5 +1,5 @@
-import test_tabs { css, open_blank_tab, open_tab }
-import ./helpers { enter, example_figures, figures, saved_plan }
+import test_tabs { css, open_tab }
+import ./helpers { enter, example_figures, figures, finger, open_plan, saved_plan }
 
 with test_tabs
 
@@ -58,10 +58,7 @@ test "Escape takes back a slider's drag, though the mouse moves on before it's l
 }
 
 test "a finger that scrolls the page from a slider doesn't set it" {
-  tab = open_blank_tab()
-  tab.add_touch_screen()
-  tab.resize(390, 800)
-  tab.visit("/")
+  tab = open_plan(Plan.example(), pointer: finger)
   tab.finger_down(css("#dial-share"), 20.0, 8.0)
   tab.finger_move(css("#dial-share"), 20.0, -200.0)
   tab.finger_up()

@@ -1,5 +1,5 @@
 import test_tabs { BrowserTab, css, open_tab }
-import ./helpers { downloaded_rows, enter, example_with, measured, open_plan, point_to, take_hold }
+import ./helpers { downloaded_rows, enter, example_with, measured, mouse, open_plan }
 import ./plan { Plan }
 
 with test_tabs
@@ -72,9 +72,7 @@ test "with a member's own numbers, no way of changing a late cut changes an earl
   tab.press_in(css("#cut-2"), "shift+right")
   expect first_change(tab, edit before) == 70
 
-  take_hold(tab, css("#cut-2"))
-  point_to(tab, "#sawtooth", (102.0, 80.0))
-  tab.pointer_up()
+  mouse.drag(tab, "#cut-2", "#sawtooth", (102.0, 80.0))
   expect tab.value("Thinning 3 age") == "89" and first_change(tab, edit before) == 75
 
   tab.click("Remove thinning 3")

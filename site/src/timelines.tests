@@ -1,7 +1,5 @@
 import test_tabs { css, open_tab }
-import ./helpers {
-  Pointer, aged, drawn, enter, figures, number, open_plan, own_plan, point_to, saved_plan,
-}
+import ./helpers { aged, drawn, enter, figures, mouse, number, open_plan, own_plan, saved_plan }
 import ./plan { Plan }
 
 with test_tabs
@@ -43,31 +41,29 @@ test "the slenderness line is at the member's own limit" {
 
 test "dragging along a timeline picks the year, and hovering doesn't" {
   tab = open_tab("/")
-  point_to(tab, "#timeline-timber", (10.0, 50.0))
-  tab.pointer_down()
-  point_to(tab, "#timeline-timber", (50.0, 50.0))
-  tab.pointer_up()
-  point_to(tab, "#timeline-timber", (90.0, 50.0))
+  mouse.press(tab, "#timeline-timber", place: (10.0, 50.0))
+  mouse.move(tab, "#timeline-timber", (50.0, 50.0))
+  mouse.lift(tab)
+  mouse.move(tab, "#timeline-timber", (90.0, 50.0))
   expect tab.is_visible("The stand at age 30")
 }
 
 test "a press that's interrupted on a timeline stops picking years" {
   tab = open_tab("/")
-  point_to(tab, "#timeline-timber", (10.0, 50.0))
-  tab.pointer_down()
-  point_to(tab, "#timeline-timber", (50.0, 50.0))
+  mouse.press(tab, "#timeline-timber", place: (10.0, 50.0))
+  mouse.move(tab, "#timeline-timber", (50.0, 50.0))
   tab.fire_event(css("#timeline-timber"), each("pointercancel", "lostpointercapture"))
-  point_to(tab, "#timeline-timber", (90.0, 50.0))
+  mouse.move(tab, "#timeline-timber", (90.0, 50.0))
   expect tab.is_visible("The stand at age 30")
 }
 
 test "a press with Control, which opens a menu on a Mac, doesn't start picking years" {
   tab = open_tab("/")
-  point_to(tab, "#timeline-timber", (10.0, 50.0))
+  mouse.move(tab, "#timeline-timber", (10.0, 50.0))
   tab.key_down("ctrl")
   tab.pointer_down()
   tab.key_up("ctrl")
-  point_to(tab, "#timeline-timber", (90.0, 50.0))
+  mouse.move(tab, "#timeline-timber", (90.0, 50.0))
   expect tab.is_visible("The stand at age 45")
 }
 
@@ -83,10 +79,10 @@ test "each timeline marks today" {
 test "a drag along a timeline is no change to the plan, so Escape and Undo leave its year" {
   tab = open_tab("/")
   tab.click("Rich")
-  Pointer.mouse.press(tab, "#timeline-timber", place: (100.0 * 20.0 / 60.0, 50.0))
+  mouse.press(tab, "#timeline-timber", place: (100.0 * 20.0 / 60.0, 50.0))
   tab.press("escape")
-  point_to(tab, "#timeline-timber", (100.0 * 40.0 / 60.0, 50.0))
-  tab.pointer_up()
+  mouse.move(tab, "#timeline-timber", (100.0 * 40.0 / 60.0, 50.0))
+  mouse.lift(tab)
   expect tab.is_visible("The stand at age 40")
   tab.click("Undo")
   expect saved_plan(tab) == Plan.example() and tab.is_disabled("Undo")
@@ -96,9 +92,9 @@ test "a drag along a timeline is no change to the plan, so Escape and Undo leave
 test "Ctrl+Z in a drag along a timeline undoes the last change, and the drag goes on" {
   tab = open_tab("/")
   tab.click("Rich")
-  Pointer.mouse.press(tab, "#timeline-timber", place: (10.0, 50.0))
+  mouse.press(tab, "#timeline-timber", place: (10.0, 50.0))
   tab.press("ctrl+z")
-  point_to(tab, "#timeline-timber", (50.0, 50.0))
+  mouse.move(tab, "#timeline-timber", (50.0, 50.0))
   expect saved_plan(tab) == Plan.example() and tab.is_visible("The stand at age 30")
 }
 
@@ -107,7 +103,7 @@ test "a click on a timeline past the final harvest shows the eve of the harvest"
   enter(tab, "Final harvest age", "55")
   expect figures(tab) == ["700 m³", "29.3 cm", "218 trees", "7 years"]
   expect tab.texts(css("#timeline-timber .x-tick")).last() == "60"
-  Pointer.mouse.click(tab, "#timeline-timber", place: (100.0 * 59.0 / 60.0, 50.0))
+  mouse.click(tab, "#timeline-timber", place: (100.0 * 59.0 / 60.0, 50.0))
   expect tab.is_visible("The stand at age 55") and tab.is_visible("Eve of the harvest")
 }
 

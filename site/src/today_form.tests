@@ -2,7 +2,7 @@ import codec
 import test_tabs { BrowserTab, css, open_blank_tab, open_tab }
 import ./helpers {
   aged, copied_link, downloaded_rows, enter, example_figures, example_with, figures, measured,
-  open_plan, point_to, saved_plan, take_hold,
+  mouse, open_plan, saved_plan, storage_key,
 }
 import ./plan { Plan }
 
@@ -53,9 +53,7 @@ test "no drag, key or entry brings the final harvest before today" {
   expect tab.value("Final harvest age") == "70"
     and tab.is_visible("The final harvest can be from age 70 to 100.")
   enter(tab, "Final harvest age", "80")
-  take_hold(tab, css(".harvest"))
-  point_to(tab, "#sawtooth", (10.0, 95.0))
-  tab.pointer_up()
+  mouse.drag(tab, ".harvest", "#sawtooth", (10.0, 95.0))
   expect tab.value("Final harvest age") == "70"
 }
 
@@ -207,7 +205,7 @@ const old_plan = `{"plot":{"count":30,"square_meters":100,"hectares":1.00},"curv
 test "a plan or a link from before opens with blank fields, and its figures as they were" {
   tab = open_blank_tab()
   if each(true, false) {
-    tab.store(:local, "cedar-thinning-plan", old_plan)
+    tab.store(:local, storage_key, old_plan)
     tab.visit("/")
   } else {
     tab.visit("/#plan={codec.base64_url(old_plan)}")

@@ -1,6 +1,9 @@
 // A press that comes after typing, with no Enter or Tab between them.
 import test_tabs { BrowserTab, css }
-import ./helpers { Pointer, example_with, figures, number, place_of_year, saved_plan, with_trees }
+import ./helpers {
+  Draggable, Pointer, example_with, figures, finger, mouse, number, open_plan, place_of_year,
+  saved_plan, with_trees,
+}
 import ./plan { Plan }
 
 with test_tabs
@@ -13,8 +16,8 @@ fn expect_kept(tab: BrowserTab, plan: Plan, expected: List<Text>) {
 }
 
 test "a typed share is taken before a click on the path, and each is a step to undo" {
-  pointer = each(Pointer.mouse, Pointer.finger)
-  tab = pointer.open(Plan.example())
+  pointer = each(mouse, finger)
+  tab = open_plan(Plan.example(), pointer: pointer)
   tab.type("Thinning 1 share", "20")
   pointer.click(tab, "#sawtooth", place: place_of_year(Plan.example(), 10))
   both = example_with([(10, 25), (16, 20), (22, 30), (48, 30)])
@@ -29,8 +32,8 @@ test "a typed share is taken before a click on the path, and each is a step to u
 }
 
 test "a typed age is taken before a click on the path, with no notice" {
-  pointer = each(Pointer.mouse, Pointer.finger)
-  tab = pointer.open(Plan.example())
+  pointer = each(mouse, finger)
+  tab = open_plan(Plan.example(), pointer: pointer)
   tab.type("Thinning 3 age", "40")
   pointer.click(tab, "#sawtooth", place: place_of_year(Plan.example(), 10))
   expect tab.count(css(".toast")) == 0
@@ -39,8 +42,8 @@ test "a typed age is taken before a click on the path, with no notice" {
 }
 
 test "a typed count is taken before a knob's drag, and the knob lands under the pointer" {
-  pointer = each(Pointer.mouse, Pointer.finger)
-  tab = pointer.open(Plan.example())
+  pointer = each(mouse, finger)
+  tab = open_plan(Plan.example(), pointer: pointer)
   tab.type("Trees", "40")
   both = with_trees(example_with([(16, 30), (22, 30), (31, 34)]), 40)
   place = place_of_year(with_trees(Plan.example(), 40), 31, aim: both)
@@ -50,57 +53,57 @@ test "a typed count is taken before a knob's drag, and the knob lands under the 
 }
 
 test "a typed share is flagged once a finger drags another knob" {
-  tab = Pointer.finger.open(Plan.example())
+  tab = open_plan(Plan.example(), pointer: finger)
   tab.type("Thinning 1 share", "50")
-  Pointer.finger.press(tab, "#cut-2")
+  finger.press(tab, "#cut-2")
   dragged = example_with([(16, 50), (22, 30), (44, 30)])
   typed = example_with([(16, 50), (22, 30), (48, 30)])
-  Pointer.finger.move(tab, "#sawtooth", place_of_year(typed, 44, aim: dragged))
+  finger.move(tab, "#sawtooth", place_of_year(typed, 44, aim: dragged))
   expect tab.texts(css(".checks .heavy strong")) == ["Too heavy at age 16"]
-  tab.finger_up()
+  finger.lift(tab)
   tab.reload()
   expect saved_plan(tab) == dragged and tab.value("Thinning 1 share") == "50"
 }
 
 test "a finger's drag stops at an age today that was only typed" {
-  tab = Pointer.finger.open(Plan.example())
+  tab = open_plan(Plan.example(), pointer: finger)
   tab.type("Age today", "40")
-  Pointer.finger.drag(tab, "#cut-2", "#sawtooth", (5.0, 60.0))
+  finger.drag(tab, "#cut-2", "#sawtooth", (5.0, 60.0))
   tab.reload()
   expect tab.value("Age today") == "40" and tab.value("Thinning 3 age") == "40"
   expect tab.count(css("#cut-2.done")) == 0 and tab.count(css("#cut-1.done")) == 1
 }
 
 test "a height point is dragged after typing" {
-  tab = Pointer.mouse.open(Plan.example())
+  tab = open_plan(Plan.example(), pointer: mouse)
   tab.type("Trees", "32")
-  Pointer.mouse.drag(tab, "#heights .handle:nth-of-type(3)", "#heights", (40.0, 56.0))
+  mouse.drag(tab, "#height-2", "#heights", (40.0, 56.0))
   both = with_trees(Plan { ..Plan.example(), curve: Plan.example().curve.with_point(2, 220) }, 32)
   expect_kept(tab, both, ["735 m³", "29.6 cm", "338 trees", "30 years"])
 }
 
 test "a slider that's dragged after typing saves where it was let go" {
-  tab = Pointer.mouse.open(Plan.example())
+  tab = open_plan(Plan.example(), pointer: mouse)
   tab.type("Trees", "32")
-  Pointer.mouse.drag(tab, "#dial-share", "#dial-share", (9.5, 50.0))
+  mouse.drag(tab, "#dial-share", "#dial-share", (9.5, 50.0))
   tab.reload()
   expect tab.value("Heaviest thinning") == "10" and tab.value("Trees") == "32"
 }
 
 test "Escape takes back a thinning that was added after typing, and leaves the entry" {
-  tab = Pointer.mouse.open(Plan.example())
+  tab = open_plan(Plan.example(), pointer: mouse)
   tab.type("Trees", "32")
-  Pointer.mouse.press(tab, "#sawtooth", place: place_of_year(Plan.example(), 30))
+  mouse.press(tab, "#sawtooth", place: place_of_year(Plan.example(), 30))
   expect tab.value("Thinning 3 age") == "30"
-  Pointer.mouse.move(tab, "#sawtooth", (50.0, 60.0))
+  mouse.move(tab, "#sawtooth", (50.0, 60.0))
   tab.press("escape")
-  tab.pointer_up()
+  mouse.lift(tab)
   expect_kept(tab, with_trees(Plan.example(), 32), ["761 m³", "29.7 cm", "270 trees", "23 years"])
 }
 
 test "a typed count is refused before a drag, which is kept for the old count" {
-  pointer = each(Pointer.mouse, Pointer.finger)
-  tab = pointer.open(Plan.example())
+  pointer = each(mouse, finger)
+  tab = open_plan(Plan.example(), pointer: pointer)
   tab.type("Trees", "300")
   dragged = example_with([(16, 30), (22, 30), (30, 30)])
   pointer.drag(tab, "#cut-2", "#sawtooth", place_of_year(Plan.example(), 30, aim: dragged))
@@ -109,7 +112,7 @@ test "a typed count is refused before a drag, which is kept for the old count" {
 }
 
 test "a typed count is taken before a tap on a button, and each is a step to undo" {
-  tab = Pointer.finger.open(Plan.example())
+  tab = open_plan(Plan.example(), pointer: finger)
   tab.type("Trees", "40")
   tab.tap("Suggest a plan")
   expect saved_plan(tab) == with_trees(example_with([(13, 34), (18, 34), (26, 34), (39, 34)]), 40)
@@ -120,7 +123,7 @@ test "a typed count is taken before a tap on a button, and each is a step to und
 }
 
 test "a finger that only scrolls, away from the charts and sliders, finishes no entry" {
-  tab = Pointer.finger.open(Plan.example())
+  tab = open_plan(Plan.example(), pointer: finger)
   tab.type("Trees", "40")
   tab.finger_down(css(".setup > :first-child .hint"), 20.0, 8.0)
   tab.finger_move(css(".setup > :first-child .hint"), 20.0, 108.0)
@@ -129,37 +132,26 @@ test "a finger that only scrolls, away from the charts and sliders, finishes no 
   expect saved_plan(tab) == Plan.example()
 }
 
-type Pressed =
-  | early_path
-  | late_path
-  | cut
-  | harvest
-  | height
-  | dial
-  | age_shown
-  | early_timeline
-  | late_timeline
-  | button
+// The path and a timeline are clicked at an age.
+type Pressed = drag(Draggable) | path(Int) | timeline(Int) | age_shown | button
 
 // Presses the thing where it's drawn for this plan, unless the plan has no such year to press.
 fn Pressed.use(self, tab: BrowserTab, pointer: Pointer, shown: Plan) {
   match self {
-    :early_path | :late_path => {
-      age = if self is :early_path { 10 } else { 56 }
+    :drag(thing) => {
+      thing.start_drag(tab, pointer)
+      pointer.lift(tab)
+    }
+    :path(age) => {
       if not shown.schedule.is_free(age) { return }
       pointer.click(tab, "#sawtooth", place: place_of_year(shown, age))
     }
-    :cut => pointer.drag(tab, "#cut-2", "#sawtooth", (55.0, 70.0))
-    :harvest => pointer.drag(tab, ".harvest", "#sawtooth", (88.0, 95.0))
-    :height => pointer.drag(tab, "#heights .handle:nth-of-type(3)", "#heights", (40.0, 56.0))
-    :dial => pointer.drag(tab, "#dial-share", "#dial-share", (9.5, 50.0))
-    :age_shown => pointer.drag(tab, ".player input", ".player input", (0.0, 50.0))
-    :early_timeline | :late_timeline => {
-      age = if self is :early_timeline { 20 } else { 55 }
+    :timeline(age) => {
       if age > shown.schedule.harvest_age { return }
       last = number(tab.texts(css("#timeline-timber .x-tick")).last() else "")
       pointer.click(tab, "#timeline-timber", place: (100.0 * F64(age) / last, 50.0))
     }
+    :age_shown => pointer.drag(tab, ".player input", ".player input", (0.0, 50.0))
     :button => pointer.click(tab, "[aria-label='Remove thinning 2']")
   }
 }
@@ -179,44 +171,44 @@ fn outcome(tab: BrowserTab) -> (List<Text>, List<Plan?>) {
 // Every field is here, with an entry that's refused in each form, and so is every thing to press.
 // Where it can be, that's one which the entry moves or rules out.
 const pairings: List<(Text, Text, Pressed)> = [
-  ("Trees", "40", :late_path),
-  ("Trees", "300", :height),
-  ("Plot (m²)", "200", :cut),
-  ("Stand (ha)", "2.4", :dial),
-  ("Age today", "40", :early_timeline),
+  ("Trees", "40", :path(56)),
+  ("Trees", "300", :drag(:height)),
+  ("Plot (m²)", "200", :drag(:cut)),
+  ("Stand (ha)", "2.4", :drag(:slider)),
+  ("Age today", "40", :timeline(20)),
   ("Age today", "40", :age_shown),
-  ("Age today", "90", :harvest),
-  ("Living trees", "13", :dial),
+  ("Age today", "90", :drag(:harvest)),
+  ("Living trees", "13", :drag(:slider)),
   ("Thickness (cm)", "22", :button),
-  ("Thinning 1 age", "10", :early_path),
-  ("Thinning 3 age", "70", :cut),
-  ("Thinning 1 share", "60", :late_path),
-  ("Thinning 2 share", "35.5", :early_path),
-  ("Final harvest age", "50", :late_path),
-  ("Final harvest age", "50", :late_timeline),
-  ("Final harvest age", "100", :late_timeline),
+  ("Thinning 1 age", "10", :path(10)),
+  ("Thinning 3 age", "70", :drag(:cut)),
+  ("Thinning 1 share", "60", :path(56)),
+  ("Thinning 2 share", "35.5", :path(10)),
+  ("Final harvest age", "50", :path(56)),
+  ("Final harvest age", "50", :timeline(55)),
+  ("Final harvest age", "100", :timeline(55)),
 ]
 
 test "a press after typing does what it would after Enter" {
   set_time_limit(120s)
   (field, text, pressed) = pairings[each(0..pairings.size)]
-  pointer = each(Pointer.mouse, Pointer.finger)
-  careful = pointer.open(Plan.example(), browser: "careful")
+  pointer = each(mouse, finger)
+  careful = open_plan(Plan.example(), pointer: pointer, browser: "careful")
   careful.type(field, text)
   careful.press("enter")
   pressed.use(careful, pointer, saved_plan(careful) else panic("a plan was stored"))
   expected = outcome(careful)
   careful.close()
 
-  hasty = pointer.open(Plan.example(), browser: "hasty")
+  hasty = open_plan(Plan.example(), pointer: pointer, browser: "hasty")
   hasty.type(field, text)
   pressed.use(hasty, pointer, Plan.example())
   expect outcome(hasty) == expected
 }
 
 test "a press on a timeline shows the year that was under it, though the entry stretches the axis" {
-  pointer = each(Pointer.mouse, Pointer.finger)
-  tab = pointer.open(Plan.example())
+  pointer = each(mouse, finger)
+  tab = open_plan(Plan.example(), pointer: pointer)
   tab.type("Final harvest age", "100")
   pointer.click(tab, "#timeline-timber")
   expect tab.is_visible("The stand at age 30") and tab.is_visible("Final harvest at age 100")
