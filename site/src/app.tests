@@ -1,10 +1,10 @@
 import test_tabs { css, open_tab, wait }
 import ./helpers {
-  cuts_shown, downloaded_rows, enter, figures, measured, number, open_plan, store_plan,
+  cut_every_year, cuts_shown, downloaded_rows, enter, figures, measured, number, open_plan,
+  store_plan,
 }
 import ./plan { Plan }
 import ./plot { Survey }
-import ./schedule { Cut, Schedule }
 import ./today { Tenths }
 
 with test_tabs
@@ -39,11 +39,8 @@ test "the smallest and the largest stands are drawn, with the heaviest cut in ev
   set_time_limit(120s)
   (count, hectares, planted, crowns) =
     each(("5", "0.01", "5", 20), ("120", "1000", "12,000,000", 1))
-  var schedule = Schedule(100)
-  for age in 0..100 { schedule = schedule.with_cut(Cut { age, percent: 80 }) }
-
   tab = open_tab("/")
-  store_plan(tab, Plan { ..Plan.example(), schedule })
+  store_plan(tab, Plan.example().with_schedule(cut_every_year(80)))
   enter(tab, "Trees", count)
   enter(tab, "Stand (ha)", hectares)
   counts = tab.texts(css(".tally b"))
@@ -62,9 +59,7 @@ test "the largest stand is drawn and advised on, with a measurement at either ex
   set_time_limit(120s)
   (age, living, thickness, standing) =
     each((5, 120, Tenths.units(1000), "2,400,000"), (100, 1, Tenths.units(10), "1"))
-  var schedule = Schedule(100)
-  for year in 0..100 { schedule = schedule.with_cut(Cut { age: year, percent: 80 }) }
-
+  schedule = cut_every_year(80)
   plot = Survey { count: 120, square_meters: 100, hectares: 1000 }
   tab = open_plan(measured(Plan { ..Plan.example(), plot, schedule }, age, living, thickness))
   counts = tab.texts(css(".tally b"))

@@ -1,6 +1,8 @@
 import random
-import test_tabs { BoundingBox, BrowserTab, css, wait }
-import ./helpers { example_with, figures, finger, mouse, open_plan, place_of_year, saved_plan }
+import test_tabs { BrowserTab, css, wait }
+import ./helpers {
+  example_with, figures, finger, middle, mouse, open_plan, place_of_year, saved_plan,
+}
 import ./plan { Plan }
 
 with test_tabs
@@ -40,8 +42,6 @@ test "Delete removes the knob whose middle was clicked, wherever the mouse and t
     tab.click("Undo")
   }
 }
-
-fn middle(box: BoundingBox) -> (F64, F64) { (box.x + box.width / 2.0, box.y + box.height / 2.0) }
 
 // The name of a knob has all that it sets.
 fn names(tab: BrowserTab, knobs: [Text]) -> List<Text> { knobs.map(knob => tab.name_of(css(knob))) }

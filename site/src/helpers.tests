@@ -1,7 +1,8 @@
 // What the tests share. Their expected figures were worked out apart from this program, from the
 // formulas in README.md.
+import codec
 import json
-import test_tabs { BrowserTab, css, open_blank_tab }
+import test_tabs { BoundingBox, BrowserTab, css, open_blank_tab }
 import ./flags { Limits }
 import ./growth { Assumptions }
 import ./heights { Decimeters, HeightCurve, PointIndex }
@@ -28,10 +29,10 @@ pub data Entries {
 }
 
 pub fn Entries.plan(self) -> Plan {
-  var curve = HeightCurve(:average), schedule = Schedule(100)
+  var curve = HeightCurve(:average)
   for (index, height) in @heights { curve = curve.with_point(index, height) }
-  for (age, percent) in @cuts { schedule = schedule.with_cut(Cut { age, percent }) }
 
+  schedule = schedule_of(@cuts.map(((age, percent)) => (Int(age), percent)), 100)
   today = @today.map(((age, found)) => Today {
     age,
     measurement: found.map(((living, thickness)) => Measurement {
@@ -49,12 +50,21 @@ pub fn Entries.plan(self) -> Plan {
   }.with_today(today)
 }
 
-// The example, with other thinnings. Each is an age and a percentage.
-pub fn example_with(cuts: [(Int, Percent)]) -> Plan {
-  var schedule = Schedule(60)
+// Each cut is an age and a percentage. One whose year can't take it is left out.
+pub fn schedule_of(cuts: [(Int, Percent)], harvest_age: Int) -> Schedule {
+  var schedule = Schedule(harvest_age)
   for (age, percent) in cuts { schedule = schedule.with_cut(Cut { age, percent }) }
 
-  Plan.example().with_schedule(schedule)
+  schedule
+}
+
+pub fn cut_every_year(percent: Percent) -> Schedule {
+  schedule_of(List.filled_by(100, age => (age, percent)), 100)
+}
+
+// The example, with other thinnings.
+pub fn example_with(cuts: [(Int, Percent)]) -> Plan {
+  Plan.example().with_schedule(schedule_of(cuts, 60))
 }
 
 pub fn with_trees(plan: Plan, count: Count) -> Plan {
@@ -72,9 +82,7 @@ pub fn own_plan() -> Plan {
   Plan {
     plot: Survey { count: 82, square_meters: 200, hectares: 1.2 },
     curve: HeightCurve(:poor),
-    schedule: example_with([(18, 20), (38, 40)]).schedule
-      .with_harvest_at(75)
-      .with_cut(Cut { age: 62, percent: 15 }),
+    schedule: schedule_of([(18, 20), (38, 40), (62, 15)], 75),
     assumptions: Assumptions {
       crowding_line: 1000,
       die_off: 25,
@@ -126,6 +134,18 @@ pub fn number(text: Str) -> F64 { text.to_float() else panic("that isn't a numbe
 // down to 400 trees per hectare.
 pub fn on_sawtooth(diameter: F64, density: F64) -> (F64, F64) {
   (100.0 * (diameter - 5.0) / 35.0, 100.0 * (3750.0 / density).ln() / (3750.0 / 400.0).ln())
+}
+
+pub fn middle(box: BoundingBox) -> (F64, F64) {
+  (box.x + box.width / 2.0, box.y + box.height / 2.0)
+}
+
+// Whether the target's middle is within a pixel of a place on the sawtooth.
+pub fn is_centered_at(tab: BrowserTab, target: Str, place: (F64, F64)) -> Bool {
+  area = tab.bounding_box(css("#sawtooth"))
+  (x, y) = middle(tab.bounding_box(target))
+  x.is_near(area.x + area.width * place.0 / 100.0, 1.0)
+    and y.is_near(area.y + area.height * place.1 / 100.0, 1.0)
 }
 
 pub fn is_at(point: (F64, F64)?, expected: (F64, F64)) -> Bool {
@@ -220,8 +240,9 @@ pub fn enter(tab: BrowserTab, field: Str, text: Str) {
 
 // Downloads the CSV, and returns its rows without the headings, so a row's index is its age.
 pub fn downloaded_rows(tab: BrowserTab) -> List<Text> {
+  earlier = tab.downloads().size
   tab.click("Download CSV")
-  file = tab.downloads().last() else panic("nothing was downloaded")
+  [file] = tab.downloads()[earlier..] else panic("one file was asked for")
   text = file.text().replace("\"", "")
   text.lines()[1..].map(row => Text(row))
 }
@@ -229,5 +250,10 @@ pub fn downloaded_rows(tab: BrowserTab) -> List<Text> {
 // Copies a link to the plan, and returns its address within the site.
 pub fn copied_link(tab: BrowserTab) -> Text {
   tab.click("Copy link")
-  "/#{(tab.copied() else panic("nothing was copied")).cut('#').1 else ""}"
+  link = tab.copied() else panic("nothing was copied")
+  expect link.starts_with("http")
+  "/#{link.cut('#').1 else ""}"
 }
+
+// The address of a link to a plan that's given as JSON.
+pub fn link_to(saved: Str) -> Text { "/#plan={codec.base64_url(saved)}" }

@@ -1,8 +1,8 @@
 import random { Rng }
 import test_tabs { BoundingBox, BrowserTab, css }
 import ./helpers {
-  Age, Entries, aged, cuts_shown, enter, example_cuts, example_with, finger, measured, mouse,
-  open_plan, place_of_year, saved_plan, store_plan,
+  Age, Entries, aged, cut_every_year, cuts_shown, enter, example_cuts, example_with, finger,
+  measured, middle, mouse, open_plan, place_of_year, saved_plan, store_plan,
 }
 import ./plan { Plan }
 import ./sawtooth { Sawtooth }
@@ -24,7 +24,7 @@ fn holds(outer: BoundingBox, inner: BoundingBox) -> Bool {
 
 // How far a box is from the middle of a knob.
 fn gap(box: BoundingBox, knob: BoundingBox) -> F64 {
-  (x, y) = (knob.x + knob.width / 2.0, knob.y + knob.height / 2.0)
+  (x, y) = middle(knob)
   (x - x.clamp(box.x, box.x + box.width)).hypot(y - y.clamp(box.y, box.y + box.height))
 }
 
@@ -139,8 +139,6 @@ test "\"Today\" finds room in any plan" (entries: Entries) {
 }
 
 test "\"Today\" finds room beside a thinning in every year" (age: Age, percent: Percent) {
-  var schedule = Schedule(100)
-  for year in 0..100 { schedule = schedule.with_cut(Cut { age: year, percent }) }
-
-  expect labels_of(aged(Plan.example().with_schedule(schedule), age)).today?.has_room == true
+  plan = Plan.example().with_schedule(cut_every_year(percent))
+  expect labels_of(aged(plan, age)).today?.has_room == true
 }

@@ -1,5 +1,5 @@
 import test_tabs { css, open_tab }
-import ./helpers { cuts_shown, enter, example_cuts }
+import ./helpers { copied_link, cuts_shown, enter, example_cuts }
 
 with test_tabs
 
@@ -7,10 +7,7 @@ fn link_to_two_cuts() -> Text {
   sender = open_tab("/", browser: "sender")
   sender.click("Remove thinning 3")
   enter(sender, "Stand (ha)", "2.4")
-  sender.click("Copy link")
-  link = sender.copied() else panic("nothing was copied")
-  expect link.starts_with("http")
-  "/#{link.cut('#').1 else ""}"
+  copied_link(sender)
 }
 
 test "a link opens its plan once, and a reload keeps later changes" {

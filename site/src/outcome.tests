@@ -1,7 +1,7 @@
 import test_tabs { BrowserTab, css, open_tab }
 import ./helpers {
-  aged, copied_link, downloaded_rows, drawn, enter, example_figures, example_with, figures, mouse,
-  open_plan, own_plan,
+  aged, copied_link, downloaded_rows, drawn, enter, example_figures, example_with, figures,
+  is_centered_at, mouse, open_plan, own_plan,
 }
 import ./plan { Plan }
 import ./plot { Survey }
@@ -76,11 +76,7 @@ fn expect_heavy(tab: BrowserTab, ages: [Int]) {
 }
 
 fn expect_at_knob(tab: BrowserTab, point: (F64, F64), age: Int) {
-  area = tab.bounding_box(css("#sawtooth"))
-  knob = tab.bounding_box(css(".cut", showing: "{age} yr"))
-  (x, y) = point
-  expect (knob.x + knob.width / 2.0).is_near(area.x + area.width * x / 100.0, 1.0)
-  expect (knob.y + knob.height / 2.0).is_near(area.y + area.height * y / 100.0, 1.0)
+  expect is_centered_at(tab, css(".cut", showing: "{age} yr"), point)
 }
 
 // Expects just these ages to have a badge in the harvests, and a flag in their yearly and CSV rows.

@@ -136,3 +136,7 @@ test "a plan that breaks any of its rules isn't read" {
   saved = json.encode(measured(Plan.example(), 30, 13, 22.0))
   expect saved.contains(good) and json.try_decode<Plan>(saved.replace(good, bad)) is none
 }
+
+test "any plan reads back as it was saved" (entries: Entries) {
+  expect json.try_decode<Plan>(json.encode(entries.plan())) == entries.plan()
+}

@@ -1,9 +1,8 @@
-import codec
 import json
 import test_tabs { BrowserTab, css, open_tab }
 import ./helpers {
-  Draggable, cuts_shown, enter, example_cuts, example_figures, example_with, figures, mouse,
-  open_plan, own_plan, saved_plan, storage_key, store_plan,
+  Draggable, cuts_shown, enter, example_cuts, example_figures, example_with, figures, link_to,
+  mouse, open_plan, own_plan, saved_plan, storage_key, store_plan,
 }
 import ./growth { Assumptions }
 import ./heights { HeightCurve }
@@ -206,8 +205,6 @@ test "the page goes on working when the browser can't save" {
   expect cuts_shown(tab)[2] == "46 yr −30%"
 }
 
-fn link_to(plan: Plan) -> Text { "/#plan={codec.base64_url(json.encode(plan))}" }
-
 // Enters 12 trees where 13 are living.
 fn refuse_a_count() -> BrowserTab {
   tab = open_tab("/")
@@ -223,7 +220,7 @@ fn refuse_a_count() -> BrowserTab {
 
 test "a refused count isn't saved in a plan that another tab has opened" {
   tab = refuse_a_count()
-  open_tab(link_to(example_with([(20, 20)]))).click("Open it")
+  open_tab(link_to(json.encode(example_with([(20, 20)])))).click("Open it")
   expect tab.value("Trees") == "30" and tab.count(css(".complaint")) == 0
   enter(tab, "Age today", "20")
   tab.reload()
@@ -276,7 +273,7 @@ test "no refused or unfinished entry outlasts its plan, however that's replaced"
     if is_finished { tab.press("enter") }
     match way {
       :link => {
-        tab.visit(link_to(other))
+        tab.visit(link_to(json.encode(other)))
         tab.click("Open it")
       }
       :start_over => tab.click("Start over")

@@ -1,5 +1,5 @@
 import test_tabs { css, open_tab, role }
-import ./helpers { enter, example_figures, figures }
+import ./helpers { copied_link, enter, example_figures, figures }
 
 with test_tabs
 
@@ -49,9 +49,7 @@ test "a refused entry lasts through other changes, but not into another plan" {
   set_time_limit(120s)
   way = each("start over", "link")
   tab = open_tab("/")
-  tab.click("Copy link")
-  link = "/#{(tab.copied() else panic("nothing was copied")).cut('#').1 else ""}"
-
+  link = copied_link(tab)
   for (field, text) in [("Trees", "300"), ("Plot (m²)", "800"), ("Stand (ha)", "")] {
     enter(tab, field, text)
     tab.click("Rich")

@@ -1,5 +1,7 @@
 import test_tabs { css, open_tab }
-import ./helpers { aged, cuts_shown, drawn, enter, example_with, is_at, on_sawtooth, open_plan }
+import ./helpers {
+  aged, cuts_shown, drawn, enter, example_with, is_at, is_centered_at, on_sawtooth, open_plan,
+}
 
 with test_tabs
 
@@ -30,19 +32,13 @@ test "the path is marked where trees die, and where trunks are slender" {
 test "a dot on the path marks the age that's shown" {
   tab = open_tab("/")
   tab.type("Age shown", "30")
-  (area, dot) = (tab.bounding_box(css("#sawtooth")), tab.bounding_box(css("#sawtooth .now")))
-  (x, y) = on_sawtooth(21.74, 1470.0)
-  expect (dot.x + dot.width / 2.0).is_near(area.x + area.width * x / 100.0, 1.0)
-  expect (dot.y + dot.height / 2.0).is_near(area.y + area.height * y / 100.0, 1.0)
+  expect is_centered_at(tab, css("#sawtooth .now"), on_sawtooth(21.74, 1470.0))
 }
 
 test "today is marked on the path, before that year's cut, and only earlier cuts look done" {
   tab = open_plan(aged(example_with([(16, 30), (22, 30), (30, 40)]), 30))
   tab.type("Age shown", "50")
-  (area, ring) = (tab.bounding_box(css("#sawtooth")), tab.bounding_box(css("#sawtooth .today")))
-  (x, y) = on_sawtooth(21.74, 1470.0)
-  expect (ring.x + ring.width / 2.0).is_near(area.x + area.width * x / 100.0, 1.0)
-  expect (ring.y + ring.height / 2.0).is_near(area.y + area.height * y / 100.0, 1.0)
+  expect is_centered_at(tab, css("#sawtooth .today"), on_sawtooth(21.74, 1470.0))
   expect cuts_shown(tab) == ["16 yr −30% done", "22 yr −30% done", "30 yr −40%"]
   expect tab.count(css(".cut.done")) == 2 and tab.is_visible("Thinning at age 22, 30%, done")
 

@@ -1,3 +1,5 @@
+import ./helpers { schedule_of }
+
 fn two_cuts() -> Schedule {
   Schedule(60).with_cut(Cut { age: 40, percent: 20 }).with_cut(Cut { age: 25, percent: 30 })
 }
@@ -28,10 +30,7 @@ test "the final harvest stays after the last cut, and within the height curve" {
 }
 
 fn close_among(cut_ages: [Int]) -> List<Int> {
-  var schedule = Schedule(60)
-  for age in cut_ages { schedule = schedule.with_cut(Cut { age, percent: 30 }) }
-
-  schedule.close_ages()
+  schedule_of(cut_ages.map(age => (age, 30)), 60).close_ages()
 }
 
 test "thinnings are too close under three years apart, and the final harvest isn't one" {

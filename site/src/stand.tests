@@ -1,6 +1,7 @@
 import ./growth { Assumptions }
 import ./heights { Ground, HeightCurve }
-import ./schedule { Cut, Percent }
+import ./helpers { cut_every_year, schedule_of }
+import ./schedule { Percent }
 
 type Age = Int where 5 <= it < 70
 
@@ -13,13 +14,6 @@ fn site_of(
   Site { planted, hectares, heights: HeightCurve(ground).by_age(), assumptions }
 }
 
-fn schedule_of(cuts: [(Age, Percent)]) -> Schedule {
-  var schedule = Schedule(70)
-  for (age, percent) in cuts { schedule = schedule.with_cut(Cut { age, percent }) }
-
-  schedule
-}
-
 // The figures in these two tests were worked out separately, from the formulas in README.md.
 test "a stand that's left alone starts dying at 17, and ends up slender" {
   years = grow(site_of(3000, 1.0), Schedule(70))
@@ -30,7 +24,7 @@ test "a stand that's left alone starts dying at 17, and ends up slender" {
 }
 
 test "a thinned stand loses few trees, and ends up thicker" {
-  years = grow(site_of(3000, 1.0), schedule_of([(16, 30), (23, 30), (32, 30), (45, 30)]))
+  years = grow(site_of(3000, 1.0), schedule_of([(16, 30), (23, 30), (32, 30), (45, 30)], 70))
   felled = years.filter(year => year.is_thinned()).map(year => (year.age, year.cut.count))
   expect felled == [(16, 900), (23, 628), (32, 438), (45, 307)]
   expect (years[70].standing.count, years[70].total_felled, years[70].total_dead) == (711, 2273, 16)
@@ -38,12 +32,7 @@ test "a thinned stand loses few trees, and ends up thicker" {
 }
 
 test "the heaviest cut, made every year, still leaves a tree" {
-  var schedule = Schedule(100)
-  for age in 5..100 {
-    schedule = schedule.with_cut(Cut { age, percent: heaviest_cut })
-  }
-
-  last = grow(site_of(12_000_000, 1000.0), schedule)[100]
+  last = grow(site_of(12_000_000, 1000.0), cut_every_year(heaviest_cut))[100]
   expect last.standing.count == 1 and last.standing.diameter.is_finite()
 }
 
@@ -53,7 +42,7 @@ test "trunks only ever thicken, and thinning never leaves them thinner" (
   assumptions: Assumptions,
 ) {
   site = site_of(30_000, 10.0, ground, assumptions)
-  thinned = grow(site, schedule_of(cuts))
+  thinned = grow(site, schedule_of(cuts.map(((age, percent)) => (Int(age), percent)), 70))
   unthinned = grow(site, Schedule(70))
   for age in 1..=70 {
     year = thinned[age]

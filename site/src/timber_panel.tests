@@ -15,17 +15,12 @@ test "every year is listed, down to the final harvest" {
 
 test "in the download, every year adds up, and moving a later cut changes no earlier row" {
   tab = open_tab("/")
-  tab.click("Download CSV")
+  old_rows = downloaded_rows(tab)
   enter(tab, "Thinning 3 age", "35")
-  tab.click("Download CSV")
-  [before, after] = tab.downloads().map(file => file.text().replace("\"", ""))
-    else panic("two files were asked for")
-
-  // The headings come first, so the row for an age is the one after it.
-  (old_rows, new_rows) = (before.lines(), after.lines())
-  expect old_rows.size == 62 and old_rows[17] == "16,9.2,14.0,66,2100,900,0,33.9,"
-  expect new_rows[..36] == old_rows[..36] and new_rows[36] != old_rows[36]
-  for row in new_rows[1..] {
+  new_rows = downloaded_rows(tab)
+  expect old_rows.size == 61 and old_rows[16] == "16,9.2,14.0,66,2100,900,0,33.9,"
+  expect new_rows[..35] == old_rows[..35] and new_rows[35] != old_rows[35]
+  for row in new_rows {
     expect row.split(',').list()[4..7].sum(cell => cell.to_int() else panic("that's a count"))
       == 3000
   }
@@ -43,9 +38,8 @@ test "a height that's halfway between two tenths is the same in the download as 
 test "a heavy cut is flagged in its own year's row" {
   tab = open_tab("/")
   enter(tab, "Thinning 1 share", "40")
-  tab.click("Download CSV")
-  rows = tab.downloads()[0].text().replace("\"", "")
-  expect rows.lines().filter(row => row.contains("Heavy cut")).map(row => row.cut(',').0) == ["16"]
+  heavy = downloaded_rows(tab).filter(row => row.contains("Heavy cut"))
+  expect heavy.map(row => row.cut(',').0) == ["16"]
 }
 
 test "with a member's own numbers, no way of changing a late cut changes an earlier row" {

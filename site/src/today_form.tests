@@ -1,8 +1,7 @@
-import codec
 import test_tabs { BrowserTab, css, open_blank_tab, open_tab }
 import ./helpers {
-  aged, copied_link, downloaded_rows, enter, example_figures, example_with, figures, measured,
-  mouse, open_plan, saved_plan, storage_key,
+  aged, copied_link, downloaded_rows, enter, example_figures, example_with, figures, link_to,
+  measured, mouse, open_plan, saved_plan, storage_key,
 }
 import ./plan { Plan }
 
@@ -208,7 +207,7 @@ test "a plan or a link from before opens with blank fields, and its figures as t
     tab.store(:local, storage_key, old_plan)
     tab.visit("/")
   } else {
-    tab.visit("/#plan={codec.base64_url(old_plan)}")
+    tab.visit(link_to(old_plan))
   }
 
   // Its limit tells it from the example, which an unreadable plan would give way to.
