@@ -1,5 +1,5 @@
 import test_tabs { css, open_tab }
-import ./helpers { aged, enter, figures, saved_plan }
+import ./helpers { aged, enter, figures, measured, open_plan, saved_plan }
 import ./plan { Plan }
 import ./plot { Survey }
 
@@ -23,4 +23,15 @@ test "each form has its own complaint, which lasts until its own entries make se
   expect saved_plan(tab) == aged(Plan { ..Plan.example(), plot }, 30)
   expect tab.count(css(".complaint")) == 0
   expect figures(tab) == ["677 m³", "30.4 cm", "218 trees", "9 years"]
+}
+
+test "a count that was refused is taken once the other count makes room for it" {
+  plan = measured(Plan.example(), 30, 13, 22.0)
+  tab = open_plan(plan)
+  enter(tab, "Trees", "12")
+  enter(tab, "Living trees", "5")
+  expect tab.is_visible("1,200 trees planted") and tab.is_visible("500 trees living")
+  enter(tab, "Living trees", "13")
+  enter(tab, "Trees", "30")
+  expect saved_plan(tab) == plan and tab.count(css(".complaint")) == 0
 }

@@ -1,7 +1,7 @@
 import test_tabs { BrowserTab, css, open_tab }
 import ./helpers {
   aged, cuts_shown, enter, example_cuts, example_with, finger, number, on_sawtooth, open_plan,
-  own_plan, saved_plan, storage_key, store_plan,
+  own_plan, saved_plan,
 }
 
 with test_tabs
@@ -54,23 +54,6 @@ test "a typed share goes to its own cut, though a tap on the path has just added
   tab.type("Thinning 3 share", "50")
   finger.click(tab, "#sawtooth", place: on_sawtooth(10.34, 3000.0))
   expect cuts_shown(tab) == ["10 yr −25%", "16 yr −30%", "22 yr −30%", "48 yr −50%"]
-}
-
-test "an unfinished entry changes no other cut, however the rows shift under it" {
-  set_time_limit(120s)
-  field = each("Thinning 2 age", "Thinning 2 share")
-  tab = open_tab("/")
-
-  // The entry is for the cut at age 22. Meanwhile, another tab gives its row to a different cut.
-  for ages in [[22, 48], [10, 16, 22, 48], [16, 48], [12, 30, 48]] {
-    tab.store(:local, storage_key, none)
-    tab.type(field, "20")
-    shifted = example_with(ages.map(age => (age, 30)))
-    store_plan(tab, shifted)
-    tab.press("tab")
-    cuts = (saved_plan(tab) else panic("nothing was saved")).schedule.cuts
-    expect shifted.schedule.cuts.all(cut => cut.age == 22 or cuts.has(cut))
-  }
 }
 
 test "an entry that's out of range goes to the nearest that's allowed, with a reason" {

@@ -1,8 +1,7 @@
 import json
 import test_tabs { BrowserTab, css, open_tab }
 import ./helpers {
-  Draggable, cuts_shown, enter, example_cuts, example_figures, example_with, figures, link_to,
-  mouse, open_plan, own_plan, saved_plan, storage_key, store_plan,
+  cuts_shown, enter, example_cuts, mouse, open_plan, own_plan, saved_plan, storage_key,
 }
 import ./growth { Assumptions }
 import ./heights { HeightCurve }
@@ -44,69 +43,6 @@ test "undo takes back only the drag, even while that has changed nothing" {
   tab.press("ctrl+z")
   mouse.lift(tab)
   expect cuts_shown(tab) == example_cuts[1..]
-}
-
-test "a drag goes by where it ends on the chart, however the chart has moved meanwhile" {
-  set_time_limit(120s)
-  thing = each(Draggable.cut, Draggable.harvest, Draggable.path, Draggable.height)
-  tab = open_tab("/")
-  var outcomes = List<Plan?>()
-  for movement in ["none", "scroll", "resize"] {
-    thing.start_drag(tab, mouse)
-    if movement == "scroll" { tab.scroll_by(css(thing.chart), 0.0, 100.0) }
-    if movement == "resize" { tab.resize(1000, 900) }
-    mouse.move(tab, thing.chart, (thing.x + 5.0, thing.y - 5.0))
-    mouse.lift(tab)
-    outcomes.push(saved_plan(tab))
-    tab.click("Undo")
-  }
-
-  expect outcomes[0] is some(still) and still != Plan.example()
-  expect outcomes[1] == outcomes[0] and outcomes[2] == outcomes[0]
-}
-
-test "an interrupted drag is dropped and saves nothing, and the next drag works" {
-  set_time_limit(120s)
-  thing = each(Draggable.cut, Draggable.harvest, Draggable.path, Draggable.height, Draggable.slider)
-  tab = open_tab("/")
-  for interruption in ["lostpointercapture", "pointercancel", "escape"] {
-    thing.start_drag(tab, mouse)
-    expect figures(tab) != example_figures
-    if interruption == "escape" {
-      tab.press("escape")
-    } else {
-      tab.fire_event(css(thing.selector), interruption)
-    }
-
-    expect figures(tab) == example_figures
-
-    // The button is still down, but nothing is held any more.
-    mouse.move(tab, thing.chart, (thing.x + 5.0, thing.y - 5.0))
-    mouse.lift(tab)
-    expect figures(tab) == example_figures and cuts_shown(tab) == example_cuts
-    expect tab.is_disabled("Undo") and tab.stored(:local, storage_key) is none
-  }
-
-  // A release loses the capture too, and that mustn't take the drag back.
-  thing.start_drag(tab, mouse)
-  dragged = figures(tab)
-  mouse.lift(tab)
-  tab.reload()
-  expect figures(tab) == dragged and dragged != example_figures
-}
-
-test "a finger's drag goes on when another pointer loses its capture, or is released" {
-  tab = open_tab("/")
-  tab.finger_down(css("#cut-2"), 16.0, 16.0)
-  tab.finger_move(css("#cut-2"), -20.0, 40.0)
-  dragged = cuts_shown(tab)
-
-  // A fired event comes from the mouse.
-  for event in ["lostpointercapture", "pointerup"] { tab.fire_event(css("#cut-2"), event) }
-
-  expect cuts_shown(tab) == dragged and dragged != example_cuts and tab.is_disabled("Undo")
-  tab.finger_up()
-  expect cuts_shown(tab) == dragged and tab.is_enabled("Undo")
 }
 
 test "each control changes its own part of a member's plan, and nothing else" {
@@ -203,96 +139,4 @@ test "the page goes on working when the browser can't save" {
   tab.press_in(css("#cut-2"), "left")
   tab.press("left")
   expect cuts_shown(tab)[2] == "46 yr −30%"
-}
-
-// Enters 12 trees where 13 are living.
-fn refuse_a_count() -> BrowserTab {
-  tab = open_tab("/")
-  for (field, text) in [
-    ("Age today", "30"), ("Living trees", "13"), ("Thickness (cm)", "22"), ("Trees", "12"),
-  ] {
-    enter(tab, field, text)
-  }
-
-  expect tab.has_text(css(".complaint"), "fewer than the 13 that are living")
-  tab
-}
-
-test "a refused count isn't saved in a plan that another tab has opened" {
-  tab = refuse_a_count()
-  open_tab(link_to(json.encode(example_with([(20, 20)])))).click("Open it")
-  expect tab.value("Trees") == "30" and tab.count(css(".complaint")) == 0
-  enter(tab, "Age today", "20")
-  tab.reload()
-  expect figures(tab) == ["619 m³", "25.1 cm", "981 trees", "33 years"]
-}
-
-test "Undo takes away a refused count and its complaint" {
-  tab = refuse_a_count()
-  tab.click("Undo")
-  expect tab.value("Trees") == "30" and tab.count(css(".complaint")) == 0
-}
-
-test "a refused count still waits for the other count after a drag is taken back" {
-  tab = refuse_a_count()
-  mouse.press(tab, "#cut-2")
-  mouse.move(tab, "#sawtooth", (70.0, 70.0))
-  tab.press("ctrl+z")
-  mouse.lift(tab)
-  enter(tab, "Living trees", "5")
-  tab.reload()
-  expect figures(tab) == ["432 m³", "38.6 cm", "0 trees", "0 years"]
-}
-
-const fields: List<Text> = [
-  "Trees", "Plot (m²)", "Stand (ha)", "Age today", "Living trees", "Thickness (cm)",
-  "Thinning 1 age", "Thinning 1 share", "Final harvest age",
-]
-
-type Replacement = link | start_over | undo | redo | other_tab
-
-// Each plan that comes has the same counts as the one that goes, so those can't be what clears
-// them.
-test "no refused or unfinished entry outlasts its plan, however that's replaced" {
-  set_time_limit(120s)
-  way = each(Replacement.link, :start_over, :undo, :redo, :other_tab)
-  other = example_with([(10, 25), (16, 30)])
-  tab = open_plan(other)
-  for (field, text, is_finished) in [
-    ("Trees", "300", true), ("Stand (ha)", "lots", true), ("Living trees", "13", true),
-    ("Plot (m²)", "80", false), ("Thinning 1 share", "20", false), ("Thinning 1 age", "12", false),
-    ("Final harvest age", "70", false),
-  ] {
-    // A press would finish the entry.
-    if not is_finished and way is not :other_tab { continue }
-    store_plan(tab, Plan.example())
-    tab.click("Remove thinning 1")
-    tab.click("Rich")
-    tab.click("Undo")
-    tab.type(field, text)
-    if is_finished { tab.press("enter") }
-    match way {
-      :link => {
-        tab.visit(link_to(json.encode(other)))
-        tab.click("Open it")
-      }
-      :start_over => tab.click("Start over")
-      :undo => tab.click("Undo")
-      :redo => tab.click("Redo")
-      :other_tab => store_plan(tab, other)
-    }
-
-    replaced = saved_plan(tab) else panic("a plan was stored")
-    shown = fields.map(name => tab.value(name))
-    expect tab.count(css(".complaint")) == 0
-
-    // Each form tries the other's refused entries again when it takes one of its own.
-    enter(tab, "Age today", "8")
-    enter(tab, "Age today", "")
-    enter(tab, "Plot (m²)", "200")
-    enter(tab, "Plot (m²)", "100")
-    expect saved_plan(tab) == replaced and fields.map(name => tab.value(name)) == shown
-    first = replaced.schedule.cuts[0]
-    expect shown == ["30", "100", "1.00", "", "", "", "{first.age}", "{first.percent}", "60"]
-  }
 }

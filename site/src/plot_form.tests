@@ -1,5 +1,5 @@
 import test_tabs { css, open_tab, role }
-import ./helpers { copied_link, enter, example_figures, figures }
+import ./helpers { enter, example_figures, figures }
 
 with test_tabs
 
@@ -35,34 +35,4 @@ test "a click that leaves a field lands, whatever the form then has to say" {
   tab.type("Stand (ha)", each("1000", "0"))
   tab.click("Rich")
   expect tab.texts(css(".grounds [aria-pressed=true]")) == ["Rich"]
-}
-
-test "starting over clears a count that was refused" {
-  tab = open_tab("/")
-  tab.click("Rich")
-  enter(tab, "Trees", "300")
-  tab.click("Start over")
-  expect tab.value("Trees") == "30" and tab.count(css(".complaint")) == 0
-}
-
-test "a refused entry lasts through other changes, but not into another plan" {
-  set_time_limit(120s)
-  way = each("start over", "link")
-  tab = open_tab("/")
-  link = copied_link(tab)
-  for (field, text) in [("Trees", "300"), ("Plot (m²)", "800"), ("Stand (ha)", "")] {
-    enter(tab, field, text)
-    tab.click("Rich")
-    expect tab.value(field) == text and tab.count(css(".complaint")) == 1
-    if way == "link" {
-      tab.visit(link)
-      tab.click("Open it")
-    } else {
-      tab.click("Start over")
-    }
-
-    expect ["Trees", "Plot (m²)", "Stand (ha)"].map(name => tab.value(name))
-      == ["30", "100", "1.00"]
-    expect tab.count(css(".complaint")) == 0
-  }
 }

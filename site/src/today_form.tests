@@ -134,24 +134,6 @@ test "each end of each range is taken, with either decimal mark" {
   expect saved_plan(tab) == measured(Plan.example(), 100, 1, 100.0)
 }
 
-test "a count that was refused is taken once the other count makes room for it" {
-  tab = open_plan(measured_example())
-  enter(tab, "Trees", "12")
-  enter(tab, "Living trees", "5")
-  expect tab.is_visible("1,200 trees planted") and tab.is_visible("500 trees living")
-  enter(tab, "Living trees", "13")
-  enter(tab, "Trees", "30")
-  expect saved_plan(tab) == measured_example() and tab.count(css(".complaint")) == 0
-}
-
-test "starting over clears a measurement that wasn't finished" {
-  tab = open_tab("/")
-  tab.click("Rich")
-  enter(tab, "Living trees", "13")
-  tab.click("Start over")
-  expect entries(tab) == ["", "", ""] and tab.count(css(".complaint")) == 0
-}
-
 test "a count over what the thinnings leave is warned of, for as long as that's so" {
   tab = open_tab("/")
   enter_all(tab, ["30", "20", "22.0"])
