@@ -67,11 +67,11 @@ view Setup() {
       <p class="hint">
         "Count every tree that was planted in a sample plot, with stumps and dead ones."
       </p>
-      <PlotForm on.enter={today_form.retry()}/>
+      <PlotForm/>
     </section>
     <section class="panel">
       <h2>"The stand today"</h2>
-      <TodayForm on.enter={plot_form.retry()}/>
+      <TodayForm/>
     </section>
     <section class="panel heights">
       <h2>"Height growth"</h2>

@@ -2,8 +2,4 @@
 .plot-fields label { font-size: 0.8rem }
 .plot-fields input { width: 100%; min-width: 0 }
 
-/* The answer changes as a field is left. If its height did too, that click would miss its target. */
-.answer { display: grid; align-content: center; min-height: 3lh; margin-top: 0.5rem; font-size: 0.78rem; line-height: 1.3 }
-.answer p { margin: 0; line-height: inherit }
 .planted strong { font-size: 1rem }
-.complaint { color: var(--dying) }

@@ -1,5 +1,5 @@
-// The form for the plot count. It keeps what's been typed until that makes sense as a whole, since
-// the way from one good count to another may pass through a bad one.
+// The form for the plot count.
+import ./forms { EntryForm }
 import ./plan { Plan }
 import ./planner
 import ./plot { Hectares, Plot, PlotArea, PlotCount, Problem, Survey, densest, sparsest }
@@ -21,17 +21,13 @@ live site = planner.forecast.site
 var count: PlotCount? = @in_use.count
 var square_meters: PlotArea? = @in_use.square_meters
 var hectares: Hectares? = @in_use.hectares
-var complaint = ""
 
-task follow_the_plan {
-  restart on @in_use, planner.plans_replaced
-
+fn show_the_plan() {
   (@count, @square_meters, @hectares) = (@in_use.count, @in_use.square_meters, @in_use.hectares)
-  @complaint = ""
 }
 
 // Puts the entries in the plan, or else returns what's wrong with them.
-fn submit() -> Text? {
+pub fn submit() -> Text? {
   survey = Survey {
     count: @count else return "Count a whole number of trees, from 1 to 5,000.",
     square_meters: @square_meters
@@ -50,29 +46,14 @@ fn submit() -> Text? {
   none
 }
 
-// A count that was refused may fit a new measurement.
-pub fn retry() {
-  if not @complaint.is_empty() { @complaint = submit() else "" }
-}
-
-pub view PlotForm(on.enter) {
-  <form
-    class="plot-fields"
-    on.change={
-      @complaint = submit() else ""
-      on.enter()
+pub view PlotForm() {
+  <EntryForm kind={:plot} class="plot-fields" in_use={@in_use} on.reset={show_the_plan()}>
+    view fields() {
+      <label>"Trees" <input inputmode="numeric" value={edit @count}/></label>
+      <label>"Plot (m²)" <input inputmode="numeric" value={edit @square_meters}/></label>
+      <label>"Stand (ha)" <input inputmode="decimal" value={edit @hectares}/></label>
     }
-  >
-    <label>"Trees" <input inputmode="numeric" value={edit @count}/></label>
-    <label>"Plot (m²)" <input inputmode="numeric" value={edit @square_meters}/></label>
-    <label>"Stand (ha)" <input inputmode="decimal" value={edit @hectares}/></label>
-  </form>
-  <div class="answer">
-    if @complaint.is_empty() {
-      <p class="planted"><strong>"{trees(@site.planted)} planted"</strong></p>
-      <p class="planted">"{whole(@site.per_hectare(@site.planted))} per hectare"</p>
-    } else {
-      <p class="complaint" role="alert">"{@complaint} The last good count is still in use."</p>
-    }
-  </div>
+    <p class="planted"><strong>"{trees(@site.planted)} planted"</strong></p>
+    <p class="planted">"{whole(@site.per_hectare(@site.planted))} per hectare"</p>
+  </EntryForm>
 }

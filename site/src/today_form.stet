@@ -1,6 +1,6 @@
-// The form for the stand as it is today. Like the plot's, it keeps what's been typed until that
-// makes sense as a whole. Its fields hold text, since a blank one means something that a bad one
-// doesn't.
+// The form for the stand as it is today. Its fields hold text, since a blank one means something
+// that a bad one doesn't.
+import ./forms { Answer, EntryForm }
 import ./heights { oldest_age }
 import ./planner
 import ./plot { PlotCount }
@@ -11,12 +11,9 @@ live in_use = planner.current.today
 var age = ""
 var living = ""
 var thickness = ""
-var complaint = ""
 
-task follow_the_plan {
-  restart on @in_use, planner.plans_replaced
-
-  (@age, @living, @thickness, @complaint) = ("", "", "", "")
+fn show_the_plan() {
+  (@age, @living, @thickness) = ("", "", "")
   today = @in_use else return
   @age = "{today.age}"
   found = today.measurement else return
@@ -37,7 +34,7 @@ fn read_thickness(text: Str) -> Centimeters? {
 }
 
 // Puts the entries in the plan, or else returns what's wrong with them.
-fn submit() -> Text? {
+pub fn submit() -> Text? {
   planted = planner.current.plot.count
   (years, count, width) =
     (read_age(@age), read_living(@living, planted), read_thickness(@thickness))
@@ -65,33 +62,18 @@ fn submit() -> Text? {
   none
 }
 
-// Entries that were refused may fit a new plot count.
-pub fn retry() {
-  if not @complaint.is_empty() { @complaint = submit() else "" }
-}
-
-pub view TodayForm(on.enter) {
-  <form
-    class="today-fields"
-    on.change={
-      @complaint = submit() else ""
-      on.enter()
+pub view TodayForm() {
+  <EntryForm kind={:today} class="today-fields" in_use={@in_use} on.reset={show_the_plan()}>
+    view fields() {
+      <label>"Age today" <input inputmode="numeric" value={edit @age}/></label>
+      <label>"Living trees" <input inputmode="numeric" value={edit @living}/></label>
+      <label>"Thickness (cm)" <input inputmode="decimal" value={edit @thickness}/></label>
     }
-  >
-    <label>"Age today" <input inputmode="numeric" value={edit @age}/></label>
-    <label>"Living trees" <input inputmode="numeric" value={edit @living}/></label>
-    <label>"Thickness (cm)" <input inputmode="decimal" value={edit @thickness}/></label>
-  </form>
-  <div class="answer">
-    if @complaint.is_empty() {
-      <p class="note">
-        "If you can, count the living trees in the same plot, and give their average thickness."
-      </p>
-    } else {
-      <p class="complaint" role="alert">"{@complaint} The plan hasn't changed."</p>
-    }
-  </div>
-  <div class="answer"><InUse/></div>
+    <p class="note">
+      "If you can, count the living trees in the same plot, and give their average thickness."
+    </p>
+  </EntryForm>
+  <Answer><InUse/></Answer>
 }
 
 view InUse() {
