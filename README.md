@@ -115,7 +115,7 @@ It's all in site/src. A file's tests and styles are beside it.
 | The rules, with no vars or views | plot, today, heights, schedule, growth, stand, flags, plan, dials, advice |
 | What's drawn, as plain values | axes, sawtooth, labels, decades, aiming, measures, ledger, sample, words |
 | Proofs alone, which nothing imports | past, present, totals |
-| The state | planner, presses, pointing, viewing, links |
+| The state | planner, presses, pointing, viewing, wording, links |
 | The views | app, and the rest |
 
 It uses Stet's look, data table, undo, tabs, dialog, toasts, tooltips, shortcuts and icons. Stet has no part for charts here, so those are drawn by hand. It leaves out extra/zoomable, since a drag on a chart has to move a knob and not the picture, and extra/panes, since the page scrolls as one sheet and stacks on a phone. A tag that had no room isn't a tooltip, since it has to show at once, keep its warning colors and follow its knob through a drag.

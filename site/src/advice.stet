@@ -15,8 +15,8 @@ const roomy = 0.5
 // unless a thinning that's to come is heavy or too close to another.
 pub fn suggest(plan: Plan) -> Schedule {
   claim result.harvest_age == plan.schedule.harvest_age
-  claim has_same_cuts_before(plan.schedule, result, plan.age_today())
-  claim is_spaced_from(result, plan.age_today())
+  claim has_same_cuts_before(plan.schedule, result, plan.first_age_ahead())
+  claim is_spaced_from(result, plan.first_age_ahead())
 
   found = search(plan)
   own = plan.forecast()
@@ -39,18 +39,19 @@ spec fn is_spaced_from(schedule: Schedule, today: Int) -> Bool {
 }
 
 fn earliest_suggestion(plan: Plan) -> Int {
-  last_done = plan.unthinned().schedule.cuts.last() else return max(youngest_cut, plan.age_today())
-  max(last_done.age + fewest_years_apart, plan.age_today())
+  last_done =
+    plan.unthinned().schedule.cuts.last() else return max(youngest_cut, plan.first_age_ahead())
+  max(last_done.age + fewest_years_apart, plan.first_age_ahead())
 }
 
 // Returns the schedule with the fewest troubled years, then the fewest cuts, and then the lightest,
 // among those whose cuts are all of one weight and are each made at the last moment.
 fn search(plan: Plan) -> Schedule {
   claim result.harvest_age == plan.schedule.harvest_age
-  claim has_same_cuts_before(plan.schedule, result, plan.age_today())
-  claim is_spaced_from(result, plan.age_today())
+  claim has_same_cuts_before(plan.schedule, result, plan.first_age_ahead())
+  claim is_spaced_from(result, plan.first_age_ahead())
   claim every cut in result.cuts {
-    cut.age < plan.age_today()
+    cut.age < plan.first_age_ahead()
       or (cut.age >= earliest_suggestion(plan) and cut.percent <= plan.limits.share)
   }
 
@@ -69,9 +70,9 @@ fn cost(plan: Plan, site: Site, schedule: Schedule) -> (Int, Int) {
 }
 
 fn troubles_ahead(plan: Plan, years: [Year]) -> Int {
-  today = plan.age_today()
-  years.count(year => year.age >= today and year.is_crowded)
-    + years.count(year => year.age >= today and plan.limits.is_too_slender(year))
+  first = plan.first_age_ahead()
+  years.count(year => year.age >= first and year.is_crowded)
+    + years.count(year => year.age >= first and plan.limits.is_too_slender(year))
 }
 
 fn is_troubled(limits: Limits, year: Year) -> Bool {
@@ -80,10 +81,11 @@ fn is_troubled(limits: Limits, year: Year) -> Bool {
 
 fn thin_as_needed(plan: Plan, site: Site, percent: Percent) -> Schedule {
   claim result.harvest_age == plan.schedule.harvest_age
-  claim has_same_cuts_before(plan.schedule, result, plan.age_today())
-  claim is_spaced_from(result, plan.age_today())
+  claim has_same_cuts_before(plan.schedule, result, plan.first_age_ahead())
+  claim is_spaced_from(result, plan.first_age_ahead())
   claim every cut in result.cuts {
-    cut.age < plan.age_today() or (cut.age >= earliest_suggestion(plan) and cut.percent == percent)
+    cut.age < plan.first_age_ahead()
+      or (cut.age >= earliest_suggestion(plan) and cut.percent == percent)
   }
 
   var schedule = plan.unthinned().schedule
@@ -109,13 +111,15 @@ fn needs_room(site: Site, limits: Limits, year: Year) -> Bool {
 // Returns a good year for one more thinning. That's just before the first trouble, or else as far
 // as can be from the other cuts. It's too close to one of them only if every free year is.
 pub fn next_cut_age(plan: Plan) -> Int? {
-  claim if result is some(age) { plan.schedule.is_free(age) and age >= plan.age_today() }
+  claim if result is some(age) { plan.schedule.is_free(age) and age >= plan.first_age_ahead() }
   claim if result is none {
-    every age in plan.age_today()..plan.schedule.harvest_age { not plan.schedule.is_free(age) }
+    every age in plan.first_age_ahead()..plan.schedule.harvest_age {
+      not plan.schedule.is_free(age)
+    }
   }
 
   claim if result is some(chosen) and plan.schedule.is_too_close(chosen) {
-    every age in plan.age_today()..plan.schedule.harvest_age {
+    every age in plan.first_age_ahead()..plan.schedule.harvest_age {
       not plan.schedule.is_free(age) or plan.schedule.is_too_close(age)
     }
   }
@@ -139,7 +143,7 @@ pub proof fn an_added_cut_leaves_done_ones_alone(plan: Plan) {
   claim if next_cut_age(plan) returns found
       and found is some(age)
       and plan.with_usual_cut(age) returns added {
-    has_same_cuts_before(plan.schedule, added.schedule, plan.age_today())
+    has_same_cuts_before(plan.schedule, added.schedule, plan.first_age_ahead())
   }
 }
 

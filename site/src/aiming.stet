@@ -17,7 +17,8 @@ pub fn drag_cut(saw: Sawtooth, plan: Plan, index: Size, to: Spot) -> Schedule {
   claim every other, cut in before.cuts { other == index or result.cuts[other] == cut }
 
   // Nor does the cut cross today.
-  claim (result.cuts[index].age < plan.age_today()) == (before.cuts[index].age < plan.age_today())
+  claim (result.cuts[index].age < plan.first_age_ahead())
+    == (before.cuts[index].age < plan.first_age_ahead())
 
   (diameter, density) = saw.frame.values(to)
   (first, last) = plan.room_to_slide(index)
@@ -29,10 +30,11 @@ pub fn drag_cut(saw: Sawtooth, plan: Plan, index: Size, to: Spot) -> Schedule {
 }
 
 pub fn drag_harvest(saw: Sawtooth, plan: Plan, to: Spot) -> Schedule {
-  claim result.cuts == plan.schedule.cuts and result.harvest_age >= plan.age_today()
+  claim result.cuts == plan.schedule.cuts and result.harvest_age >= plan.first_age_ahead()
 
   years = grow(saw.site, plan.schedule.with_harvest_at(oldest_age))
-  age = nearest_age(saw, years[plan.age_today()..], to) else panic("today is one of the years")
+  age = nearest_age(saw, years[plan.first_age_ahead()..], to)
+    else panic("today is one of the years")
   plan.with_harvest_at(age).schedule
 }
 

@@ -11,6 +11,7 @@ import ./timber_panel { TimberPanel }
 import ./timelines { Timelines }
 import ./today_form { TodayForm }
 import ./toolbar { Toolbar }
+import ./wording
 import ./year_panel { YearPanel }
 
 view Page() {
@@ -29,8 +30,7 @@ view Page() {
       <section class="panel decades">
         <h2>"Over the decades"</h2>
         <p class="hint">
-          "The dashed line is the same stand, "
-          if planner.has_age { "with no more thinning. " } else { "never thinned. " }
+          "The dashed line is the same stand, {wording.baseline_phrase}. "
           "Click a chart to look at that year."
         </p>
         <Timelines/>

@@ -26,7 +26,7 @@ pub view HarvestTable() {
   <data_table.Table id="harvests" table={@table} label="Harvests">
     view cell(row, field) { <Cell row={row} field={field}/> }
   </data_table.Table>
-  if planner.has_age {
+  if planner.age_today is not none {
     <p class="total">
       <strong>"{tenths(planner.forecast.timber_to_come())} m³"</strong>" to come, and "
       <strong>"{tenths(planner.forecast.timber_harvested())} m³"</strong>" already harvested"
@@ -43,7 +43,7 @@ fn name(row: Harvest) -> Text {
 }
 
 view Cell(row: Harvest, field: Str) {
-  today: Int? = planner.current.today?.age
+  today = planner.age_today
   is_done = planner.current.is_done(row.age)
 
   match (field, row.cut_index) {

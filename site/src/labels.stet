@@ -99,7 +99,7 @@ pub fn place_labels(area: Extent, saw: Sawtooth, plan: Plan, years: [Year]) -> L
   var sheet = Sheet { area, knobs: copy knobs }
 
   var today: Label? = none
-  if plan.today?.age is some(age) {
+  if plan.age_today() is some(age) {
     spot = saw.spot(years[age].before_cut)
     sheet.taken.push(area.patch(today_dot, spot))
     today = sheet.place(today_label, spot, today_sides)

@@ -5,14 +5,19 @@ import ./plan { Forecast }
 import ./planner
 import ./schedule { fewest_years_apart }
 import ./words { ages, listed, tenths, trees, whole }
+import ./wording
 
 live ahead = planner.forecast.flags_ahead
 
-table Figure | label: Str {
-  timber     | "Timber in all"
-  thickness  | "Trunks at harvest"
-  dead       | "Lost to crowding"
-  slender    | "Slender for"
+type Figure = timber | thickness | dead | slender
+
+fn Figure.label(self) -> Text {
+  match self {
+    :timber => wording.timber_label
+    :thickness => "Trunks at harvest"
+    :dead => "Lost to crowding"
+    :slender => "Slender for"
+  }
 }
 
 fn Figure.read(self, forecast: Forecast) -> Text {
@@ -29,16 +34,14 @@ pub view Figures() {
   <dl class="figures">
     for figure in Figure.all {
       <div class="panel">
-        <dt>
-          if figure is :timber and planner.has_age { "Timber to come" } else { {figure.label} }
-        </dt>
+        <dt>{figure.label()}</dt>
         <dd class="amount">{figure.read(planner.forecast)}</dd>
         <dd class="compared">
           other = figure.read(planner.unthinned)
-          if planner.has_age {
-            "No more thinning: " <span>{other}</span>
+          if planner.age_today is not none {
+            "{wording.baseline_label}: " <span>{other}</span>
           } else {
-            "{other} if never thinned"
+            "{other} if {wording.baseline_phrase}"
           }
         </dd>
       </div>
@@ -60,10 +63,10 @@ view CrowdingCheck() {
   deaths = planner.forecast.deaths_ahead()
 
   if @ahead.dying.is_empty() {
-    <Check title="Under the line">"No tree dies of crowding{planner.from_today}."</Check>
+    <Check title="Under the line">"No tree dies of crowding{wording.from_today}."</Check>
   } else {
     <Check class="dying" icon={icons.triangle_alert} title="Too crowded at {ages(@ahead.dying)}">
-      if not planner.has_age {
+      if planner.age_today is none {
         "Crowding kills {trees(deaths)}."
       } else if deaths == 0 {
         "No tree dies of it after this year."
@@ -75,7 +78,7 @@ view CrowdingCheck() {
 }
 
 view SlendernessCheck() {
-  shape = "Up to {planner.forecast.worst_slenderness_ahead()} times as tall as they're thick{planner.from_today}"
+  shape = "Up to {planner.forecast.worst_slenderness_ahead()} times as tall as they're thick{wording.from_today}"
 
   if @ahead.slender.is_empty() {
     <Check title="Sturdy trunks">"{shape}, within your limit."</Check>

@@ -43,7 +43,7 @@ proof fn same_year_gives_same_row(a: Forecast, b: Forecast, age: Int) {
 
 // Whatever a new schedule does from `end` on, the years before that stay as they were.
 pub proof fn later_cuts_keep_earlier_years(plan: Plan, schedule: Schedule, end: Int) {
-  require plan.age_today() <= schedule.harvest_age
+  require plan.first_age_ahead() <= schedule.harvest_age
   require end <= min(plan.schedule.harvest_age, schedule.harvest_age)
   require every age in 0..end { plan.schedule.percent_at(age) == schedule.percent_at(age) }
 
@@ -61,7 +61,7 @@ pub proof fn later_cuts_keep_earlier_years(plan: Plan, schedule: Schedule, end: 
 
 // The same goes for the list of harvests, where each earlier thinning keeps its whole row.
 pub proof fn later_cuts_keep_earlier_harvests(plan: Plan, schedule: Schedule, index: Size) {
-  require plan.age_today() <= schedule.harvest_age
+  require plan.first_age_ahead() <= schedule.harvest_age
   require index < min(plan.schedule.cuts.size, schedule.cuts.size)
   require plan.schedule.cuts[..=index] == schedule.cuts[..=index]
 

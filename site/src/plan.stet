@@ -35,8 +35,10 @@ pub fn Plan.example() -> Plan {
   }
 }
 
-// With no age, everything is still to come, as it is on the day of planting.
-pub fn Plan.age_today(self) -> Int { @today?.age else 0 }
+pub fn Plan.age_today(self) -> Int? { @today?.age }
+
+// The years from this age on are still to come. With no age today, that's all of them.
+pub fn Plan.first_age_ahead(self) -> Int { @age_today() else 0 }
 
 // An age that's past the final harvest takes the harvest along.
 pub fn Plan.with_today(self, today: Today?) -> Plan {
@@ -44,20 +46,20 @@ pub fn Plan.with_today(self, today: Today?) -> Plan {
 
   claim identical(result, Plan { ..self, today, schedule: result.schedule })
   claim result.schedule.cuts == @schedule.cuts
-  claim result.schedule.harvest_age == max(@schedule.harvest_age, result.age_today())
+  claim result.schedule.harvest_age == max(@schedule.harvest_age, result.first_age_ahead())
 
   harvest_age = max(@schedule.harvest_age, today?.age else 0)
   Plan { ..self, today, schedule: @schedule.with_harvest_at(harvest_age) }
 }
 
 pub fn Plan.with_schedule(self, schedule: Schedule) -> Plan {
-  require @age_today() <= schedule.harvest_age
+  require @first_age_ahead() <= schedule.harvest_age
 
   Plan { ..self, schedule }
 }
 
 // A thinning in today's year is still to come.
-pub fn Plan.is_done(self, age: Int) -> Bool { age < @age_today() }
+pub fn Plan.is_done(self, age: Int) -> Bool { age < @first_age_ahead() }
 
 // Returns the first and last ages that a drag or a key can take a cut to.
 pub fn Plan.room_to_slide(self, index: Size) -> (Int, Int) {
@@ -71,8 +73,8 @@ pub fn Plan.room_to_slide(self, index: Size) -> (Int, Int) {
   }
 
   (first, last) = @schedule.room_for(index)
-  if @is_done(@schedule.cuts[index].age) { return (first, min(last, @age_today() - 1)) }
-  (max(first, @age_today()), last)
+  if @is_done(@schedule.cuts[index].age) { return (first, min(last, @first_age_ahead() - 1)) }
+  (max(first, @first_age_ahead()), last)
 }
 
 // Moves a cut as near to the wanted age as its neighbors and today allow.
@@ -82,13 +84,14 @@ pub fn Plan.slide_cut(self, index: Size, wanted: Cut) -> Schedule {
   spec room = @room_to_slide(index)
   claim result
     == @schedule.with_cut_moved(index, Cut { ..wanted, age: wanted.age.clamp(room.0, room.1) })
-  claim (result.cuts[index].age < @age_today()) == (@schedule.cuts[index].age < @age_today())
+  claim (result.cuts[index].age < @first_age_ahead())
+    == (@schedule.cuts[index].age < @first_age_ahead())
 
   (first, last) = @room_to_slide(index)
   @schedule.with_cut_moved(index, Cut { ..wanted, age: wanted.age.clamp(first, last) })
 }
 
-pub fn Plan.earliest_harvest(self) -> Int { max(@schedule.earliest_harvest(), @age_today()) }
+pub fn Plan.earliest_harvest(self) -> Int { max(@schedule.earliest_harvest(), @first_age_ahead()) }
 
 // Moves the final harvest as near to the wanted age as the last cut and today allow.
 pub fn Plan.with_harvest_at(self, wanted: Int) -> Plan {
@@ -96,7 +99,7 @@ pub fn Plan.with_harvest_at(self, wanted: Int) -> Plan {
   claim result.schedule.cuts == @schedule.cuts
   claim result.schedule.harvest_age == wanted.clamp(@earliest_harvest(), oldest_age)
 
-  @with_schedule(@schedule.with_harvest_at(max(wanted, @age_today())))
+  @with_schedule(@schedule.with_harvest_at(max(wanted, @first_age_ahead())))
 }
 
 // Adds a thinning of an ordinary weight, or a lighter one if that would be flagged.
@@ -130,12 +133,12 @@ fn Plan.measured(self) -> Measured? {
   Measured { age: today.age, trees }
 }
 
-// `flags` covers every year, and `flags_ahead` those from today's on.
+// `flags` covers every year, and `flags_ahead` those from `first_age_ahead` on.
 pub data Forecast {
   site: Site,
   years: List<Year>,
   flags: Flags,
-  age_today: Int,
+  first_age_ahead: Int,
   flags_ahead: Flags,
 }
 
@@ -181,11 +184,14 @@ pub fn Plan.forecast(self) -> Forecast {
   }
 
   // The flags ahead are the same ones, without those of past years.
-  claim result.age_today == @age_today()
-  claim identical(result.flags_ahead, Flags(result.years, @schedule, @limits, from: @age_today()))
+  claim result.first_age_ahead == @first_age_ahead()
+  claim identical(
+    result.flags_ahead,
+    Flags(result.years, @schedule, @limits, from: @first_age_ahead()),
+  )
   claim every age in 0..result.years.size {
     spec (all, ahead) = (result.flags, result.flags_ahead)
-    spec is_ahead = age >= @age_today()
+    spec is_ahead = age >= @first_age_ahead()
     covers(ahead.dying, age) == (is_ahead and covers(all.dying, age))
       and covers(ahead.slender, age) == (is_ahead and covers(all.slender, age))
       and ahead.heavy_ages.has(age) == (is_ahead and all.heavy_ages.has(age))
@@ -202,8 +208,8 @@ pub fn Plan.forecast(self) -> Forecast {
     a_heavy_cut_was_set_too_high(@limits, years[age], @schedule.percent_at(age))
   }
 
-  flags_ahead = Flags(years, @schedule, @limits, from: @age_today())
-  Forecast { site, years, flags, age_today: @age_today(), flags_ahead }
+  flags_ahead = Flags(years, @schedule, @limits, from: @first_age_ahead())
+  Forecast { site, years, flags, first_age_ahead: @first_age_ahead(), flags_ahead }
 }
 
 // The living trees that a year starts with: those that were measured, or else last year's.
@@ -217,12 +223,12 @@ spec fn Forecast.entering(self, age: Int) -> Int {
 // The same plan with no more thinnings than those that are done, to compare it with.
 pub fn Plan.unthinned(self) -> Plan {
   claim result.schedule.harvest_age == @schedule.harvest_age
-  claim has_same_cuts_before(@schedule, result.schedule, @age_today())
-  claim every cut in result.schedule.cuts { cut.age < @age_today() }
+  claim has_same_cuts_before(@schedule, result.schedule, @first_age_ahead())
+  claim every cut in result.schedule.cuts { cut.age < @first_age_ahead() }
   claim if @today is none { result.schedule.cuts.is_empty() }
   claim identical(result, Plan { ..self, schedule: result.schedule })
 
-  @with_schedule(@schedule.before(@age_today()))
+  @with_schedule(@schedule.before(@first_age_ahead()))
 }
 
 pub fn Forecast.final_year(self) -> Year {
@@ -252,10 +258,10 @@ pub fn Forecast.overcount(self) -> Overcount? {
 }
 
 // The trees that die after today's year.
-pub fn Forecast.deaths_ahead(self) -> Int { @years[@age_today + 1..].sum(year => year.died) }
+pub fn Forecast.deaths_ahead(self) -> Int { @years[@first_age_ahead + 1..].sum(year => year.died) }
 
 pub fn Forecast.worst_slenderness_ahead(self) -> Int {
-  ratios = @years[@age_today..].map(year => year.before_cut.slenderness(year.height))
+  ratios = @years[@first_age_ahead..].map(year => year.before_cut.slenderness(year.height))
   ratios.max() else panic("today is one of the years")
 }
 
@@ -266,11 +272,11 @@ pub fn Forecast.standing_timber(self, year: Year) -> F64 {
 }
 
 pub fn Forecast.timber_harvested(self) -> F64 {
-  @years[..@age_today].sum(year => @cut_timber(year))
+  @years[..@first_age_ahead].sum(year => @cut_timber(year))
 }
 
 pub fn Forecast.timber_to_come(self) -> F64 {
-  @years[@age_today..].sum(year => @cut_timber(year)) + @standing_timber(@final_year())
+  @years[@first_age_ahead..].sum(year => @cut_timber(year)) + @standing_timber(@final_year())
 }
 
 pub fn Forecast.total_timber(self) -> F64 { @timber_harvested() + @timber_to_come() }

@@ -20,9 +20,7 @@ pub live settled = @saved.value
 pub live current = @draft else @settled
 pub live forecast = @current.forecast()
 pub live unthinned = @current.unthinned().forecast()
-pub live has_age = @current.today is not none
-pub live unthinned_name: Text = if @has_age { "No more thinning" } else { "Never thinned" }
-pub live from_today: Text = if @has_age { " from today on" } else { "" }
+pub live age_today = @current.age_today()
 pub live is_unreadable = @saved.is_unreadable
 pub live has_draft = @draft is not none
 pub live can_undo = @history.can_undo()

@@ -3,6 +3,7 @@ import ./planner
 import ./stand { Year }
 import ./viewing
 import ./words { tenths }
+import ./wording
 
 const years_per_ring = 5
 
@@ -12,7 +13,7 @@ live widest = max(planner.forecast.thickest(), planner.unthinned.thickest())
 pub view Rings() {
   <div class="logs">
     <LogEnd years={planner.forecast.years} name="Your plan"/>
-    <LogEnd years={planner.unthinned.years} name={planner.unthinned_name}/>
+    <LogEnd years={planner.unthinned.years} name={wording.baseline_label}/>
   </div>
 }
 

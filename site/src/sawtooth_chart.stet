@@ -11,6 +11,7 @@ import ./pointing { spot_under }
 import ./presses
 import ./sawtooth { Sawtooth, frame_for }
 import ./viewing
+import ./wording
 
 // The axes go by the settled plan, so that they hold still during a drag.
 live frame = frame_for(planner.settled.forecast())
@@ -44,8 +45,8 @@ pub view SawtoothChart() {
       "Trees die above the line"
     </Pin>
     <Decades/>
-    if planner.current.today is some(today) and @labels.today is some(label) {
-      <Pin class="today" spot={@saw.spot(@years[today.age].before_cut)}>
+    if planner.age_today is some(today) and @labels.today is some(label) {
+      <Pin class="today" spot={@saw.spot(@years[today].before_cut)}>
         <Beside class="today-label" side={label.side}>"Today"</Beside>
       </Pin>
     }
@@ -57,7 +58,7 @@ pub view SawtoothChart() {
   </Chart>
   <ul class="legend">
     <li class="key-plan">"Your plan"</li>
-    <li class="key-unthinned">{planner.unthinned_name}</li>
+    <li class="key-unthinned">{wording.baseline_label}</li>
     <li class="key-dying">"Trees dying"</li>
     <li class="key-slender">"Slender trunks"</li>
     <li class="key-heavy">"Heavy cut"</li>

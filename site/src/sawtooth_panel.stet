@@ -4,6 +4,7 @@ import ./advice
 import ./outcome { Checks }
 import ./planner
 import ./sawtooth_chart { SawtoothChart }
+import ./wording
 
 pub view SawtoothPanel() {
   <header>
@@ -26,18 +27,18 @@ fn add_cut() {
 }
 
 fn why_no_cut_fits() -> Text {
-  if planner.current.age_today() == planner.current.schedule.harvest_age {
+  if planner.age_today == planner.current.schedule.harvest_age {
     return "The final harvest is this year, so no year is left for a thinning."
   }
 
-  "Every year{planner.from_today} already has a thinning."
+  "Every year{wording.from_today} already has a thinning."
 }
 
 fn suggest() {
   planner.reschedule(advice.suggest(planner.current))
   if planner.forecast.flags_ahead.is_clear() {
-    toasts.show("This plan raises no flags{planner.from_today}.", kind: :success)
-  } else if planner.has_age {
+    toasts.show("This plan raises no flags{wording.from_today}.", kind: :success)
+  } else if planner.age_today is not none {
     toasts.show(
       "This is the nearest plan that was found. Your limits may be too tight, or it may be too late, to clear every flag from today on."
     )

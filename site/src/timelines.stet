@@ -91,8 +91,8 @@ view Timeline(measure: Measure) {
         <polyline class="unthinned-line" points={line(@frame, @unthinned)}/>
         <polyline class="plan-line" points={line(@frame, @planned)}/>
       }
-      if planner.current.today is some(today) {
-        <span class="today" style.left="{@frame.x.percent(F64(today.age))}%">
+      if planner.age_today is some(today) {
+        <span class="today" style.left="{@frame.x.percent(F64(today))}%">
           <span>"Today"</span>
         </span>
       }

@@ -83,8 +83,8 @@ view InUse() {
     <p class="overcount" role="alert">
       "Your count stands for {trees(over.counted)}, but the done thinnings leave only {over.left.with_commas()}, so that number is used."
     </p>
-  } else if planner.has_age {
-    year = forecast.years[forecast.age_today]
+  } else if planner.age_today is some(today) {
+    year = forecast.years[today]
     <p class="living">
       <strong>"{trees(year.before_cut.count)} living"</strong>
       if year.is_measured { "as you measured them" } else { "by the model" }

@@ -1,8 +1,7 @@
 // The year that's being looked at.
 import ./planner
 
-live age_today = planner.settled.today?.age
-var chosen_age: Int = @age_today else 45
+var chosen_age: Int = planner.age_today else 45
 pub var is_playing = false
 
 pub live age = @chosen_age.clamp(0, planner.current.schedule.harvest_age)
@@ -20,9 +19,9 @@ pub fn play_or_pause() {
 }
 
 task show_today {
-  restart on @age_today, planner.plans_opened
+  restart on planner.age_today, planner.plans_opened
 
-  show(@age_today else return)
+  show(planner.age_today else return)
 }
 
 task play {
