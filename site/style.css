@@ -19,7 +19,7 @@
   --too-close: light-dark(#f2700c, #ff8f33);
   --today: light-dark(#1f62a8, #86b9f0);
   --done: light-dark(#666a70, #a4a9b0);
-  --unthinned: light-dark(#857f73, #9b968b);
+  --baseline: light-dark(#857f73, #9b968b);
 }
 
 html, body { background: var(--paper) }
@@ -92,7 +92,7 @@ main {
 
 .plan-area { fill: var(--standing); opacity: 0.11 }
 .plan-line { stroke: var(--standing); stroke-width: 2 }
-.unthinned-line { stroke: var(--unthinned); stroke-width: 1.5; stroke-dasharray: 3 5 }
+.baseline-line { stroke: var(--baseline); stroke-width: 1.5; stroke-dasharray: 3 5 }
 
 .legend {
   display: flex;
@@ -109,8 +109,8 @@ main {
 .now, .legend .key-now::before { width: 0.6rem; height: 0.6rem; border-radius: 50%; background: var(--foreground) }
 .now { translate: -50% -50%; box-shadow: 0 0 0 2px var(--card) }
 .key-plan::before { border-top: 3px solid var(--standing) }
-.key-unthinned::before { border-top: 2px dashed var(--unthinned) }
-.key-dying::before { border-top: 3px solid var(--dying) }
+.key-baseline::before { border-top: 2px dashed var(--baseline) }
+.key-crowded::before { border-top: 3px solid var(--dying) }
 .key-slender::before { border-top: 10px solid var(--slender); opacity: 0.6 }
 .key-heavy::before { border-top: 4px solid var(--heavy) }
-.key-close::before { border-top: 4px dotted var(--too-close) }
+.key-too-close::before { border-top: 4px dotted var(--too-close) }

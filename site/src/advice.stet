@@ -39,8 +39,8 @@ spec fn is_spaced_from(schedule: Schedule, today: Int) -> Bool {
 }
 
 fn earliest_suggestion(plan: Plan) -> Int {
-  last_done =
-    plan.unthinned().schedule.cuts.last() else return max(youngest_cut, plan.first_age_ahead())
+  done = plan.with_only_done_cuts().schedule.cuts
+  last_done = done.last() else return max(youngest_cut, plan.first_age_ahead())
   max(last_done.age + fewest_years_apart, plan.first_age_ahead())
 }
 
@@ -56,7 +56,7 @@ fn search(plan: Plan) -> Schedule {
   }
 
   site = plan.site()
-  var best = plan.unthinned().schedule
+  var best = plan.with_only_done_cuts().schedule
   for percent in lightest_worthwhile..=plan.limits.share {
     candidate = thin_as_needed(plan, site, percent)
     if cost(plan, site, candidate) < cost(plan, site, best) { best = candidate }
@@ -88,7 +88,7 @@ fn thin_as_needed(plan: Plan, site: Site, percent: Percent) -> Schedule {
       or (cut.age >= earliest_suggestion(plan) and cut.percent == percent)
   }
 
-  var schedule = plan.unthinned().schedule
+  var schedule = plan.with_only_done_cuts().schedule
   var years = grow(site, schedule), next_allowed = earliest_suggestion(plan)
   for age in youngest_cut..schedule.harvest_age {
     invariant next_allowed >= earliest_suggestion(plan)
@@ -179,13 +179,13 @@ pub proof fn a_suggestion_spoils_no_clear_plan(plan: Plan) {
     a_suggestion_has_no_close_cut(plan)
     prove flagged_years(before) == 0
     prove every age in 0..after.years.size {
-      not covers(after.flags_ahead.dying, after.years[age].age)
+      not covers(after.flags_ahead.crowded, after.years[age].age)
         and not covers(after.flags_ahead.slender, after.years[age].age)
     }
 
     // If a list of flags weren't empty, its first would mark some year.
-    prove if after.flags_ahead.dying.first() is some(period) {
-      covers(after.flags_ahead.dying, after.years[period.first].age)
+    prove if after.flags_ahead.crowded.first() is some(period) {
+      covers(after.flags_ahead.crowded, after.years[period.first].age)
     }
 
     prove if after.flags_ahead.slender.first() is some(period) {
@@ -227,6 +227,6 @@ proof fn troubles_are_flagged(plan: Plan) {
 
 // A year that has both flags counts twice.
 spec fn flagged_years(forecast: Forecast) -> Int {
-  forecast.years.count(year => covers(forecast.flags_ahead.dying, year.age))
+  forecast.years.count(year => covers(forecast.flags_ahead.crowded, year.age))
     + forecast.years.count(year => covers(forecast.flags_ahead.slender, year.age))
 }

@@ -30,7 +30,8 @@ view Page() {
       <section class="panel decades">
         <h2>"Over the decades"</h2>
         <p class="hint">
-          "The dashed line is the same stand, {wording.baseline_phrase}. "
+          "The dashed line is the same stand, "
+          "{wording.baseline_phrase}. "
           "Click a chart to look at that year."
         </p>
         <Timelines/>

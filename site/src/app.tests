@@ -46,13 +46,13 @@ test "the smallest and the largest stands are drawn, with the heaviest cut in ev
   counts = tab.texts(css(".tally b"))
   expect counts[0] == "1" and counts[3] == planted
   expect tab.count(css(".cut")) == 95 and tab.count(css(".crown")) == crowns
-  expect tab.count(css(".close-line")) == 94
+  expect tab.count(css(".too-close-line")) == 94
   expect downloaded_rows(tab).count(row => row.contains("Close cuts")) == 94
 
   // So long a table draws only the rows that are in view.
   tab.hover(css(".caveat"))
   wait(1s)
-  expect tab.count(css("#harvests tr:has(.close-badge)", showing: "Thinning 95")) == 1
+  expect tab.count(css("#harvests tr:has(.too-close-badge)", showing: "Thinning 95")) == 1
 }
 
 test "the largest stand is drawn and advised on, with a measurement at either extreme" {
@@ -67,7 +67,7 @@ test "the largest stand is drawn and advised on, with a measurement at either ex
   tab.click("Suggest a plan")
   expect tab.count(css(".cut.done")) == age - 5 and tab.count(css(".cut.heavy:not(.done)")) == 0
   tab.click("Add a thinning")
-  expect tab.count(css(".cut.too-soon:not(.done)")) == 0
+  expect tab.count(css(".cut.too-close:not(.done)")) == 0
 }
 
 test "the example in README.md runs as shown" {

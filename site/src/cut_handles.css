@@ -1,5 +1,5 @@
 .done { --knob: var(--done); --knob-inset: 0.56rem }
-.too-soon { --knob: var(--too-close) }
+.too-close { --knob: var(--too-close) }
 .heavy { --knob: var(--heavy) }
 .harvest { --knob: var(--felled); --knob-radius: 4px; cursor: ew-resize }
 
@@ -19,6 +19,6 @@
 .done .tag { border-style: dashed; color: var(--done) }
 .heavy .tag { background: var(--heavy); color: var(--card) }
 
-/* A heavy cut is filled in, so this one is ringed, and a cut can be seen to be both. */
-.too-soon::before { outline: 2.5px solid var(--too-close); outline-offset: 3px }
-.too-soon .tag { outline: 3px solid var(--too-close); outline-offset: -2px }
+/* The later of two close cuts is ringed. A heavy one is filled in, so a cut can be seen to be both. */
+.too-close::before { outline: 2.5px solid var(--too-close); outline-offset: 3px }
+.too-close .tag { outline: 3px solid var(--too-close); outline-offset: -2px }

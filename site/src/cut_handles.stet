@@ -33,7 +33,7 @@ view CutHandle(saw: Sawtooth, index: Size, cut: Cut, label: Label) {
     id="cut-{index}"
     class="cut"
     class.heavy={@is_heavy}
-    class.too-soon={planner.forecast.flags.too_soon_ages.has(cut.age)}
+    class.too-close={planner.forecast.flags.too_soon_ages.has(cut.age)}
     class.done={@is_done}
     aria-label="Thinning at age {cut.age}, {cut.percent}%{if @is_done { ", done" } else { "" }}"
     aria-describedby="sawtooth-keys"

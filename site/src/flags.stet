@@ -1,5 +1,5 @@
 // What a plan is warned about: thinnings that are heavy or come too soon, and periods of slender
-// trunks or of dying trees.
+// trunks or of crowding.
 import json { Json }
 import ./schedule { Schedule }
 import ./stand { Year }
@@ -53,14 +53,14 @@ pub fn Period.has(self, age: Int) -> Bool { @first <= age <= @last }
 
 pub fn Period.years(self) -> Int { @last - @first + 1 }
 
-// `dying` has the crowded years. A measured one may be among them, though no tree dies in it.
+// Trees die in every `crowded` year but a measured one.
 // `too_soon_ages` has only the later thinning of each close pair, since a later cut must never
 // change an earlier year's flags.
 pub data Flags {
   heavy_ages: List<Int>,
   too_soon_ages: List<Int>,
   slender: List<Period>,
-  dying: List<Period>,
+  crowded: List<Period>,
 }
 
 // Years before `from` raise no flags.
@@ -78,10 +78,10 @@ pub fn Flags.new(years: [Year], schedule: Schedule, limits: Limits, from: Int = 
   }
 
   claim every age, year in years {
-    covers(result.dying, age) == (year.age >= from and year.is_crowded)
+    covers(result.crowded, age) == (year.age >= from and year.is_crowded)
   }
 
-  claim is_tidy(result.slender, years.size) and is_tidy(result.dying, years.size)
+  claim is_tidy(result.slender, years.size) and is_tidy(result.crowded, years.size)
 
   // The flagged cuts are listed in order, once each, and nothing else is.
   claim every age in result.heavy_ages { 0 <= age < years.size }
@@ -101,12 +101,15 @@ pub fn Flags.new(years: [Year], schedule: Schedule, limits: Limits, from: Int = 
     heavy_ages,
     too_soon_ages,
     slender: periods(years.map(year => year.age >= from and limits.is_too_slender(year))),
-    dying: periods(years.map(year => year.age >= from and year.is_crowded)),
+    crowded: periods(years.map(year => year.age >= from and year.is_crowded)),
   }
 }
 
 pub fn Flags.is_clear(self) -> Bool {
-  @heavy_ages.is_empty() and @too_soon_ages.is_empty() and @slender.is_empty() and @dying.is_empty()
+  @heavy_ages.is_empty()
+    and @too_soon_ages.is_empty()
+    and @slender.is_empty()
+    and @crowded.is_empty()
 }
 
 pub spec fn covers(periods: [Period], age: Int) -> Bool {

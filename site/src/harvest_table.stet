@@ -56,7 +56,7 @@ view Cell(row: Harvest, field: Str) {
         " " <span class="heavy-badge">"Heavy"</span>
       }
       if row.is_too_soon {
-        " " <span class="close-badge">"Too close"</span>
+        " " <span class="too-close-badge">"Too close"</span>
       }
     </span>
     ("age", none) => <WholeField

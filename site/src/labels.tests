@@ -120,7 +120,7 @@ test "a knob with no room for its tag keeps its warnings, and shows the tag whil
   tab = open_plan(example_with(List.filled_by(20, i => (16 + i, 1))), pointer: mouse)
   tab.type("Heaviest thinning", "10")
   enter(tab, "Thinning 9 share", "11")
-  expect not cuts_shown(tab).has("24 yr −11%") and tab.is_visible(css("#cut-8.heavy.too-soon"))
+  expect not cuts_shown(tab).has("24 yr −11%") and tab.is_visible(css("#cut-8.heavy.too-close"))
   tab.hover(css("h1"))
   mouse.move(tab, "#sawtooth", place_of_year(saved_plan(tab) else panic("a plan was stored"), 24))
   expect cuts_shown(tab).has("24 yr −11%")

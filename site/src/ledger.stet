@@ -145,14 +145,14 @@ fn year_row(forecast: Forecast, year: Year) -> YearRow {
 
 fn flag_names(flags: Flags, year: Year) -> List<Text> {
   claim result.has("Measured") == year.is_measured
-  claim result.has("Crowded") == covers(flags.dying, year.age)
+  claim result.has("Crowded") == covers(flags.crowded, year.age)
   claim result.has("Slender") == covers(flags.slender, year.age)
   claim result.has("Heavy cut") == flags.heavy_ages.has(year.age)
   claim result.has("Close cuts") == flags.too_soon_ages.has(year.age)
 
   var names = List<Text>()
   if year.is_measured { names.push("Measured") }
-  if flags.dying.any(period => period.has(year.age)) { names.push("Crowded") }
+  if flags.crowded.any(period => period.has(year.age)) { names.push("Crowded") }
   if flags.slender.any(period => period.has(year.age)) { names.push("Slender") }
   if flags.heavy_ages.has(year.age) { names.push("Heavy cut") }
   if flags.too_soon_ages.has(year.age) { names.push("Close cuts") }

@@ -24,7 +24,7 @@ li {
 
 .heavy { --tone: var(--heavy) }
 .too-close { --tone: var(--too-close) }
-.dying { --tone: var(--dying) }
+.crowded { --tone: var(--dying) }
 .slender { --tone: var(--slender) }
 
 /* There's room for a second line, so that a longer number doesn't push the chart down. */

@@ -37,7 +37,7 @@ pub view Figures() {
         <dt>{figure.label()}</dt>
         <dd class="amount">{figure.read(planner.forecast)}</dd>
         <dd class="compared">
-          other = figure.read(planner.unthinned)
+          other = figure.read(planner.baseline)
           if planner.age_today is not none {
             "{wording.baseline_label}: " <span>{other}</span>
           } else {
@@ -62,10 +62,14 @@ pub view Checks() {
 view CrowdingCheck() {
   deaths = planner.forecast.deaths_ahead()
 
-  if @ahead.dying.is_empty() {
+  if @ahead.crowded.is_empty() {
     <Check title="Under the line">"No tree dies of crowding{wording.from_today}."</Check>
   } else {
-    <Check class="dying" icon={icons.triangle_alert} title="Too crowded at {ages(@ahead.dying)}">
+    <Check
+      class="crowded"
+      icon={icons.triangle_alert}
+      title="Too crowded at {ages(@ahead.crowded)}"
+    >
       if planner.age_today is none {
         "Crowding kills {trees(deaths)}."
       } else if deaths == 0 {

@@ -46,7 +46,7 @@ test "a member's own plan has its own figures, and every one of its crowded peri
     "No thinnings too close",
   ]
 
-  expect tab.count(css(".dying-line")) == 4 and tab.count(css("#timeline-crowding .over")) == 4
+  expect tab.count(css(".crowded-stretch")) == 4 and tab.count(css("#timeline-crowding .over")) == 4
   rows = downloaded_rows(tab)
   expect [18, 19, 31, 32, 38, 39].map(age => rows[age].split(',').list()[8..].join(","))
     == ["Crowded", "", "Crowded", "Crowded, Slender", "Crowded, Slender, Heavy cut", "Slender"]
@@ -149,7 +149,7 @@ test "once there's an age, the figures are for what's to come, beside those of n
 
   expect tab.is_visible("Crowding kills 218 trees after this year.")
   expect not tab.screen().lower_ascii().contains("never thinned")
-  expect tab.texts(css(".key-unthinned")) == ["No more thinning"]
+  expect tab.texts(css(".key-baseline")) == ["No more thinning"]
   expect tab.texts(css(".logs figcaption")) == ["Your plan 21.7 cm", "No more thinning 21.7 cm"]
 }
 
@@ -192,21 +192,22 @@ test "past years keep their flags in the tables and charts, and a done cut is st
     "Up to 81 times as tall as they're thick from today on, trunks may snap in snow or wind.",
   ]
 
-  expect [".dying-line", ".slender-line", ".over"].map(mark => tab.count(css(mark))) == [1, 2, 3]
+  expect [".crowded-stretch", ".slender-stretch", ".over"].map(mark => tab.count(css(mark)))
+    == [1, 2, 3]
   expect downloaded_rows(tab)[48].ends_with("Crowded, Slender, Heavy cut")
 }
 
 // Expects these pairs of ages, and no others, to be marked as too close wherever that's shown.
 fn expect_close(tab: BrowserTab, pairs: [(Int, Int)]) {
   expected = pairs.map(((_, later)) => "{later}")
-  expect tab.texts(css(".cut.too-soon .tag")).map(first_word) == expected
+  expect tab.texts(css(".cut.too-close .tag")).map(first_word) == expected
   expect tab.count(css(".checks .too-close")) == min(pairs.size, 1)
-  expect_in_tables(tab, ".close-badge", "Close cuts", expected)
+  expect_in_tables(tab, ".too-close-badge", "Close cuts", expected)
 
   // Each tie on the chart runs between its own two knobs.
-  expect tab.count(css(".close-line")) == pairs.size
+  expect tab.count(css(".too-close-line")) == pairs.size
   for place, (earlier, later) in pairs {
-    tie = drawn(tab, "#sawtooth :nth-child({place + 1} of .close-line)")
+    tie = drawn(tab, "#sawtooth :nth-child({place + 1} of .too-close-line)")
     expect_at_knob(tab, tie[0], earlier)
     expect_at_knob(tab, tie[1], later)
   }
@@ -273,7 +274,7 @@ test "a cut can be dragged too close to another, and is marked before it's let g
   mouse.press(tab, "#cut-1")
   mouse.move(tab, "#sawtooth", (5.0, 40.0))
   expect tab.is_visible("Too close at ages 16 and 17")
-  expect [".cut.too-soon", ".close-line", ".close-badge"].map(mark => tab.count(css(mark)))
+  expect [".cut.too-close", ".too-close-line", ".too-close-badge"].map(mark => tab.count(css(mark)))
     == [1, 1, 1]
   tab.press("escape")
   mouse.lift(tab)

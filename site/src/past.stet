@@ -17,7 +17,7 @@ spec fn is_same_year(a: Forecast, b: Forecast, age: Int) -> Bool {
     and a.flags.heavy_ages.has(age) == b.flags.heavy_ages.has(age)
     and a.flags.too_soon_ages.has(age) == b.flags.too_soon_ages.has(age)
     and covers(a.flags.slender, age) == covers(b.flags.slender, age)
-    and covers(a.flags.dying, age) == covers(b.flags.dying, age)
+    and covers(a.flags.crowded, age) == covers(b.flags.crowded, age)
 }
 
 spec fn is_same_row(a: Forecast, b: Forecast, age: Int) -> Bool {

@@ -180,7 +180,7 @@ pub fn Plan.forecast(self) -> Forecast {
 
   claim every age in 1..result.years.size {
     spec room = result.site.room_at(result.years[age].before_cut.diameter)
-    covers(result.flags.dying, age) == (result.entering(age) > room)
+    covers(result.flags.crowded, age) == (result.entering(age) > room)
   }
 
   // The flags ahead are the same ones, without those of past years.
@@ -192,7 +192,7 @@ pub fn Plan.forecast(self) -> Forecast {
   claim every age in 0..result.years.size {
     spec (all, ahead) = (result.flags, result.flags_ahead)
     spec is_ahead = age >= @first_age_ahead()
-    covers(ahead.dying, age) == (is_ahead and covers(all.dying, age))
+    covers(ahead.crowded, age) == (is_ahead and covers(all.crowded, age))
       and covers(ahead.slender, age) == (is_ahead and covers(all.slender, age))
       and ahead.heavy_ages.has(age) == (is_ahead and all.heavy_ages.has(age))
       and ahead.too_soon_ages.has(age) == (is_ahead and all.too_soon_ages.has(age))
@@ -220,8 +220,8 @@ spec fn Forecast.entering(self, age: Int) -> Int {
   min(found.count, @site.planted - @years[age - 1].total_felled)
 }
 
-// The same plan with no more thinnings than those that are done, to compare it with.
-pub fn Plan.unthinned(self) -> Plan {
+// Drops the thinnings that are still to come.
+pub fn Plan.with_only_done_cuts(self) -> Plan {
   claim result.schedule.harvest_age == @schedule.harvest_age
   claim has_same_cuts_before(@schedule, result.schedule, @first_age_ahead())
   claim every cut in result.schedule.cuts { cut.age < @first_age_ahead() }

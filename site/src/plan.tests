@@ -8,11 +8,11 @@ test "the example's late third thinning costs trees, and leaves the rest slender
     heavy_ages: [],
     too_soon_ages: [],
     slender: [Period { first: 42, last: 48 }, Period { first: 59, last: 60 }],
-    dying: [Period { first: 31, last: 48 }],
+    crowded: [Period { first: 31, last: 48 }],
   }
 
   expect forecast.total_timber().is_near(761.0, 0.01)
-  expect Plan.example().unthinned().forecast().total_timber().is_near(579.89, 0.01)
+  expect Plan.example().with_only_done_cuts().forecast().total_timber().is_near(579.89, 0.01)
 }
 
 test "a measured year is crowded only when it's over the line, and no tree dies in it" {

@@ -18,9 +18,12 @@ pub var plans_replaced = 0
 
 pub live settled = @saved.value
 pub live current = @draft else @settled
-pub live forecast = @current.forecast()
-pub live unthinned = @current.unthinned().forecast()
 pub live age_today = @current.age_today()
+pub live forecast = @current.forecast()
+
+// The stand that the plan is compared with.
+pub live baseline = @current.with_only_done_cuts().forecast()
+
 pub live is_unreadable = @saved.is_unreadable
 pub live has_draft = @draft is not none
 pub live can_undo = @history.can_undo()

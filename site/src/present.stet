@@ -18,7 +18,7 @@ pub proof fn today_starts_from_the_measurement(plan: Plan) {
       and identical(year.before_cut.diameter, F64(found.thickness.units) / 10.0)
       and year.total_dead == left - year.before_cut.count
       and year.died == 0
-      and covers(forecast.flags.dying, today.age)
+      and covers(forecast.flags.crowded, today.age)
         == (year.before_cut.count > forecast.site.room_at(year.before_cut.diameter))
   }
 }
@@ -58,7 +58,7 @@ spec fn is_same_before(a: Forecast, b: Forecast, end: Int) -> Bool {
       and a.flags.heavy_ages.has(age) == b.flags.heavy_ages.has(age)
       and a.flags.too_soon_ages.has(age) == b.flags.too_soon_ages.has(age)
       and covers(a.flags.slender, age) == covers(b.flags.slender, age)
-      and covers(a.flags.dying, age) == covers(b.flags.dying, age)
+      and covers(a.flags.crowded, age) == covers(b.flags.crowded, age)
   }
 }
 

@@ -1,4 +1,4 @@
-// The end of an average log, with and without the thinnings, in the year that's being looked at.
+// The end of an average log, in the plan and in its baseline, in the year that's being looked at.
 import ./planner
 import ./stand { Year }
 import ./viewing
@@ -8,12 +8,12 @@ import ./wording
 const years_per_ring = 5
 
 // Both logs are drawn to one scale, at which the thicker one just fits at its thickest.
-live widest = max(planner.forecast.thickest(), planner.unthinned.thickest())
+live widest = max(planner.forecast.thickest(), planner.baseline.thickest())
 
 pub view Rings() {
   <div class="logs">
     <LogEnd years={planner.forecast.years} name="Your plan"/>
-    <LogEnd years={planner.unthinned.years} name={wording.baseline_label}/>
+    <LogEnd years={planner.baseline.years} name={wording.baseline_label}/>
   </div>
 }
 

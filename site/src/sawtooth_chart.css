@@ -3,10 +3,10 @@
 .crowded-zone { fill: var(--dying); opacity: 0.09 }
 .crowding-line { stroke: var(--dying); stroke-width: 1.25; opacity: 0.8 }
 .plan-line { stroke-width: 3 }
-.slender-line { stroke: var(--slender); stroke-width: 14; opacity: 0.6 }
-.dying-line { stroke: var(--dying); stroke-width: 3.5 }
+.slender-stretch { stroke: var(--slender); stroke-width: 14; opacity: 0.6 }
+.crowded-stretch { stroke: var(--dying); stroke-width: 3.5 }
 .heavy-line { stroke: var(--heavy); stroke-width: 5 }
-.close-line { stroke: var(--too-close); stroke-width: 4.5; stroke-dasharray: 0 7 }
+.too-close-line { stroke: var(--too-close); stroke-width: 4.5; stroke-dasharray: 0 7 }
 
 .zone-name { display: grid; translate: -100%; color: var(--dying); text-align: right }
 .zone-name strong { font: italic 600 1.1rem var(--font-heading) }

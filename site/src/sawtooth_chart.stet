@@ -58,11 +58,11 @@ pub view SawtoothChart() {
   </Chart>
   <ul class="legend">
     <li class="key-plan">"Your plan"</li>
-    <li class="key-unthinned">{wording.baseline_label}</li>
-    <li class="key-dying">"Trees dying"</li>
+    <li class="key-baseline">{wording.baseline_label}</li>
+    <li class="key-crowded">"Trees dying"</li>
     <li class="key-slender">"Slender trunks"</li>
     <li class="key-heavy">"Heavy cut"</li>
-    <li class="key-close">"Close cuts"</li>
+    <li class="key-too-close">"Close cuts"</li>
     <li class="key-now">"Age shown"</li>
   </ul>
   <p id="sawtooth-keys" class="hint wide-only">
@@ -81,19 +81,22 @@ view Lines() {
   <polygon class="plan-area" points={points(@saw.blade(@years))}/>
   <polygon class="crowded-zone" points={points(@saw.crowded_zone())}/>
   <polyline class="crowding-line" points={points(@saw.crowding_line())}/>
-  <polyline class="unthinned-line" points={points(@saw.path(planner.unthinned.years))}/>
+  <polyline class="baseline-line" points={points(@saw.path(planner.baseline.years))}/>
   for period in @flags.slender {
-    <polyline class="slender-line" points={points(@saw.stretch(@years, period))}/>
+    <polyline class="slender-stretch" points={points(@saw.stretch(@years, period))}/>
   }
   <polyline class="plan-line" points={points(@saw.path(@years))}/>
-  for period in @flags.dying {
-    <polyline class="dying-line" points={points(@saw.stretch(@years, period))}/>
+  for period in @flags.crowded {
+    <polyline class="crowded-stretch" points={points(@saw.stretch(@years, period))}/>
   }
   for age in @flags.heavy_ages {
     <polyline class="heavy-line" points={points(@saw.drop(@years[age]))}/>
   }
   for age in @flags.too_soon_ages {
-    <polyline class="close-line" points={points(@saw.tie(@years, planner.current.schedule, age))}/>
+    <polyline
+      class="too-close-line"
+      points={points(@saw.tie(@years, planner.current.schedule, age))}
+    />
   }
 }
 

@@ -16,17 +16,17 @@ test "the path drops at each thinning, and ends at the final harvest" {
   expect is_at(path[16], on_sawtooth(13.96, 3000.0))
   expect is_at(path[17], on_sawtooth(14.72, 2100.0))
   expect is_at(path.last(), on_sawtooth(30.37, 877.0))
-  expect is_at(drawn(tab, "#sawtooth .unthinned-line").last(), on_sawtooth(23.95, 1460.0))
+  expect is_at(drawn(tab, "#sawtooth .baseline-line").last(), on_sawtooth(23.95, 1460.0))
   expect is_at(drawn(tab, ".crowding-line").last(), on_sawtooth(40.0, 564.4))
 }
 
 test "the path is marked where trees die, and where trunks are slender" {
   tab = open_tab("/")
-  dying = drawn(tab, ".dying-line")
-  expect is_at(dying.first(), on_sawtooth(21.74, 1470.0))
-  expect is_at(dying.last(), on_sawtooth(26.11, 1252.0))
-  expect tab.count(css(".slender-line")) == 2
-  expect is_at(drawn(tab, ".slender-line + .slender-line").last(), on_sawtooth(30.37, 877.0))
+  crowded = drawn(tab, ".crowded-stretch")
+  expect is_at(crowded.first(), on_sawtooth(21.74, 1470.0))
+  expect is_at(crowded.last(), on_sawtooth(26.11, 1252.0))
+  expect tab.count(css(".slender-stretch")) == 2
+  expect is_at(drawn(tab, ".slender-stretch + .slender-stretch").last(), on_sawtooth(30.37, 877.0))
 }
 
 test "a dot on the path marks the age that's shown" {

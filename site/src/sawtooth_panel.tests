@@ -155,5 +155,5 @@ test "two close thinnings that are done keep their warning, but aren't a flag fr
   expect cuts_shown(tab) == ["16 yr −30% done", "17 yr −30% done", "29 yr −29%", "41 yr −29%"]
   expect tab.is_visible("This plan raises no flags from today on.")
   expect tab.is_visible("Too close at ages 16 and 17")
-  expect tab.texts(css(".cut.too-soon .tag")) == ["17 yr −30% done"]
+  expect tab.texts(css(".cut.too-close .tag")) == ["17 yr −30% done"]
 }

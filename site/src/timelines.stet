@@ -17,7 +17,7 @@ pub view Timelines() {
 // The level that a measure should stay under, and the periods in which it doesn't.
 fn limit_of(measure: Measure) -> (F64, List<Period>)? {
   match measure {
-    :crowding => (100.0, planner.forecast.flags.dying)
+    :crowding => (100.0, planner.forecast.flags.crowded)
     :slenderness => (F64(planner.current.limits.slenderness), planner.forecast.flags.slender)
     :thickness | :timber => none
   }
@@ -41,8 +41,8 @@ fn frame_for(measure: Measure, readings: [Reading]) -> Frame {
 
 view Timeline(measure: Measure) {
   live planned = measure.readings(planner.forecast)
-  live unthinned = measure.readings(planner.unthinned)
-  live frame = frame_for(measure, @planned + @unthinned)
+  live baseline = measure.readings(planner.baseline)
+  live frame = frame_for(measure, @planned + @baseline)
   live site = planner.forecast.site
   live now = measure.of(@site, viewing.year.standing, viewing.year.height)
   live scrubber = Hold.timeline(measure)
@@ -88,7 +88,7 @@ view Timeline(measure: Measure) {
         if limit_of(measure) is some((limit, periods)) {
           <Limit frame={@frame} limit={limit} periods={periods}/>
         }
-        <polyline class="unthinned-line" points={line(@frame, @unthinned)}/>
+        <polyline class="baseline-line" points={line(@frame, @baseline)}/>
         <polyline class="plan-line" points={line(@frame, @planned)}/>
       }
       if planner.age_today is some(today) {

@@ -10,10 +10,10 @@ test "each timeline, read against its own ticks, ends at the final year's figure
     ("crowding", 99.9, 113.5), ("thickness", 30.37, 23.95), ("slenderness", 80.7, 102.3),
     ("timber", 560.2, 579.9),
   ]
-  for (name, planned, unthinned) in ends {
+  for (name, planned, baseline) in ends {
     ticks = tab.texts(css("#timeline-{name} .y-tick")).map(tick => number(tick))
     (low, high) = (ticks[0], ticks[ticks.size - 1])
-    for (kind, expected) in [("plan", planned), ("unthinned", unthinned)] {
+    for (kind, expected) in [("plan", planned), ("baseline", baseline)] {
       (x, y) = drawn(tab, "#timeline-{name} .{kind}-line").last() else panic("it has no points")
       expect x == 100.0 and (high - (high - low) * y / 100.0).is_near(expected, 0.1)
     }
