@@ -113,7 +113,7 @@ It's all in site/src. A file's tests and styles are beside it.
 | Part | Files |
 |-|-|
 | The rules, with no vars or views | plot, today, heights, schedule, growth, stand, flags, plan, dials, advice |
-| What's drawn, as plain values | axes, sawtooth, labels, decades, aiming, measures, ledger, sample, words |
+| What's drawn, as plain values | axes, sawtooth, sheet, labels, decades, aiming, measures, ledger, sample, words |
 | Proofs alone, which nothing imports | past, present, totals |
 | The state | planner, presses, pointing, viewing, wording, links |
 | The views | app, and the rest |

@@ -47,6 +47,7 @@ main {
   gap: var(--gutter);
 }
 
+/* src/sheet.stet lets a chart's labels stick out into this padding, so change them together. */
 .panel {
   min-width: 0;
   padding: 0.9rem 1rem 1rem;

@@ -1,5 +1,5 @@
-// Where numbers fall on a chart. Places are percentages of its drawing area, so that a chart can
-// be any size without being measured.
+// Where numbers fall on a chart. Places are percentages of its drawing area, so they hold at any
+// size. A chart is measured to follow a pointer (pointing.stet), and to fit labels (sheet.stet).
 
 pub data Axis { low: F64, high: F64, ticks: List<F64>, is_log: Bool = false }
 

@@ -1,3 +1,4 @@
+/* sheet.stet lets labels stick out into this padding and a panel's, so change them together. */
 .chart {
   padding: 0.6rem 0.7rem 0 var(--axis-width, 2.6rem);
   color: var(--muted-foreground);

@@ -1,7 +1,7 @@
 // The parts that every chart is made of. Lines are drawn in an SVG that stretches to fill the
 // drawing area, and words and handles are laid over it, so that they keep their size on a phone.
 import ./axes { Frame, Spot }
-import ./labels { Side, share_before }
+import ./sheet { Side, share_before }
 import ./words { tick_label }
 
 // Other attributes and handlers go to the drawing area.

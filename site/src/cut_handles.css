@@ -3,6 +3,7 @@
 .heavy { --knob: var(--heavy) }
 .harvest { --knob: var(--felled); --knob-radius: 4px; cursor: ew-resize }
 
+/* labels.stet copies the sizes of the tags, so change them together. */
 .tag {
   padding: 0 0.4rem;
   border: 1px solid var(--knob, var(--standing));

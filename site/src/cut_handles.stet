@@ -1,22 +1,30 @@
 // What can be taken hold of on the sawtooth chart: each thinning, and the final harvest.
 import ./aiming { drag_cut, drag_harvest }
+import ./axes { Spot }
 import ./chart { Beside }
 import ./handle { Handle, Nudge }
-import ./labels { Label, Labels }
+import ./labels { Labels }
 import ./planner
-import ./sawtooth { Sawtooth }
+import ./sawtooth { Anchors, Sawtooth }
 import ./schedule { Cut, heaviest_cut, lightest_cut }
+import ./sheet { Label }
 
 live timetable = planner.current.schedule
 
-pub view CutHandles(saw: Sawtooth, labels: Labels) {
+pub view CutHandles(saw: Sawtooth, anchors: Anchors, labels: Labels) {
   for index, cut in @timetable.cuts key index {
-    <CutHandle saw={saw} index={index} cut={cut} label={labels.cuts[index]}/>
+    <CutHandle
+      saw={saw}
+      index={index}
+      cut={cut}
+      spot={anchors.cuts[index]}
+      label={labels.cuts[index]}
+    />
   }
-  <HarvestHandle saw={saw} label={labels.harvest}/>
+  <HarvestHandle saw={saw} spot={anchors.harvest} label={labels.harvest}/>
 }
 
-view CutHandle(saw: Sawtooth, index: Size, cut: Cut, label: Label) {
+view CutHandle(saw: Sawtooth, index: Size, cut: Cut, spot: Spot, label: Label) {
   live is_heavy = planner.forecast.flags.heavy_ages.has(cut.age)
   live is_done = planner.current.is_done(cut.age)
 
@@ -25,8 +33,6 @@ view CutHandle(saw: Sawtooth, index: Size, cut: Cut, label: Label) {
     percent = (cut.percent - by.up).clamp(lightest_cut, heaviest_cut)
     planner.reschedule(planner.current.slide_cut(index, Cut { age: cut.age + by.right, percent }))
   }
-
-  year = planner.forecast.years.get(cut.age) else return
 
   <Handle
     chart="sawtooth"
@@ -37,7 +43,7 @@ view CutHandle(saw: Sawtooth, index: Size, cut: Cut, label: Label) {
     class.done={@is_done}
     aria-label="Thinning at age {cut.age}, {cut.percent}%{if @is_done { ", done" } else { "" }}"
     aria-describedby="sawtooth-keys"
-    spot={saw.spot(year.standing)}
+    spot={spot}
     on.move={planner.preview_schedule(drag_cut(saw, planner.current, index, value))}
     on.nudge={nudge(value)}
     on.remove={planner.reschedule(@timetable.without_cut(index))}
@@ -49,13 +55,13 @@ view CutHandle(saw: Sawtooth, index: Size, cut: Cut, label: Label) {
   </Handle>
 }
 
-view HarvestHandle(saw: Sawtooth, label: Label) {
+view HarvestHandle(saw: Sawtooth, spot: Spot, label: Label) {
   <Handle
     chart="sawtooth"
     id="final-harvest"
     class="harvest"
     aria-label="Final harvest at age {@timetable.harvest_age}"
-    spot={saw.harvest_spot(planner.forecast.final_year())}
+    spot={spot}
     on.move={planner.preview_schedule(drag_harvest(saw, planner.current, value))}
     on.nudge={planner.settle(planner.current.with_harvest_at(@timetable.harvest_age + value.right))}
   >

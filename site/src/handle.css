@@ -1,4 +1,5 @@
-/* The button is larger than the knob that it shows, so that a finger can find it. */
+/* The button is larger than the knob that it shows, so that a finger can find it.
+   labels.stet copies its size, so change them together. */
 .handle {
   position: absolute;
   width: 2rem;

@@ -33,8 +33,6 @@ pub view Handle(
   children: view(),
   ...button,
 ) {
-  live shown = spot.kept_inside()
-
   // The press may be for a knob that's under this one, which then hears the rest of the drag.
   fn take_hold(press: PointerEvent) {
     knob = presses.aim?.knob?.button else return
@@ -63,8 +61,8 @@ pub view Handle(
     id={id}
     class="plain handle"
     class.pointed={@pointed == "{id}"}
-    style.left="{@shown.x}%"
-    style.top="{@shown.y}%"
+    style.left="{spot.x}%"
+    style.top="{spot.y}%"
     on.pointerdown={take_hold(event)}
     // The browser would give the focus to the top knob.
     on.mousedown={event.prevent_default()}

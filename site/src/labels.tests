@@ -131,7 +131,8 @@ test "a knob with no room for its tag keeps its warnings, and shows the tag whil
 // The chart on the narrowest phone.
 fn labels_of(plan: Plan) -> Labels {
   forecast = plan.forecast()
-  place_labels(Extent { width: 13.3, height: 17.0 }, Sawtooth.of(forecast), plan, forecast.years)
+  anchors = Sawtooth.of(forecast).anchors(plan, forecast.years)
+  place_labels(Sheet { width: 13.3, height: 17.0 }, anchors, plan)
 }
 
 test "\"Today\" finds room in any plan" (entries: Entries) {

@@ -3,7 +3,7 @@ import ./axes { Axis, Frame, Spot }
 import ./flags { Period }
 import ./growth { Site, Trees }
 import ./heights { oldest_age }
-import ./plan { Forecast }
+import ./plan { Forecast, Plan }
 import ./schedule { Schedule, youngest_cut }
 import ./stand { Year }
 
@@ -33,8 +33,18 @@ pub fn Sawtooth.spot(self, trees: Trees) -> Spot {
   @frame.spot(trees.diameter, @site.per_hectare(trees.count))
 }
 
-// The final harvest's knob sits near the floor, clear of a thinning that's made just before it.
-pub fn Sawtooth.harvest_spot(self, year: Year) -> Spot { Spot { ..@spot(year.standing), y: 95.0 } }
+// Where the knobs and today's dot are drawn, and so where their labels hang.
+pub data Anchors { cuts: List<Spot>, harvest: Spot, today: Spot? }
+
+// A knob stays at the edge when a drag takes its year off the chart. The final harvest's sits near
+// the floor, clear of a thinning that's made just before it.
+pub fn Sawtooth.anchors(self, plan: Plan, years: [Year]) -> Anchors {
+  Anchors {
+    cuts: plan.schedule.cuts.map(cut => @spot(years[cut.age].standing).kept_inside()),
+    harvest: Spot { ..@spot(years[plan.schedule.harvest_age].standing), y: 95.0 }.kept_inside(),
+    today: plan.age_today().map(age => @spot(years[age].before_cut)),
+  }
+}
 
 pub fn Sawtooth.path(self, years: [Year]) -> List<Spot> {
   years.flat_map(year => year.stages().map(trees => @spot(trees)))

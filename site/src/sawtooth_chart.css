@@ -20,8 +20,10 @@
   background: var(--card);
 }
 
+/* decades.stet copies the size of this label, so change them together. */
 .decade span { position: absolute; top: 0.55rem; right: -0.5rem; font-size: 0.68rem }
 
+/* labels.stet copies the sizes of this dot and its label, so change them together. */
 .today {
   width: 1.15rem;
   height: 1.15rem;

@@ -5,11 +5,12 @@ import ./axes { Spot, points }
 import ./chart { Beside, Chart, Pin }
 import ./cut_handles { CutHandles }
 import ./decades { decades }
-import ./labels { Extent, place_labels }
+import ./labels { place_labels }
 import ./planner
 import ./pointing { spot_under }
 import ./presses
 import ./sawtooth { Sawtooth, frame_for }
+import ./sheet { Sheet }
 import ./viewing
 import ./wording
 
@@ -20,8 +21,9 @@ live years = planner.forecast.years
 live flags = planner.forecast.flags
 
 // The drawing area's size in rem, which is a guess until it's measured.
-var extent = Extent { width: 40.0, height: 26.0 }
-live labels = place_labels(@extent, @saw, planner.current, @years)
+var blank_sheet = Sheet { width: 40.0, height: 26.0 }
+live anchors = @saw.anchors(planner.current, @years)
+live labels = place_labels(@blank_sheet, @anchors, planner.current)
 
 // The year at which a press on the path would add a thinning.
 var offered_age: Int? = none
@@ -45,8 +47,8 @@ pub view SawtoothChart() {
       "Trees die above the line"
     </Pin>
     <Decades/>
-    if planner.age_today is some(today) and @labels.today is some(label) {
-      <Pin class="today" spot={@saw.spot(@years[today].before_cut)}>
+    if @anchors.today is some(spot) and @labels.today is some(label) {
+      <Pin class="today" spot={spot}>
         <Beside class="today-label" side={label.side}>"Today"</Beside>
       </Pin>
     }
@@ -54,7 +56,7 @@ pub view SawtoothChart() {
     if @offered_age is some(age) and @years.get(age) is some(year) {
       <Pin class="offer" spot={@saw.spot(year.standing)}><span>"Thin at {age}"</span></Pin>
     }
-    <CutHandles saw={@saw} labels={@labels}/>
+    <CutHandles saw={@saw} anchors={@anchors} labels={@labels}/>
   </Chart>
   <ul class="legend">
     <li class="key-plan">"Your plan"</li>
@@ -74,7 +76,7 @@ fn measure(chart: HTMLElement) {
   font_size = window.get_computed_style(document.document_element).get_property_value("font-size")
   rem = font_size.replace("px", "").to_float() else panic("a computed size is in pixels")
   box = chart.get_bounding_client_rect()
-  @extent = Extent { width: box.width / rem, height: box.height / rem }
+  @blank_sheet = Sheet { width: box.width / rem, height: box.height / rem }
 }
 
 view Lines() {
@@ -142,7 +144,7 @@ view PathGrip() {
 }
 
 view Decades() {
-  for decade in decades(@extent, @saw, @years, @labels) {
+  for decade in decades(@labels.sheet, @saw, @years) {
     <Pin class="decade wide-only" spot={decade.spot}>
       if decade.has_label { <span>"{decade.age} yr"</span> }
     </Pin>
