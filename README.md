@@ -114,7 +114,7 @@ It's all in site/src. A file's tests and styles are beside it.
 |-|-|
 | The rules, with no vars or views | plot, today, heights, schedule, growth, stand, flags, plan, dials, advice |
 | What's drawn, as plain values | axes, sawtooth, sheet, labels, decades, aiming, measures, ledger, sample, words |
-| Proofs alone, which nothing imports | past, present, totals |
+| Proofs alone, which nothing imports | past, present, totals, advice_proofs |
 | The state | planner, presses, pointing, viewing, wording, links |
 | The views | app, and the rest |
 

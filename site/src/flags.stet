@@ -112,6 +112,15 @@ pub fn Flags.is_clear(self) -> Bool {
     and @crowded.is_empty()
 }
 
+// This names every field of Flags, so it won't compile until a new flag is compared too.
+pub spec fn has_same_flags_at(a: Flags, b: Flags, age: Int) -> Bool {
+  Flags { heavy_ages, too_soon_ages, slender, crowded } = a
+  heavy_ages.has(age) == b.heavy_ages.has(age)
+    and too_soon_ages.has(age) == b.too_soon_ages.has(age)
+    and covers(slender, age) == covers(b.slender, age)
+    and covers(crowded, age) == covers(b.crowded, age)
+}
+
 pub spec fn covers(periods: [Period], age: Int) -> Bool {
   any period in periods { period.first <= age <= period.last }
 }

@@ -2,11 +2,11 @@
 // page shows or in its yearly rows. Nothing here runs.
 import ./aiming { drag_cut, drag_harvest }
 import ./axes { Spot }
-import ./flags { covers }
+import ./flags { has_same_flags_at }
 import ./ledger { harvests, year_rows }
 import ./plan { Forecast, Plan }
 import ./sawtooth { Sawtooth }
-import ./schedule { Cut, Schedule }
+import ./schedule { Cut, Schedule, has_same_cuts_before }
 import ./stand { same_cuts_give_same_past }
 
 // A year has the same trees, trunks and flags in both. Its timber follows from those and the site.
@@ -14,10 +14,7 @@ spec fn is_same_year(a: Forecast, b: Forecast, age: Int) -> Bool {
   0 <= age < min(a.years.size, b.years.size)
     and identical(a.site, b.site)
     and identical(a.years[age], b.years[age])
-    and a.flags.heavy_ages.has(age) == b.flags.heavy_ages.has(age)
-    and a.flags.too_soon_ages.has(age) == b.flags.too_soon_ages.has(age)
-    and covers(a.flags.slender, age) == covers(b.flags.slender, age)
-    and covers(a.flags.crowded, age) == covers(b.flags.crowded, age)
+    and has_same_flags_at(a.flags, b.flags, age)
 }
 
 spec fn is_same_row(a: Forecast, b: Forecast, age: Int) -> Bool {
@@ -26,7 +23,8 @@ spec fn is_same_row(a: Forecast, b: Forecast, age: Int) -> Bool {
   }
 }
 
-spec fn is_same_before(a: Plan, b: Plan, end: Int) -> Bool {
+// Both plans' forecasts have the same years, flags and yearly rows before `end`.
+spec fn shows_same_past(a: Plan, b: Plan, end: Int) -> Bool {
   if a.forecast() returns before and b.forecast() returns after {
     every age in 0..end {
       is_same_year(before, after, age) and is_same_row(before, after, age)
@@ -45,9 +43,9 @@ proof fn same_year_gives_same_row(a: Forecast, b: Forecast, age: Int) {
 pub proof fn later_cuts_keep_earlier_years(plan: Plan, schedule: Schedule, end: Int) {
   require plan.first_age_ahead() <= schedule.harvest_age
   require end <= min(plan.schedule.harvest_age, schedule.harvest_age)
-  require every age in 0..end { plan.schedule.percent_at(age) == schedule.percent_at(age) }
+  require has_same_cuts_before(plan.schedule, schedule, end)
 
-  claim is_same_before(plan, plan.with_schedule(schedule), end)
+  claim shows_same_past(plan, plan.with_schedule(schedule), end)
 
   if plan.forecast() returns before and plan.with_schedule(schedule).forecast() returns after {
     same_cuts_give_same_past(before.site, plan.schedule, schedule, end)
@@ -81,7 +79,7 @@ pub proof fn moving_a_cut_keeps_earlier_years(plan: Plan, index: Size, wanted: C
 
   spec moved = plan.schedule.with_cut_moved(index, wanted)
   spec end = min(plan.schedule.cuts[index].age, moved.cuts[index].age)
-  claim is_same_before(plan, plan.with_schedule(moved), end)
+  claim shows_same_past(plan, plan.with_schedule(moved), end)
 
   later_cuts_keep_earlier_years(plan, moved, end)
 }
@@ -92,7 +90,7 @@ pub proof fn dragging_a_cut_keeps_earlier_years(plan: Plan, saw: Sawtooth, index
 
   spec from = plan.schedule.cuts[index].age
   claim if drag_cut(saw, plan, index, to) returns moved {
-    is_same_before(plan, plan.with_schedule(moved), min(from, moved.cuts[index].age))
+    shows_same_past(plan, plan.with_schedule(moved), min(from, moved.cuts[index].age))
   }
 
   if drag_cut(saw, plan, index, to) returns moved {
@@ -103,7 +101,7 @@ pub proof fn dragging_a_cut_keeps_earlier_years(plan: Plan, saw: Sawtooth, index
 pub proof fn adding_a_cut_keeps_earlier_years(plan: Plan, cut: Cut) {
   require plan.schedule.is_free(cut.age)
 
-  claim is_same_before(plan, plan.with_schedule(plan.schedule.with_cut(cut)), cut.age)
+  claim shows_same_past(plan, plan.with_schedule(plan.schedule.with_cut(cut)), cut.age)
 
   later_cuts_keep_earlier_years(plan, plan.schedule.with_cut(cut), cut.age)
 }
@@ -111,7 +109,7 @@ pub proof fn adding_a_cut_keeps_earlier_years(plan: Plan, cut: Cut) {
 pub proof fn adding_a_usual_cut_keeps_earlier_years(plan: Plan, age: Int) {
   require plan.schedule.is_free(age)
 
-  claim if plan.with_usual_cut(age) returns added { is_same_before(plan, added, age) }
+  claim if plan.with_usual_cut(age) returns added { shows_same_past(plan, added, age) }
 
   if plan.with_usual_cut(age) returns added {
     later_cuts_keep_earlier_years(plan, added.schedule, age)
@@ -123,7 +121,7 @@ pub proof fn removing_a_cut_keeps_earlier_years(plan: Plan, index: Size) {
 
   spec rest = plan.schedule.without_cut(index)
   spec end = plan.schedule.cuts[index].age
-  claim is_same_before(plan, plan.with_schedule(rest), end)
+  claim shows_same_past(plan, plan.with_schedule(rest), end)
 
   later_cuts_keep_earlier_years(plan, rest, end)
 }
@@ -131,7 +129,7 @@ pub proof fn removing_a_cut_keeps_earlier_years(plan: Plan, index: Size) {
 pub proof fn moving_the_harvest_keeps_earlier_years(plan: Plan, wanted: Int) {
   spec moved = plan.with_harvest_at(wanted).schedule
   spec end = min(plan.schedule.harvest_age, moved.harvest_age)
-  claim is_same_before(plan, plan.with_schedule(moved), end)
+  claim shows_same_past(plan, plan.with_schedule(moved), end)
 
   later_cuts_keep_earlier_years(plan, moved, end)
 }
@@ -139,7 +137,7 @@ pub proof fn moving_the_harvest_keeps_earlier_years(plan: Plan, wanted: Int) {
 pub proof fn dragging_the_harvest_keeps_earlier_years(plan: Plan, saw: Sawtooth, to: Spot) {
   spec moved = drag_harvest(saw, plan, to)
   spec end = min(plan.schedule.harvest_age, moved.harvest_age)
-  claim is_same_before(plan, plan.with_schedule(moved), end)
+  claim shows_same_past(plan, plan.with_schedule(moved), end)
 
   later_cuts_keep_earlier_years(plan, moved, end)
 }

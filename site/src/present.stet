@@ -1,9 +1,9 @@
 // Proves what an age and a measurement do to the forecast that the page shows, and what they leave
 // alone. Nothing here runs.
-import ./flags { covers }
-import ./plan { Forecast, Plan }
+import ./flags { covers, has_same_flags_at }
+import ./plan { Plan }
 import ./plot { planted, scaled_up }
-import ./stand { a_measurement_keeps_the_past }
+import ./stand { a_measurement_keeps_the_past, has_same_years_before }
 import ./today { Today, living_count }
 
 // This holds whatever the curve, the assumptions and the thinnings are.
@@ -51,17 +51,6 @@ pub proof fn only_the_measured_year_is_marked(plan: Plan) {
   }
 }
 
-// The years before `end` have the same trees, trunks and flags in both.
-spec fn is_same_before(a: Forecast, b: Forecast, end: Int) -> Bool {
-  every age in 0..end {
-    identical(a.years.get(age), b.years.get(age))
-      and a.flags.heavy_ages.has(age) == b.flags.heavy_ages.has(age)
-      and a.flags.too_soon_ages.has(age) == b.flags.too_soon_ages.has(age)
-      and covers(a.flags.slender, age) == covers(b.flags.slender, age)
-      and covers(a.flags.crowded, age) == covers(b.flags.crowded, age)
-  }
-}
-
 // A measurement changes no earlier year, and an age alone changes none at all.
 pub proof fn entering_today_keeps_earlier_years(plan: Plan, today: Today) {
   require plan.today is none and living_count(today) <= plan.plot.count
@@ -71,7 +60,8 @@ pub proof fn entering_today_keeps_earlier_years(plan: Plan, today: Today) {
   claim if plan.forecast() returns before
       and plan.with_today(today) returns entered
       and entered.forecast() returns after {
-    is_same_before(before, after, end)
+    has_same_years_before(before.years, after.years, end)
+      and every age in 0..end { has_same_flags_at(before.flags, after.flags, age) }
   }
 
   if plan.forecast() returns before

@@ -3,7 +3,7 @@
 // first two steps. Trees are counted in whole numbers, so that none is lost to rounding.
 import ./growth { Site, Trees }
 import ./heights { oldest_age }
-import ./schedule { Schedule, heaviest_cut }
+import ./schedule { Schedule, has_same_cuts_before, heaviest_cut }
 
 const seedling_diameter = 0.5
 
@@ -156,7 +156,8 @@ fn next_year(site: Site, last: Year, percent: Int) -> Year {
   }
 }
 
-// The rest of this file proves that a cut never reaches back in time. past.stet builds on it.
+// The rest of this file proves that neither a cut nor a measurement reaches back in time, in the
+// stand alone. past.stet and present.stet carry that on to the flags and the tables.
 
 spec fn year_at(site: Site, schedule: Schedule, age: Int) -> Year {
   require 0 <= age <= oldest_age
@@ -168,17 +169,17 @@ spec fn year_at(site: Site, schedule: Schedule, age: Int) -> Year {
   next_year(site, year_at(site, schedule, age - 1), schedule.percent_at(age))
 }
 
-// Two schedules give exactly the same stand in every year before `end`.
-spec fn is_same_before(site: Site, a: Schedule, b: Schedule, end: Int) -> Bool {
-  every age in 0..end { identical(grow(site, a).get(age), grow(site, b).get(age)) }
+// The stand is exactly the same in both, in every year before `end`.
+pub spec fn has_same_years_before(a: [Year], b: [Year], end: Int) -> Bool {
+  every age in 0..end { identical(a.get(age), b.get(age)) }
 }
 
 // This holds by induction, since a year depends only on the one before it and on its own cut.
 pub proof fn same_cuts_give_same_past(site: Site, a: Schedule, b: Schedule, end: Int) {
   require end <= min(a.harvest_age, b.harvest_age)
-  require every age in 0..end { a.percent_at(age) == b.percent_at(age) }
+  require has_same_cuts_before(a, b, end)
 
-  claim is_same_before(site, a, b, end)
+  claim has_same_years_before(grow(site, a), grow(site, b), end)
 }
 
 // Nor does a measurement reach back in time.
@@ -193,7 +194,5 @@ pub proof fn a_measurement_keeps_the_past(
   require end <= min(schedule.harvest_age, other.harvest_age) + 1
   require every age in 0..end { a.measured_at(age) is none and b.measured_at(age) is none }
 
-  claim every age in 0..end {
-    identical(grow(a, schedule).get(age), grow(b, other).get(age))
-  }
+  claim has_same_years_before(grow(a, schedule), grow(b, other), end)
 }
