@@ -28,13 +28,15 @@ const repeat_pixels = 24.0
 pub data Aim { plan: Plan, spot: Spot, knob: Knob? }
 
 // What a pointer can hold. Every knob, the path and every slider change the one `draft`, so only
-// one pointer at a time can drag any of them.
+// one pointer at a time can drag any of them. A slider is also held by itself, since its press can
+// outlast that draft. A timeline changes no plan, so Escape and Undo leave its press alone.
 pub type Hold = draft | slider(Dial) | timeline(Measure)
 
 data Press { down: PointerEvent, aim: Aim?, has_moved: Bool = false }
 
 // This is none unless the latest press was on a chart.
 pub var aim: Aim? = none
+
 var held = Map<Hold, Press>()
 
 pub live is_dragging = @held.has(:draft) and planner.has_draft
