@@ -1,6 +1,7 @@
 import test_tabs { css, open_tab, wait }
 import ./helpers {
   aged, cuts_shown, drawn, example_cuts, example_with, finger, mouse, on_sawtooth, open_plan,
+  saved_plan,
 }
 import ./plan { Plan }
 
@@ -161,6 +162,16 @@ test "a finger drags a knob, and a tap on the path adds a cut" {
   expect cuts_shown(tab)[2] != example_cuts[2]
   finger.click(tab, "#sawtooth", place: on_sawtooth(10.34, 3000.0))
   expect cuts_shown(tab)[0] == "10 yr −25%"
+}
+
+test "a finger that drags the path scrolls the page, and adds nothing" {
+  tab = open_plan(Plan.example(), pointer: finger)
+  (x, y) = on_sawtooth(21.74, 1470.0)
+  finger.press(tab, "#sawtooth", place: (x, y))
+  top = tab.bounding_box(css("#sawtooth")).y
+  finger.move(tab, "#sawtooth", (x, y - 40.0))
+  finger.lift(tab)
+  expect tab.bounding_box(css("#sawtooth")).y < top and saved_plan(tab) == Plan.example()
 }
 
 test "the axes hold still during a drag, and make room once it's over" {

@@ -139,4 +139,5 @@ test "the page goes on working when the browser can't save" {
   tab.press_in(css("#cut-2"), "left")
   tab.press("left")
   expect cuts_shown(tab)[2] == "46 yr −30%"
+  expect tab.screen().contains("Your changes couldn't be saved on this device.")
 }

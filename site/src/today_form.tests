@@ -44,6 +44,20 @@ test "an age past the final harvest moves the harvest, in one step that can be u
   expect tab.value("Final harvest age") == "60" and tab.value("Age today") == ""
 }
 
+test "lowering the age doesn't put back a harvest that it had moved" {
+  tab = open_tab("/")
+  for age in ["90", "30"] { enter(tab, "Age today", age) }
+
+  expect saved_plan(tab) == aged(Plan.example().with_harvest_at(90), 30)
+}
+
+test "the measurement moves with the age, and the years in between go back to the model's" {
+  tab = open_plan(measured_example())
+  enter(tab, "Age today", "35")
+  expect saved_plan(tab) == measured(Plan.example(), 35, 13, 22.0)
+  expect downloaded_rows(tab)[..35] == downloaded_rows(open_tab("/", browser: "other"))[..35]
+}
+
 test "no drag, key or entry brings the final harvest before today" {
   tab = open_plan(aged(Plan.example(), 70).with_harvest_at(72))
   tab.press_in(css(".harvest"), "shift+left")
